@@ -1,0 +1,56 @@
+// The channels of an oasis: a tree with the source at its root, and gardens among its leaves.
+import unicode
+import ./units { Amount, Rate }
+
+// A reach's position in the layout. It also names the gate at that reach's head.
+pub type ReachId = Size
+
+pub const source: ReachId = 0
+
+pub type Kind = source | channel | garden
+pub type Width = Int where 1 <= it <= 1_000_000
+
+// A stretch of channel with no fork in it. Every reach but the source has a gate at its head.
+pub data Reach {
+  name: Text,
+  kind: Kind,
+  travel: Amount,    // minutes from its head to its end
+  fill: Amount = 0,  // liters that must stand in it before any come out
+  seep: Rate = Rate { liters_per_hour: 0 },
+  width: Width = 1,  // of its gate, compared with the others at the same fork
+}
+
+// Where a reach is in the tree.
+pub data Place {
+  reach: Reach,
+  parent: ReachId?,
+  branches: List<ReachId>,
+  minutes_to_head: Int,  // from the source
+}
+
+pub type Layout { pub readonly places: List<Place>, ids: Map<Text, ReachId> }
+
+pub fn Layout.new(take first: Reach) -> Layout {
+  ids = Map.of_pairs([(unicode.name_key(first.name), source)])
+  Layout { places: [Place { reach: first, parent: none, branches: [], minutes_to_head: 0 }], ids }
+}
+
+// Adds a branch at the end of `parent`.
+pub fn Layout.add(edit self, parent: ReachId, take reach: Reach) {
+  require parent < @places.size
+
+  id = @places.size
+  minutes_to_head = @minutes_to_end(parent)
+  @ids[unicode.name_key(reach.name)] = id
+  @places.push(Place { reach, parent, branches: [], minutes_to_head })
+  @places[parent].branches.push(id)
+}
+
+pub fn Layout.find(self, name: Str) -> ReachId? { @ids.get(unicode.name_key(name)) }
+pub fn Layout.name(self, id: ReachId) -> Str { @places[id].reach.name }
+pub fn Layout.is_garden(self, id: ReachId) -> Bool { @places[id].reach.kind == :garden }
+
+// How long water takes from the source to the end of a reach.
+pub fn Layout.minutes_to_end(self, id: ReachId) -> Int {
+  @places[id].minutes_to_head + @places[id].reach.travel
+}

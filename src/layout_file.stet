@@ -1,0 +1,67 @@
+// Reads a layout, which has a line for each reach:
+//
+//   garden Aicha, from east, travel 5 min, fill 200 L, seep 30 L/h, width 2
+import unicode
+import ./layout { Kind, Layout, Reach, Width }
+import ./lines { BadLine, Line }
+import ./units { Rate }
+
+pub fn parse(file: Str) -> Layout {
+  entries = lines.entries(file)
+  first = entries.first() else fail BadLine { number: 1, reason: "the layout is empty" }
+  var oasis = Layout.new(parse_source(first))
+  for line in entries[1..] { add_branch(edit oasis, line) }
+  oasis
+}
+
+fn parse_source(line: Line) -> Reach {
+  (reach, parent_name) = parse_reach(line)
+  if reach.kind != :source { fail line.bad("the layout must begin with its source") }
+  if parent_name is not none { fail line.bad("the source can't have a 'from'") }
+  reach
+}
+
+fn add_branch(edit oasis: Layout, line: Line) {
+  (reach, from) = parse_reach(line)
+  if reach.kind == :source { fail line.bad("there can be only one source") }
+  if oasis.find(reach.name) is not none { fail line.bad("the name '{reach.name}' is taken") }
+  parent_name = from else fail line.bad("'from' is missing")
+
+  // Since a parent has to come first, the channels can't form a loop.
+  parent = oasis.find(parent_name) else fail line.bad("no earlier line names '{parent_name}'")
+  if oasis.is_garden(parent) {
+    fail line.bad("'{parent_name}' is a garden, so it has no branches")
+  }
+
+  oasis.add(parent, reach)
+}
+
+// Returns the reach, and the name of the one that it comes from.
+fn parse_reach(line: Line) -> (Reach, Text?) {
+  clauses = line.text.split(',').list()
+  (kind_name, name) = lines.keyword(clauses[0])
+  kind = Kind.from_name(kind_name) else fail line.bad("expected source, channel or garden")
+  if unicode.trim(name).is_empty() { fail line.bad("the {kind.name} needs a name") }
+
+  var reach = Reach { name, kind, travel: 0 }, parent_name: Text? = none, given = Set<Text>()
+  for clause in clauses[1..] {
+    (key, value) = lines.keyword(clause)
+    if not given.add(key) { fail line.bad("'{key}' is given twice") }
+    match key {
+      "from" => parent_name = value
+      "travel" => reach.travel = line.amount(:duration, value)
+      "fill" => reach.fill = line.amount(:volume, value)
+      "seep" => reach.seep = Rate { liters_per_hour: line.amount(:flow, value) }
+      "width" => reach.width = parse_width(line, value)
+      else => fail line.bad("expected from, travel, fill, seep or width, but found '{key}'")
+    }
+  }
+
+  if not given.has("travel") { fail line.bad("'travel' is missing") }
+  (reach, parent_name)
+}
+
+fn parse_width(line: Line, text: Str) -> Width {
+  if text.to_int() is some(number) and Width.of(number) is some(width) { return width }
+  fail line.bad("a width is a whole number from 1 to 1,000,000")
+}

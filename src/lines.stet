@@ -1,0 +1,43 @@
+// What the layout and the log have in common: one entry to a line, and comments after #.
+import unicode
+import ./units { Amount, Measure }
+
+pub data Line { number: Int, text: Str }
+pub data BadLine { number: Int, reason: Text }
+
+// The lines that say something, without their comments.
+pub fn entries(file: Str) -> List<Line> {
+  var found = List<Line>()
+  for index, whole in file.trim_prefix("\u{feff}").lines() {
+    text = unicode.trim(whole.cut('#').0)
+    if not text.is_empty() { found.push(Line { number: index + 1, text }) }
+  }
+
+  found
+}
+
+// Splits off the first word, in lower case.
+pub fn keyword(text: Str) -> (Text, Str) {
+  trimmed = text.trim()
+  end = trimmed.find_in(blanks) else trimmed.size
+  (trimmed[..end].lower_ascii(), trimmed[end..].trim())
+}
+
+const blanks = ascii_set(" \t")
+
+pub fn Line.bad(self, reason: Str) -> BadLine { BadLine { number: @number, reason } }
+
+pub fn Line.amount(self, measure: Measure, text: Str) -> Amount {
+  measure.parse(text) catch problem {
+    fail @bad(match problem {
+      :malformed => "expected a {measure.name} such as {measure.example}, but found '{text}'"
+      :not_whole => "'{text}' isn't a whole number of {measure.smallest_unit}"
+      :too_large => "'{text}' is too large"
+    })
+  }
+}
+
+expect entries("\u{feff}# title\r\n\r\n  open east # at dawn\r\n")
+  == [Line { number: 3, text: "open east" }]
+
+expect keyword(" Open\t Lalla Aicha ") == ("open", "Lalla Aicha")
