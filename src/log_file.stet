@@ -1,0 +1,113 @@
+// Reads a log, in which a date is followed by that day's entries:
+//
+//   2027-03-01
+//   05:00 flow 20 L/s
+//   06:00 turn Aicha, until 09:00
+//   06:20 open Aicha
+import time
+import ./clock { Minute }
+import ./layout { Layout, ReachId }
+import ./lines { BadLine, Line }
+import ./logbook { Gate, GateChange, Logbook, Reading, Turn }
+import ./units { Rate }
+
+type Event = flow(Rate) | open(ReachId) | close(ReachId) | no_change | turn(Turn)
+data Entry { at: Minute, line: Int, event: Event }
+
+pub fn parse(file: Str, oasis: Layout) -> Logbook {
+  entries = parse_entries(file, oasis).sorted_by(entry => entry.at)
+  var turns = List<Turn>(), readings = List<Reading>()
+  var gates = List.filled(oasis.places.size, Gate {})
+  for entry in entries {
+    Entry { at, line, event } = entry
+    match event {
+      :flow(flow) => readings.push(Reading { at, flow, line })
+      :open(gate) => gates[gate].set(true, GateChange { at, line })
+      :close(gate) => gates[gate].set(false, GateChange { at, line })
+      :no_change => {}
+      :turn(turn) => add_turn(edit turns, turn)
+    }
+  }
+
+  first = readings.first() else fail BadLine { number: 1, reason: "the log has no flow reading" }
+  if turns.first() is some(turn) and turn.start < first.at {
+    fail BadLine { number: turn.line, reason: "this turn starts before the first flow reading" }
+  }
+
+  // Turns are agreed in advance, so they don't show how far the keeper's record goes.
+  last = entries.last_where(entry => entry.event is not :turn(_)) else panic("there's a reading")
+  Logbook { turns, readings, gates, end: last.at }
+}
+
+fn add_turn(edit turns: List<Turn>, turn: Turn) {
+  if turns.last() is some(earlier) and turn.start < earlier.end {
+    fail BadLine { number: turn.line, reason: "this turn overlaps the one on line {earlier.line}" }
+  }
+
+  turns.push(turn)
+}
+
+fn parse_entries(file: Str, oasis: Layout) -> List<Entry> {
+  var entries = List<Entry>(), today: time.Date? = none
+  for line in lines.entries(file) {
+    if time.Date.parse(line.text) is some(date) {
+      today = date
+    } else {
+      date = today else fail line.bad("expected a date such as 2027-03-01, on a line of its own")
+      entries.push(parse_entry(line, date, oasis))
+    }
+  }
+
+  entries
+}
+
+fn parse_entry(line: Line, date: time.Date, oasis: Layout) -> Entry {
+  (time_text, action) = lines.keyword(line.text)
+  at = clock.parse(date, time_text)
+    else fail line.bad("expected a time such as 06:30, or just a date such as 2027-03-01")
+  (verb, rest) = lines.keyword(action)
+  event: Event = match verb {
+    "flow" => :flow(Rate { liters_per_hour: line.amount(:flow, rest) })
+    "open" => :open(find_gate(line, rest, oasis))
+    "close" => :close(find_gate(line, rest, oasis))
+    "turn" => :turn(parse_turn(line, rest, date, at, oasis))
+    "no" if rest.equals_no_case_ascii("change") => :no_change
+    else => fail line.bad("expected flow, open, close, turn or 'no change' after the time")
+  }
+
+  Entry { at, line: line.number, event }
+}
+
+fn find_reach(line: Line, name: Str, oasis: Layout) -> ReachId {
+  oasis.find(name) else fail line.bad("the layout has no '{name}'")
+}
+
+fn find_gate(line: Line, name: Str, oasis: Layout) -> ReachId {
+  gate = find_reach(line, name, oasis)
+  if gate == layout.source {
+    fail line.bad("the source has no gate, so record its flow instead")
+  }
+
+  gate
+}
+
+fn parse_turn(line: Line, text: Str, date: time.Date, start: Minute, oasis: Layout) -> Turn {
+  (name, clause) = text.cut(',')
+  ("until", end_text) = lines.keyword(clause else "")
+    else fail line.bad("expected a turn such as '06:00 turn Aicha, until 09:00'")
+  garden = find_reach(line, name, oasis)
+  if not oasis.is_garden(garden) { fail line.bad("'{name}' isn't a garden") }
+  end = parse_end(end_text, date)
+    else fail line.bad("expected an end such as 09:00 or 2027-03-02 01:30")
+  if end <= start {
+    fail line.bad("a turn must end after it starts, so give the end a date if it's on a later day")
+  }
+
+  Turn { garden, start, end, line: line.number }
+}
+
+fn parse_end(text: Str, today: time.Date) -> Minute? {
+  (first, rest) = lines.keyword(text)
+  if rest.is_empty() { return clock.parse(today, first) }
+  clock.parse(try time.Date.parse(first), rest)
+}

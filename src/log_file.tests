@@ -1,0 +1,62 @@
+import ./layout_file
+
+// On this date, a Minute is the number of minutes since midnight.
+fn first_day(entries: Str) -> Logbook { parse("1970-01-01\n{entries}", small_oasis()) }
+
+fn small_oasis() -> Layout {
+  layout_file.parse("source s, travel 1 min\ngarden a, from s, travel 1 min")
+}
+
+test "entries take effect in order of time, whatever their order in the file" {
+  log = first_day("01:00 close a\n00:30 flow 2 L/h\n00:10 open A\n00:05 flow 1 L/h")
+  expect (log.start(), log.end) == (5, 60)
+  expect [9, 10, 59, 60].map(at => log.gates[1].is_open(at)) == [false, true, true, false]
+  expect [5, 29, 30].map(at => log.reading_at(at).flow.liters_per_hour) == [1, 1, 2]
+}
+
+test "of entries in the same minute, the last one holds" {
+  log = first_day("00:00 flow 1 L/h\n00:00 flow 2 L/h\n00:00 open a\n00:00 close a")
+  expect log.reading_at(0).line == 3
+  expect not log.gates[1].is_open(0)
+}
+
+test "opening an open gate changes nothing" {
+  log = first_day("00:00 flow 1 L/h\n00:01 close a\n00:02 open a\n00:03 open a")
+  expect log.gates[1].changes == [GateChange { at: 2, line: 4 }]
+}
+
+test "a turn may pass midnight, and doesn't extend the record" {
+  log = first_day("00:00 flow 1 L/h\n23:00 turn a, until 1970-01-02 01:00\n02:00 no change")
+  expect log.turns == [Turn { garden: 1, start: 1380, end: 1500, line: 3 }]
+  expect log.end == 120
+}
+
+test "a log needs a date and a reading" {
+  (file, reason) = each(
+    ("", "the log has no flow reading"),
+    ("06:00 flow 1 L/s", "expected a date such as 2027-03-01, on a line of its own"),
+  )
+  expect parse(file, small_oasis()) fails BadLine { number: 1, reason }
+}
+
+test "a bad entry is refused with its line" {
+  (line, reason) = each(
+    ("1970-02-30", "expected a time such as 06:30, or just a date such as 2027-03-01"),
+    ("06:00 dig a", "expected flow, open, close, turn or 'no change' after the time"),
+    ("06:00 open b", "the layout has no 'b'"),
+    ("06:00 close s", "the source has no gate, so record its flow instead"),
+    ("09:00 turn a", "expected a turn such as '06:00 turn Aicha, until 09:00'"),
+    ("09:00 turn s, until 10:00", "'s' isn't a garden"),
+    ("09:00 turn a, until noon", "expected an end such as 09:00 or 2027-03-02 01:30"),
+    (
+      "09:00 turn a, until 09:00",
+      "a turn must end after it starts, so give the end a date if it's on a later day",
+    ),
+    ("08:59 turn a, until 10:00", "this turn overlaps the one on line 3"),
+    ("04:59 turn a, until 06:00", "this turn starts before the first flow reading"),
+  )
+  expect first_day("05:00 flow 1 L/s\n06:00 turn a, until 09:00\n{line}") fails BadLine {
+    number: 4,
+    reason,
+  }
+}

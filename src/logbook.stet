@@ -1,0 +1,42 @@
+// What the water keeper wrote down: agreed turns, flow readings and gate changes.
+import ./clock { Minute }
+import ./layout { ReachId }
+import ./units { Rate }
+
+// A turn owns the water that's admitted at the source in `start..end`.
+pub data Turn { garden: ReachId, start: Minute, end: Minute, line: Int } where start < end
+
+pub data Reading { at: Minute, flow: Rate, line: Int }
+pub data GateChange { at: Minute, line: Int }
+
+// A gate starts closed, so its changes open and close it alternately.
+pub data Gate { changes: List<GateChange> = [] }
+
+// Each list is in order of time.
+pub data Logbook {
+  turns: List<Turn>,
+  readings: List<Reading>,
+  gates: List<Gate>,  // by reach
+  end: Minute,        // of the last observation, after which nothing is known
+} where readings.size > 0
+
+// How many changes have taken effect by that minute.
+pub fn Gate.changes_by(self, at: Minute) -> Size {
+  @changes.partition_point(change => change.at <= at)
+}
+
+pub fn is_open_after(changes: Size) -> Bool { changes % 2 == 1 }
+
+pub fn Gate.is_open(self, at: Minute) -> Bool { is_open_after(@changes_by(at)) }
+
+// An entry that leaves the gate as it was is dropped, so that it can't take the blame.
+pub fn Gate.set(edit self, open: Bool, change: GateChange) {
+  if is_open_after(@changes.size) != open { @changes.push(change) }
+}
+
+pub fn Logbook.start(self) -> Minute { @readings[0].at }
+
+// A reading holds until the next one.
+pub fn Logbook.reading_at(self, at: Minute) -> Reading {
+  @readings[@readings.partition_point(reading => reading.at <= at) - 1]
+}
