@@ -1,0 +1,47 @@
+import ./layout_file
+import ./log_file
+
+// Admits 100 L in each of the first three minutes, and returns the last one's portions.
+fn three_minutes(entries: Str) -> (List<Portion>, Balance) {
+  oasis = layout_file.parse("""
+    source spring, travel 10 min, fill 120 L, seep 10 L/min
+    garden near, from spring, travel 1 min, width 2
+    garden far, from spring, travel 30 min
+    """)
+  log = log_file.parse("1970-01-01\n00:00 flow 100 L/min\n{entries}", oasis)
+  var network = Network.new(oasis, 0)
+  for minute in 0..2 { _ = network.admit(oasis, log, minute, 100) }
+  portions = network.admit(oasis, log, 2, 100)
+  (portions.sorted_by(portion => portion.reach), network.balance(oasis, log.end))
+}
+
+const seepage = Portion { reach: 0, at: 2, liters: 10, fate: :seeped }
+
+test "open gates divide the water by their widths" {
+  (portions, balance) = three_minutes("00:00 open near\n00:00 open far\n00:14 no change")
+  expect portions == [
+    seepage,
+    Portion { reach: 1, at: 12, liters: 60, fate: :delivered },
+    Portion { reach: 2, at: 12, liters: 30, fate: :traveling },
+  ]
+  expect balance == Balance {
+    admitted: 300,
+    delivered: 100,
+    seeped: 140,
+    spilled: 0,
+    standing: 10,
+    traveling: 50,
+  }
+}
+
+test "a gate counts as it stands when the water gets there" {
+  (portions, _) =
+    three_minutes("00:00 open near\n00:12 close near\n00:12 open far\n01:00 no change")
+  expect portions == [seepage, Portion { reach: 2, at: 12, liters: 90, fate: :delivered }]
+}
+
+test "water spills where no gate is open" {
+  (portions, balance) = three_minutes("01:00 no change")
+  expect portions == [seepage, Portion { reach: 0, at: 2, liters: 90, fate: :spilled }]
+  expect (balance.seeped, balance.spilled) == (150, 150)
+}
