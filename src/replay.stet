@@ -1,0 +1,73 @@
+// Runs the whole log through the channels, and records what each garden got.
+import ./clock { Minute }
+import ./layout { Layout }
+import ./logbook { Logbook, Turn }
+import ./network { Balance, Network, Portion }
+import ./units { Liters }
+
+// An unbroken run of water into a garden, all of it admitted in one turn or all outside any.
+pub data Episode { turn: Turn?, start: Minute, end: Minute, liters: Liters }
+
+pub data Outcome {
+  episodes: List<List<Episode>>,  // by reach
+  balance: Balance,
+}
+
+type Replay { network: Network, episodes: List<List<Episode>> }
+
+pub fn run(oasis: Layout, log: Logbook) -> Outcome {
+  var replay = Replay {
+    network: Network.new(oasis, log.start()),
+    episodes: List.filled(oasis.places.size, List<Episode>()),
+  }
+
+  var now = log.start()
+  for turn in log.turns {
+    replay.run_gap(oasis, log, now, turn.start)
+    replay.run_turn(oasis, log, turn)
+    now = turn.end
+  }
+
+  replay.run_gap(oasis, log, now, log.end)
+  Outcome { balance: replay.network.balance(oasis, log.end), episodes: replay.episodes }
+}
+
+// Admits water that's nobody's turn.
+fn Replay.run_gap(edit self, oasis: Layout, log: Logbook, start: Minute, end: Minute) {
+  for minute in start..min(end, log.end) { _ = @run_minute(oasis, log, minute, none) }
+}
+
+fn Replay.run_turn(edit self, oasis: Layout, log: Logbook, turn: Turn) {
+  for minute in turn.start..min(turn.end, log.end) { _ = @run_minute(oasis, log, minute, turn) }
+}
+
+fn Replay.run_minute(
+  edit self,
+  oasis: Layout,
+  log: Logbook,
+  minute: Minute,
+  turn: Turn?,
+) -> List<Portion> {
+  portions = @network.admit(oasis, log, minute, log.reading_at(minute).flow.liters_in(minute))
+  for portion in portions {
+    if portion.fate != :delivered { continue }
+    start = portion.at + oasis.places[portion.reach].reach.travel
+    record(edit @episodes[portion.reach], Episode {
+      turn,
+      start,
+      end: start + 1,
+      liters: portion.liters,
+    })
+  }
+
+  portions
+}
+
+fn record(edit episodes: List<Episode>, next: Episode) {
+  if edit episodes.last() is some(last) and last.end == next.start and last.turn == next.turn {
+    last.end = next.end
+    last.liters += next.liters
+  } else {
+    episodes.push(next)
+  }
+}

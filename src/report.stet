@@ -1,0 +1,83 @@
+// Words the outcome of a replay for the growers.
+import printf
+import unicode
+import ./clock { Minute }
+import ./layout { Layout, ReachId }
+import ./logbook { Logbook, Turn }
+import ./network { Balance }
+import ./replay { Episode, Outcome }
+
+pub fn text(oasis: Layout, log: Logbook, outcome: Outcome) -> Text {
+  var sections: List<Text> = ["Replay of {clock.span_text(log.start(), log.end)}\n"]
+  for garden, episodes in outcome.episodes {
+    if not oasis.is_garden(garden) { continue }
+    turns = log.turns.filter(turn => turn.garden == garden)
+    sections.push(
+      heading(oasis, garden, episodes) + watering_table(oasis, log, garden, turns, episodes)
+    )
+  }
+
+  sections.push(balance_table(outcome.balance))
+  sections.join("\n")
+}
+
+fn heading(oasis: Layout, garden: ReachId, episodes: [Episode]) -> Text {
+  total = liters(episodes.sum(episode => episode.liters))
+  "{name(oasis, garden)}: {oasis.minutes_to_end(garden)} min from the source, {total} in all\n"
+}
+
+// Each turn is beside the first episode that it brought, or has a row to itself if it brought none.
+fn watering_table(
+  oasis: Layout,
+  log: Logbook,
+  garden: ReachId,
+  turns: [Turn],
+  episodes: [Episode],
+) -> Text {
+  var rows = List<(Minute, List<Text>)>(), shown = Set<Turn>()
+  for episode in episodes {
+    agreed = if episode.turn is some(turn) and turn.garden == garden and shown.add(turn) {
+      clock.span_text(turn.start, turn.end)
+    } else {
+      ""
+    }
+
+    watered = clock.span_text(episode.start, episode.end)
+    rows.push(
+      (episode.start, [agreed, watered, liters(episode.liters), whose(oasis, garden, episode)])
+    )
+  }
+
+  for turn in turns {
+    if shown.has(turn) { continue }
+    delay = oasis.minutes_to_end(garden)
+    watered = if turn.end + delay > log.end { "no water yet" } else { "no water" }
+    rows.push((turn.start + delay, [clock.span_text(turn.start, turn.end), watered]))
+  }
+
+  if rows.is_empty() { return "  No turns, and no water.\n" }
+  var cells: List<List<Text>> = [["Agreed turn", "Watered", "Amount", "Whose turn"]]
+  for row in rows.sorted_by(each_row => each_row.0) { cells.push(row.1) }
+  indented(unicode.format_table(cells, [:left, :left, :right]))
+}
+
+fn whose(oasis: Layout, garden: ReachId, episode: Episode) -> Text {
+  turn = episode.turn else return "nobody's"
+  if turn.garden == garden { "own" } else { "{name(oasis, turn.garden)}'s" }
+}
+
+fn balance_table(balance: Balance) -> Text {
+  rows: List<List<Text>> = [
+    ["Delivered to gardens", liters(balance.delivered)],
+    ["Lost by seepage", liters(balance.seeped)],
+    ["Lost by spilling", liters(balance.spilled)],
+    ["Still in the channels", liters(balance.standing + balance.traveling)],
+    ["Admitted at the source", liters(balance.admitted)],
+  ]
+
+  "All the water\n{indented(unicode.format_table(rows, [:left, :right]))}"
+}
+
+fn name(oasis: Layout, id: ReachId) -> Text { printf.replace_control_chars(oasis.name(id)) }
+fn liters(amount: Int) -> Text { "{amount.with_commas()} L" }
+fn indented(block: Str) -> Text { block.lines().map(line => "  {line}\n").join("") }
