@@ -7,7 +7,7 @@ import ./bed { Bed }
 import ./clock { Minute }
 import ./fork
 import ./layout { Layout, ReachId }
-import ./logbook { Logbook }
+import ./logbook { Gate }
 import ./units { Liters }
 
 pub type Fate =
@@ -39,36 +39,36 @@ data Totals {
   traveling: Liters = 0,
 }
 
-pub type Network { beds: List<Bed>, admitted: Liters = 0, totals: Totals = Totals {} }
+pub type Network { beds: List<Bed>, end: Minute, admitted: Liters = 0, totals: Totals = Totals {} }
 
-// Every channel starts dry.
-pub fn Network.new(oasis: Layout, start: Minute) -> Network {
-  Network { beds: List.filled(oasis.places.size, Bed { as_of: start }) }
+// Every channel starts dry, and time stops at `end`.
+pub fn Network.new(oasis: Layout, start: Minute, end: Minute) -> Network {
+  Network { beds: List.filled(oasis.places.size, Bed { as_of: start }), end }
 }
 
 // Admits one minute's water. Minutes have to come in order.
 pub fn Network.admit(
   edit self,
   oasis: Layout,
-  log: Logbook,
+  gates: [Gate],
   minute: Minute,
   liters: Liters,
 ) -> List<Portion> {
-  require minute < log.end
+  require minute < @end
 
-  portions = follow(edit @beds, oasis, log, minute, liters)
+  portions = follow(edit @beds, oasis, gates, @end, minute, liters)
   @admitted += liters
   @totals.add(portions)
   portions
 }
 
-// Where all the water is at `end`, the end of the log.
-pub fn Network.balance(self, oasis: Layout, end: Minute) -> Balance {
+// Where all the water is when time stops.
+pub fn Network.balance(self, oasis: Layout) -> Balance {
   Totals { delivered, seeped, spilled, traveling } = @totals
   var standing = 0, drained = 0
   for id, last_seen in @beds {
     var current = last_seen
-    current.drain_until(oasis.places[id].reach, end)
+    current.drain_until(oasis.places[id].reach, @end)
     standing += current.standing
     drained += current.drained
   }
@@ -91,7 +91,8 @@ fn Totals.add(edit self, portions: [Portion]) {
 fn follow(
   edit beds: List<Bed>,
   oasis: Layout,
-  log: Logbook,
+  gates: [Gate],
+  end: Minute,
   minute: Minute,
   liters: Liters,
 ) -> List<Portion> {
@@ -104,7 +105,7 @@ fn follow(
     if passage.passed == 0 { continue }
 
     running = Parcel { ..parcel, liters: passage.passed }
-    match outlet(oasis, log, running) {
+    match outlet(oasis, gates, end, running) {
       :ends(fate) => settle(edit portions, running, fate)
       :divides(branches) => pending.extend(branches)
     }
@@ -121,13 +122,13 @@ fn settle(edit portions: List<Portion>, parcel: Parcel, fate: Fate) {
 type Outlet = ends(Fate) | divides(List<Parcel>)
 
 // What happens to a parcel that runs the length of its reach.
-fn outlet(oasis: Layout, log: Logbook, parcel: Parcel) -> Outlet {
+fn outlet(oasis: Layout, gates: [Gate], end: Minute, parcel: Parcel) -> Outlet {
   place = oasis.places[parcel.reach]
   arrival = parcel.at + place.reach.travel
-  if arrival >= log.end { return :ends(:traveling) }
+  if arrival >= end { return :ends(:traveling) }
   if place.reach.kind == :garden { return :ends(:delivered) }
 
-  open = place.branches.filter(branch => log.gates[branch].is_open(arrival))
+  open = place.branches.filter(branch => gates[branch].is_open(arrival))
   if open.is_empty() { return :ends(:spilled) }
   shares = fork.divide(parcel.liters, open.map(branch => oasis.places[branch].reach.width))
   :divides(List.filled_by(open.size, i => Parcel {

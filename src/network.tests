@@ -9,10 +9,10 @@ fn three_minutes(entries: Str) -> (List<Portion>, Balance) {
     garden far, from spring, travel 30 min
     """)
   log = log_file.parse("1970-01-01\n00:00 flow 100 L/min\n{entries}", oasis)
-  var network = Network.new(oasis, 0)
-  for minute in 0..2 { _ = network.admit(oasis, log, minute, 100) }
-  portions = network.admit(oasis, log, 2, 100)
-  (portions.sorted_by(portion => portion.reach), network.balance(oasis, log.end))
+  var network = Network.new(oasis, 0, log.end)
+  for minute in 0..2 { _ = network.admit(oasis, log.gates, minute, 100) }
+  portions = network.admit(oasis, log.gates, 2, 100)
+  (portions.sorted_by(portion => portion.reach), network.balance(oasis))
 }
 
 const seepage = Portion { reach: 0, at: 2, liters: 10, fate: :seeped }

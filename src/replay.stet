@@ -17,7 +17,7 @@ type Replay { network: Network, episodes: List<List<Episode>> }
 
 pub fn run(oasis: Layout, log: Logbook) -> Outcome {
   var replay = Replay {
-    network: Network.new(oasis, log.start()),
+    network: Network.new(oasis, log.start(), log.end),
     episodes: List.filled(oasis.places.size, List<Episode>()),
   }
 
@@ -29,7 +29,7 @@ pub fn run(oasis: Layout, log: Logbook) -> Outcome {
   }
 
   replay.run_gap(oasis, log, now, log.end)
-  Outcome { balance: replay.network.balance(oasis, log.end), episodes: replay.episodes }
+  Outcome { balance: replay.network.balance(oasis), episodes: replay.episodes }
 }
 
 // Admits water that's nobody's turn.
@@ -48,7 +48,7 @@ fn Replay.run_minute(
   minute: Minute,
   turn: Turn?,
 ) -> List<Portion> {
-  portions = @network.admit(oasis, log, minute, log.reading_at(minute).flow.liters_in(minute))
+  portions = @network.admit(oasis, log.gates, minute, log.reading_at(minute).flow.liters_in(minute))
   for portion in portions {
     if portion.fate != :delivered { continue }
     start = portion.at + oasis.places[portion.reach].reach.travel
