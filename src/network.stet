@@ -5,7 +5,7 @@
 // next, and visit only the reaches that it wets.
 import ./bed { Bed }
 import ./clock { Minute }
-import ./fork
+import ./shares { divide }
 import ./layout { Layout, ReachId }
 import ./logbook { Gate }
 import ./units { Liters }
@@ -130,10 +130,6 @@ fn outlet(oasis: Layout, gates: [Gate], end: Minute, parcel: Parcel) -> Outlet {
 
   open = place.branches.filter(branch => gates[branch].is_open(arrival))
   if open.is_empty() { return :ends(:spilled) }
-  shares = fork.divide(parcel.liters, open.map(branch => oasis.places[branch].reach.width))
-  :divides(List.filled_by(open.size, i => Parcel {
-    reach: open[i],
-    at: arrival,
-    liters: shares[i],
-  }))
+  parts = divide(parcel.liters, open.map(branch => oasis.places[branch].reach.width))
+  :divides(List.filled_by(open.size, i => Parcel { reach: open[i], at: arrival, liters: parts[i] }))
 }
