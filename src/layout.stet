@@ -28,11 +28,16 @@ pub data Place {
   minutes_to_head: Int,  // from the source
 }
 
-pub type Layout { pub readonly places: List<Place>, ids: Map<Text, ReachId> }
+pub type Layout {
+  pub readonly usual_flow: Rate,
+  pub readonly places: List<Place>,
+  ids: Map<Text, ReachId>,
+}
 
-pub fn Layout.new(take first: Reach) -> Layout {
+pub fn Layout.new(take first: Reach, usual_flow: Rate) -> Layout {
   ids = Map.of_pairs([(unicode.name_key(first.name), source)])
-  Layout { places: [Place { reach: first, parent: none, branches: [], minutes_to_head: 0 }], ids }
+  root = Place { reach: first, parent: none, branches: [], minutes_to_head: 0 }
+  Layout { usual_flow, places: [root], ids }
 }
 
 // Adds a branch at the end of `parent`.

@@ -6,24 +6,28 @@ import ./layout { Kind, Layout, Reach, Width }
 import ./lines { BadLine, Line }
 import ./units { Rate }
 
+data Entry { reach: Reach, from: Text? = none, usual_flow: Rate? = none }
+
 pub fn parse(file: Str) -> Layout {
   entries = lines.entries(file)
   first = entries.first() else fail BadLine { number: 1, reason: "the layout is empty" }
-  var oasis = Layout.new(parse_source(first))
+  var oasis = parse_source(first)
   for line in entries[1..] { add_branch(edit oasis, line) }
   oasis
 }
 
-fn parse_source(line: Line) -> Reach {
-  (reach, parent_name) = parse_reach(line)
+fn parse_source(line: Line) -> Layout {
+  Entry { reach, from, usual_flow } = parse_entry(line)
   if reach.kind != :source { fail line.bad("the layout must begin with its source") }
-  if parent_name is not none { fail line.bad("the source can't have a 'from'") }
-  reach
+  if from is not none { fail line.bad("the source can't have a 'from'") }
+  flow = usual_flow else fail line.bad("the source needs its usual flow, such as 'usual 20 L/s'")
+  Layout.new(reach, flow)
 }
 
 fn add_branch(edit oasis: Layout, line: Line) {
-  (reach, from) = parse_reach(line)
+  Entry { reach, from, usual_flow } = parse_entry(line)
   if reach.kind == :source { fail line.bad("there can be only one source") }
+  if usual_flow is not none { fail line.bad("only the source has a usual flow") }
   if oasis.find(reach.name) is not none { fail line.bad("the name '{reach.name}' is taken") }
   parent_name = from else fail line.bad("'from' is missing")
 
@@ -36,29 +40,29 @@ fn add_branch(edit oasis: Layout, line: Line) {
   oasis.add(parent, reach)
 }
 
-// Returns the reach, and the name of the one that it comes from.
-fn parse_reach(line: Line) -> (Reach, Text?) {
+fn parse_entry(line: Line) -> Entry {
   clauses = line.text.split(',').list()
   (kind_name, name) = lines.keyword(clauses[0])
   kind = Kind.from_name(kind_name) else fail line.bad("expected source, channel or garden")
   if unicode.trim(name).is_empty() { fail line.bad("the {kind.name} needs a name") }
 
-  var reach = Reach { name, kind, travel: 0 }, parent_name: Text? = none, given = Set<Text>()
+  var entry = Entry { reach: Reach { name, kind, travel: 0 } }, given = Set<Text>()
   for clause in clauses[1..] {
     (key, value) = lines.keyword(clause)
     if not given.add(key) { fail line.bad("'{key}' is given twice") }
     match key {
-      "from" => parent_name = value
-      "travel" => reach.travel = line.amount(:duration, value)
-      "fill" => reach.fill = line.amount(:volume, value)
-      "seep" => reach.seep = Rate { liters_per_hour: line.amount(:flow, value) }
-      "width" => reach.width = parse_width(line, value)
-      else => fail line.bad("expected from, travel, fill, seep or width, but found '{key}'")
+      "from" => entry.from = value
+      "usual" => entry.usual_flow = line.rate(value)
+      "travel" => entry.reach.travel = line.amount(:duration, value)
+      "fill" => entry.reach.fill = line.amount(:volume, value)
+      "seep" => entry.reach.seep = line.rate(value)
+      "width" => entry.reach.width = parse_width(line, value)
+      else => fail line.bad("expected from, usual, travel, fill, seep or width, but found '{key}'")
     }
   }
 
   if not given.has("travel") { fail line.bad("'travel' is missing") }
-  (reach, parent_name)
+  entry
 }
 
 fn parse_width(line: Line, text: Str) -> Width {

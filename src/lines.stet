@@ -1,6 +1,6 @@
 // What the layout and the log have in common: one entry to a line, and comments after #.
 import unicode
-import ./units { Amount, Measure }
+import ./units { Amount, Measure, Rate }
 
 pub data Line { number: Int, text: Str }
 pub data BadLine { number: Int, reason: Text }
@@ -36,6 +36,8 @@ pub fn Line.amount(self, measure: Measure, text: Str) -> Amount {
     })
   }
 }
+
+pub fn Line.rate(self, text: Str) -> Rate { Rate { liters_per_hour: @amount(:flow, text) } }
 
 expect entries("\u{feff}# title\r\n\r\n  open east # at dawn\r\n")
   == [Line { number: 3, text: "open east" }]

@@ -67,7 +67,7 @@ fn parse_entry(line: Line, date: time.Date, oasis: Layout) -> Entry {
     else fail line.bad("expected a time such as 06:30, or just a date such as 2027-03-01")
   (verb, rest) = lines.keyword(action)
   event: Event = match verb {
-    "flow" => :flow(Rate { liters_per_hour: line.amount(:flow, rest) })
+    "flow" => :flow(line.rate(rest))
     "open" => :open(find_gate(line, rest, oasis))
     "close" => :close(find_gate(line, rest, oasis))
     "turn" => :turn(parse_turn(line, rest, date, at, oasis))

@@ -4,7 +4,7 @@ import ./layout_file
 fn first_day(entries: Str) -> Logbook { parse("1970-01-01\n{entries}", small_oasis()) }
 
 fn small_oasis() -> Layout {
-  layout_file.parse("source s, travel 1 min\ngarden a, from s, travel 1 min")
+  layout_file.parse("source s, usual 100 L/min, travel 1 min\ngarden a, from s, travel 1 min")
 }
 
 test "entries take effect in order of time, whatever their order in the file" {

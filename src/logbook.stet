@@ -1,7 +1,7 @@
 // What the water keeper wrote down: agreed turns, flow readings and gate changes.
 import ./clock { Minute }
 import ./layout { ReachId }
-import ./units { Rate }
+import ./units { Liters, Rate }
 
 // A turn owns the water that's admitted at the source in `start..end`.
 pub data Turn { garden: ReachId, start: Minute, end: Minute, line: Int } where start < end
@@ -39,4 +39,8 @@ pub fn Logbook.start(self) -> Minute { @readings[0].at }
 // A reading holds until the next one.
 pub fn Logbook.reading_at(self, at: Minute) -> Reading {
   @readings[@readings.partition_point(reading => reading.at <= at) - 1]
+}
+
+pub fn Logbook.admitted_in(self, minute: Minute) -> Liters {
+  @reading_at(minute).flow.liters_in(minute)
 }

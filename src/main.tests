@@ -2,7 +2,7 @@
 import server/scenarios { CommandResult, run_command, write_file }
 
 const two_gardens = """
-  source spring, travel 10 min, fill 150 L
+  source spring, usual 100 L/min, travel 10 min, fill 150 L
   garden Aicha, from spring, travel 5 min
   garden Brahim, from spring, travel 20 min
   garden Fallow, from spring, travel 1 min

@@ -4,7 +4,7 @@ import ./log_file
 // Admits 100 L in each of the first three minutes, and returns the last one's portions.
 fn three_minutes(entries: Str) -> (List<Portion>, Balance) {
   oasis = layout_file.parse("""
-    source spring, travel 10 min, fill 120 L, seep 10 L/min
+    source spring, usual 100 L/min, travel 10 min, fill 120 L, seep 10 L/min
     garden near, from spring, travel 1 min, width 2
     garden far, from spring, travel 30 min
     """)

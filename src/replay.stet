@@ -1,8 +1,10 @@
 // Runs the whole log through the channels, and records what each garden got.
+import ./account { Account, Runs }
 import ./clock { Minute }
 import ./layout { Layout }
 import ./logbook { Logbook, Turn }
 import ./network { Balance, Network, Portion }
+import ./route { Route }
 import ./units { Liters }
 
 // An unbroken run of water into a garden, all of it admitted in one turn or all outside any.
@@ -10,6 +12,7 @@ pub data Episode { turn: Turn?, start: Minute, end: Minute, liters: Liters }
 
 pub data Outcome {
   episodes: List<List<Episode>>,  // by reach
+  accounts: List<Account>,        // by turn
   balance: Balance,
 }
 
@@ -21,15 +24,15 @@ pub fn run(oasis: Layout, log: Logbook) -> Outcome {
     episodes: List.filled(oasis.places.size, List<Episode>()),
   }
 
-  var now = log.start()
+  var accounts = List<Account>(), now = log.start()
   for turn in log.turns {
     replay.run_gap(oasis, log, now, turn.start)
-    replay.run_turn(oasis, log, turn)
+    accounts.push(replay.run_turn(oasis, log, turn))
     now = turn.end
   }
 
   replay.run_gap(oasis, log, now, log.end)
-  Outcome { balance: replay.network.balance(oasis), episodes: replay.episodes }
+  Outcome { balance: replay.network.balance(oasis), episodes: replay.episodes, accounts }
 }
 
 // Admits water that's nobody's turn.
@@ -37,8 +40,24 @@ fn Replay.run_gap(edit self, oasis: Layout, log: Logbook, start: Minute, end: Mi
   for minute in start..min(end, log.end) { _ = @run_minute(oasis, log, minute, none) }
 }
 
-fn Replay.run_turn(edit self, oasis: Layout, log: Logbook, turn: Turn) {
-  for minute in turn.start..min(turn.end, log.end) { _ = @run_minute(oasis, log, minute, turn) }
+fn Replay.run_turn(edit self, oasis: Layout, log: Logbook, turn: Turn) -> Account {
+  way = Route.new(oasis, turn.garden)
+  clear_gates = way.clear_gates(turn.start)
+
+  // The clear run finds the beds just as wet as the turn really did.
+  var clear_network = copy @network, tally = Account.new(turn)
+  for minute in turn.start..min(turn.end, log.end) {
+    due = oasis.usual_flow.liters_in(minute)
+    admitted = log.admitted_in(minute)
+    actual = @run_minute(oasis, log, minute, turn)
+    clear = clear_network.admit(oasis, clear_gates, minute, admitted)
+    tally.add_minute(
+      Runs { due, admitted, actual, clear },
+      portion => way.diverter(oasis, log.gates, minute, portion),
+    )
+  }
+
+  tally
 }
 
 fn Replay.run_minute(
@@ -48,16 +67,12 @@ fn Replay.run_minute(
   minute: Minute,
   turn: Turn?,
 ) -> List<Portion> {
-  portions = @network.admit(oasis, log.gates, minute, log.reading_at(minute).flow.liters_in(minute))
+  portions = @network.admit(oasis, log.gates, minute, log.admitted_in(minute))
   for portion in portions {
     if portion.fate != :delivered { continue }
     start = portion.at + oasis.places[portion.reach].reach.travel
-    record(edit @episodes[portion.reach], Episode {
-      turn,
-      start,
-      end: start + 1,
-      liters: portion.liters,
-    })
+    episode = Episode { turn, start, end: start + 1, liters: portion.liters }
+    record(edit @episodes[portion.reach], episode)
   }
 
   portions

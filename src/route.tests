@@ -5,7 +5,7 @@ import ./network { Fate }
 // What turned Aicha's first minute of water away, if it met this fate in the named reach.
 fn cause(entries: Str, reach_name: Str, fate: Fate) -> Text {
   oasis = layout_file.parse("""
-    source spring, travel 10 min
+    source spring, usual 100 L/min, travel 10 min
     channel east, from spring, travel 10 min
     channel west, from spring, travel 10 min
     garden Aicha, from east, travel 1 min

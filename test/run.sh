@@ -2,7 +2,7 @@
 # Runs the built program, $PROGRAM, on a small oasis.
 set -eu
 
-printf 'source spring, travel 10 min\ngarden Aicha, from spring, travel 5 min\n' > layout
+printf 'source spring, usual 100 L/min, travel 10 min\ngarden Aicha, from spring, travel 5 min\n' > layout
 printf '2027-03-01\n06:00 flow 1 L/s\n06:00 open Aicha\n07:00 no change\n' > log
 "$PROGRAM" layout log > out
 grep -qF '2027-03-01 06:15 to 07:00  2,700 L' out

@@ -1,0 +1,68 @@
+import ./layout_file
+import ./log_file
+
+// Aicha's turn is from 01:00 to 02:00, so its water is at the gates from 01:10 to 02:10.
+fn aicha_turn(flow: Int, entries: Str, ditch: Str = "") -> Account {
+  oasis = layout_file.parse("""
+    source spring, usual 100 L/min, travel 10 min
+    garden Aicha, from spring, travel 5 min{ditch}
+    garden Brahim, from spring, travel 5 min
+    """)
+  log = log_file.parse(
+    "1970-01-01\n01:00 flow {flow} L/min\n01:00 turn Aicha, until 02:00\n{entries}",
+    oasis,
+  )
+  run(oasis, log).accounts[0]
+}
+
+fn Account.charged(self) -> List<(Text, Int)> {
+  @blame.charges.map((spell, liters) => {
+    gate = if spell.gate == 1 { "Aicha" } else { "Brahim" }
+    (if spell.is_open() { "{gate} open" } else { "{gate} closed" }, Int(liters))
+  })
+}
+
+const honest = "01:10 open Aicha\n02:10 close Aicha\n02:10 open Brahim\n03:00 no change"
+
+test "gates that are changed just as the water arrives deliver the whole turn" {
+  turn = aicha_turn(100, honest)
+  expect (turn.received, turn.shortfall()) == (6000, 0)
+  expect turn.charged().is_empty()
+}
+
+test "low flow alone blames no gate" (flow: u8) {
+  turn = aicha_turn(flow, honest, ", fill 300 L, seep 20 L/min")
+  expect turn.source_shortfall() == (100 - Int(flow)) * 60
+  expect turn.charged().is_empty()
+}
+
+test "in a drought, a neighbor answers only for what they took" {
+  turn = aicha_turn(40, "{honest}\n01:20 open Brahim\n01:30 close Brahim")
+  expect (turn.shortfall(), turn.source_shortfall()) == (3800, 3600)
+  expect turn.charged() == [("Brahim open", 200)]
+}
+
+test "a neighbor isn't blamed for a trickle that would never have arrived" {
+  turn = aicha_turn(16, "{honest}\n01:00 open Brahim", ", seep 20 L/min")
+  expect (turn.received, turn.source_shortfall(), turn.seeped) == (0, 5040, 960)
+  expect turn.elsewhere.get(2) == 480
+  expect turn.charged().is_empty()
+}
+
+test "a handover on the hour gives away the tail of the turn" {
+  turn = aicha_turn(100, "01:00 open Aicha\n02:00 close Aicha\n02:00 open Brahim\n03:00 no change")
+  expect turn.charged() == [("Aicha closed", 1000)]
+  expect turn.elsewhere.get(2) == 1000
+}
+
+test "a gate that lets a ditch dry out answers for filling it again" {
+  turn =
+    aicha_turn(100, "{honest}\n01:20 close Aicha\n01:40 open Aicha", ", fill 300 L, seep 20 L/min")
+  expect (turn.filled, turn.seeped) == (300, 1200)
+  expect turn.charged() == [("Aicha closed", 20 * 80 + 300)]
+}
+
+test "water that's still on its way isn't short" {
+  turn = aicha_turn(100, "01:00 open Aicha\n01:30 no change")
+  expect (turn.due, turn.received, turn.traveling, turn.shortfall()) == (3000, 1500, 1500, 0)
+}
