@@ -44,3 +44,14 @@ pub fn Logbook.reading_at(self, at: Minute) -> Reading {
 pub fn Logbook.admitted_in(self, minute: Minute) -> Liters {
   @reading_at(minute).flow.liters_in(minute)
 }
+
+// The lowest of the readings that held during a turn.
+pub fn Logbook.lowest_reading(self, turn: Turn) -> Reading {
+  var lowest = @reading_at(turn.start)
+  for minute in turn.start..min(turn.end, @end) {
+    reading = @reading_at(minute)
+    if reading.flow.liters_per_hour < lowest.flow.liters_per_hour { lowest = reading }
+  }
+
+  lowest
+}

@@ -40,10 +40,17 @@ test "each garden's episodes are printed beside its turns" with scenarios {
           2027-03-01 22:00 to 23:00  2027-03-01 22:15 to 23:15  5,500 L  own
           2027-03-02 06:00 to 07:00  no water yet
 
+          Turn of 2027-03-01 22:00: 5,500 L arrived of 6,000 L due, 500 L short
+            500 L  gate Brahim opened at 22:30 (line 6) and closed at 22:40 (line 7)
+            Its water also reached Brahim (500 L).
+
         Brahim: 30 min from the source, 5,500 L in all
           Agreed turn                           Watered                                Amount  Whose turn
                                                 2027-03-01 22:50 to 23:00               500 L  Aicha's
           2027-03-01 23:00 to 2027-03-02 00:30  2027-03-01 23:30 to 2027-03-02 00:20  5,000 L  own
+
+          Turn of 2027-03-01 23:00: 5,000 L arrived of 8,000 L due so far, 2,200 L on its way, 800 L short
+            800 L  low flow at the source, lowest as read at 2027-03-02 00:00 (line 11)
 
         Fallow: 11 min from the source, 0 L in all
           No turns, and no water.

@@ -1,20 +1,25 @@
 // Words the outcome of a replay for the growers.
-import printf
 import unicode
 import ./clock { Minute }
+import ./explain
 import ./layout { Layout, ReachId }
 import ./logbook { Logbook, Turn }
 import ./network { Balance }
 import ./replay { Episode, Outcome }
+import ./wording { indented, liters, name }
 
 pub fn text(oasis: Layout, log: Logbook, outcome: Outcome) -> Text {
   var sections: List<Text> = ["Replay of {clock.span_text(log.start(), log.end)}\n"]
   for garden, episodes in outcome.episodes {
     if not oasis.is_garden(garden) { continue }
-    turns = log.turns.filter(turn => turn.garden == garden)
+    accounts = outcome.accounts.filter(tally => tally.turn.garden == garden)
+    turns = accounts.map(tally => tally.turn)
     sections.push(
       heading(oasis, garden, episodes) + watering_table(oasis, log, garden, turns, episodes)
     )
+    for tally in accounts {
+      if tally.turn.start < log.end { sections.push(indented(explain.text(oasis, log, tally))) }
+    }
   }
 
   sections.push(balance_table(outcome.balance))
@@ -77,7 +82,3 @@ fn balance_table(balance: Balance) -> Text {
 
   "All the water\n{indented(unicode.format_table(rows, [:left, :right]))}"
 }
-
-fn name(oasis: Layout, id: ReachId) -> Text { printf.replace_control_chars(oasis.name(id)) }
-fn liters(amount: Int) -> Text { "{amount.with_commas()} L" }
-fn indented(block: Str) -> Text { block.lines().map(line => "  {line}\n").join("") }

@@ -1,0 +1,102 @@
+// Words a turn's account: how much arrived, and the reasons for any shortfall.
+import unicode
+import ./account { Account }
+import ./clock { Minute }
+import ./layout { Layout }
+import ./logbook { GateChange, Logbook, Turn }
+import ./route { Spell }
+import ./wording { indented, liters, name }
+
+pub fn text(oasis: Layout, log: Logbook, tally: Account) -> Text {
+  var rows = List<List<Text>>()
+  if tally.shortfall() > 0 {
+    rows = reasons(oasis, log, tally).map(((amount, reason)) => [liters(amount), reason])
+  }
+
+  details = unicode.format_table(rows, [:right]) + other_gardens(oasis, tally)
+  "{summary(log, tally)}\n{indented(details)}"
+}
+
+fn summary(log: Logbook, tally: Account) -> Text {
+  var line = "Turn of {clock.text(tally.turn.start)}: {liters(tally.received)} arrived"
+  line += " of {liters(tally.due)} due"
+  if tally.turn.end > log.end { line += " so far" }
+  if tally.traveling > 0 { line += ", {liters(tally.traveling)} on its way" }
+  line
+    + if tally.shortfall() > 0 { ", {liters(tally.shortfall())} short" } else { ", no shortfall" }
+}
+
+// These add up to the shortfall, the largest first.
+fn reasons(oasis: Layout, log: Logbook, tally: Account) -> List<(Int, Text)> {
+  var found: List<(Int, Text)> = [
+    (tally.source_shortfall(), source_reason(log, tally)),
+    (tally.filled, "filling dry channels"),
+    (tally.seeped, "seepage on the way"),
+  ]
+
+  for spell, amount in tally.blame.charges {
+    found.push(
+      (amount, "gate {name(oasis, spell.gate)} {gate_story(oasis, log, tally.turn, spell)}")
+    )
+  }
+
+  found.filter(reason => reason.0 != 0).sorted_by(reason => -reason.0)
+}
+
+fn source_reason(log: Logbook, tally: Account) -> Text {
+  if tally.source_shortfall() < 0 { return "made up by high flow at the source" }
+  lowest = log.lowest_reading(tally.turn)
+  "low flow at the source, lowest as read at {cite(tally.turn, lowest.at, lowest.line)}"
+}
+
+// Names the change that put a gate wrong, or the one that came too late to put it right.
+fn gate_story(oasis: Layout, log: Logbook, turn: Turn, spell: Spell) -> Text {
+  delay = oasis.places[spell.gate].minutes_to_head
+  changes = log.gates[spell.gate].changes
+  began: GateChange? = changes.get(spell.changes - 1)
+
+  // A change that came after the turn's water had gone by is no part of the story.
+  var ended: GateChange? = none
+  if changes.get(spell.changes) is some(next) and next.at < turn.end + delay { ended = next }
+  if spell.is_open() {
+    open_story(turn, began else panic("gates start closed"), ended)
+  } else {
+    closed_story(turn, delay, began, ended)
+  }
+}
+
+fn open_story(turn: Turn, opening: GateChange, closing: GateChange?) -> Text {
+  ending = if closing is some(change) {
+    "closed at {cite_change(turn, change)}"
+  } else {
+    "left open"
+  }
+
+  "opened at {cite_change(turn, opening)} and {ending}"
+}
+
+fn closed_story(turn: Turn, delay: Int, closing: GateChange?, opening: GateChange?) -> Text {
+  (water_came, water_gone) = (turn.start + delay, turn.end + delay)
+  match (closing, opening) {
+    (some(closed), some(opened)) if closed.at >= water_came =>
+      "closed at {cite_change(turn, closed)} and reopened at {cite_change(turn, opened)}"
+    (some(closed), none) if closed.at >= water_came =>
+      "closed at {cite_change(turn, closed)}, {water_gone - closed.at} min early"
+    (_, some(opened)) => "opened at {cite_change(turn, opened)}, {opened.at - water_came} min late"
+    (some(closed), none) => "closed at {cite_change(turn, closed)} and left closed"
+    (none, none) => "wasn't opened"
+  }
+}
+
+fn cite_change(turn: Turn, change: GateChange) -> Text { cite(turn, change.at, change.line) }
+
+fn cite(turn: Turn, at: Minute, line: Int) -> Text {
+  "{clock.text_near(at, turn.start)} (line {line})"
+}
+
+fn other_gardens(oasis: Layout, tally: Account) -> Text {
+  // Naming a neighbor when no gate cost the garden anything would read as blame.
+  if tally.elsewhere.is_empty() or tally.blame.charges.is_empty() { return "" }
+  gardens = tally.elsewhere.map((garden, amount) => "{name(oasis, garden)} ({liters(amount)})")
+  "Its water also reached {gardens.join(", ")}.\n"
+}

@@ -1,0 +1,68 @@
+import ./layout_file
+import ./log_file
+import ./replay
+
+// Aicha's water is at the gates from 01:10 to 02:10. The entries begin on line 5.
+fn explained(entries: Str, ditch: Str = "") -> List<Text> {
+  oasis = layout_file.parse("""
+    source spring, usual 100 L/min, travel 10 min
+    garden Aicha, from spring, travel 5 min{ditch}
+    garden Brahim, from spring, travel 5 min
+    """)
+  top = "2027-03-01\n01:00 flow 100 L/min\n01:00 turn Aicha, until 02:00\n03:00 no change"
+  log = log_file.parse("{top}\n{entries}", oasis)
+  whole = text(oasis, log, replay.run(oasis, log).accounts[0])
+  whole.lines().map(line => "{line.trim()}")
+}
+
+test "each way that a gate can be wrong is told with its change" {
+  (entries, reason) = each(
+    ("", "6,000 L  gate Aicha wasn't opened"),
+    ("02:10 open Aicha", "6,000 L  gate Aicha wasn't opened"),
+    ("01:25 open Aicha", "1,500 L  gate Aicha opened at 01:25 (line 5), 15 min late"),
+    (
+      "01:00 open Aicha\n02:00 close Aicha",
+      "1,000 L  gate Aicha closed at 02:00 (line 6), 10 min early",
+    ),
+    (
+      "00:00 open Aicha\n00:30 close Aicha",
+      "6,000 L  gate Aicha closed at 00:30 (line 6) and left closed",
+    ),
+    (
+      "01:00 open Aicha\n01:30 close Aicha\n01:35 open Aicha",
+      "500 L  gate Aicha closed at 01:30 (line 6) and reopened at 01:35 (line 7)",
+    ),
+    (
+      "01:00 open Aicha\n00:30 open Brahim",
+      "3,000 L  gate Brahim opened at 00:30 (line 6) and left open",
+    ),
+    (
+      "01:00 open Aicha\n01:30 open Brahim\n01:40 close Brahim",
+      "500 L  gate Brahim opened at 01:30 (line 6) and closed at 01:40 (line 7)",
+    ),
+  )
+  expect explained(entries)[1] == reason
+}
+
+test "a full turn needs no reasons" {
+  expect explained("01:00 open Aicha")
+    == ["Turn of 2027-03-01 01:00: 6,000 L arrived of 6,000 L due, no shortfall"]
+}
+
+test "high flow is set against the other reasons" {
+  expect explained("01:00 open Aicha\n01:00 flow 105 L/min", ", fill 50 L, seep 10 L/min") == [
+    "Turn of 2027-03-01 01:00: 5,650 L arrived of 6,000 L due, 350 L short",
+    "600 L  seepage on the way",
+    "50 L  filling dry channels",
+    "-300 L  made up by high flow at the source",
+  ]
+}
+
+test "a neighbor isn't named when low flow would have left the garden dry anyway" {
+  expect explained("01:00 open Aicha\n01:00 open Brahim\n01:00 flow 10 L/min", ", seep 10 L/min")
+    == [
+      "Turn of 2027-03-01 01:00: 0 L arrived of 6,000 L due, 6,000 L short",
+      "5,400 L  low flow at the source, lowest as read at 01:00 (line 7)",
+      "600 L  seepage on the way",
+    ]
+}
