@@ -86,3 +86,16 @@ test "a missing file or operand exits with 2" with scenarios {
     expect run_command("layout").exit_code == 2
   })
 }
+
+test "a damaged file is read or refused, without a crash" (
+  in_layout: Bool,
+  position: u16,
+  new_byte: u8?,
+) {
+  var damaged = copy (if in_layout { two_gardens } else { one_night }).bytes
+  at = Int(position) % damaged.size
+  if new_byte is some(byte) { damaged[at] = byte } else { damaged.truncate(at) }
+  file = damaged.utf8_lossy()
+  oasis = layout_file.parse(if in_layout { file } else { two_gardens }) catch BadLine(_) { return }
+  _ = log_file.parse(if in_layout { one_night } else { file }, oasis) catch BadLine(_) { return }
+}

@@ -1,5 +1,6 @@
 import ./layout_file
 import ./log_file
+import ./model { Ending, Slot, Slug, World }
 
 // Aicha's turn is from 01:00 to 02:00, so its water is at the gates from 01:10 to 02:10.
 fn aicha_turn(flow: Int, entries: Str, ditch: Str = "") -> Account {
@@ -65,4 +66,97 @@ test "a gate that lets a ditch dry out answers for filling it again" {
 test "water that's still on its way isn't short" {
   turn = aicha_turn(100, "01:00 open Aicha\n01:30 no change")
   expect (turn.due, turn.received, turn.traveling, turn.shortfall()) == (3000, 1500, 1500, 0)
+}
+
+fn replayed(world: World) -> (Logbook, Outcome) {
+  oasis = layout_file.parse(world.layout_text())
+  log = log_file.parse(world.log_text(), oasis)
+  (log, run(oasis, log))
+}
+
+test "the balance is the model's" (seed: u64) {
+  world = model.random_world(seed)
+  ending = world.play()
+  expect replayed(world).1.balance == Balance {
+    admitted: List.filled_by(world.end, at => world.admitted(at)).sum(),
+    delivered: ending.arrivals.sum(arrival => arrival.slug.liters),
+    seeped: ending.seeped,
+    spilled: ending.spilled,
+    standing: ending.standing.sum(),
+    traveling: ending.moving.sum(slugs => slugs.sum(slug => slug.liters)),
+  }
+}
+
+test "the episodes are the model's arrivals" (seed: u64) {
+  world = model.random_world(seed)
+  ending = world.play()
+  (log, outcome) = replayed(world)
+  for garden, episodes in outcome.episodes {
+    arrivals = ending.arrivals.filter(arrival => arrival.garden == garden)
+    expect episodes.sum(episode => episode.end - episode.start) == arrivals.size
+    for episode in episodes {
+      during = arrivals.filter(arrival => episode.start <= arrival.at < episode.end)
+      expect during.size == episode.end - episode.start
+      expect during.sum(arrival => arrival.slug.liters) == episode.liters
+      for arrival in during {
+        owner: Turn? =
+          log.turns.first_where(turn => turn.start <= arrival.slug.admitted_at < turn.end)
+        expect episode.turn == owner
+      }
+    }
+  }
+}
+
+fn owned(slugs: [Slug], slot: Slot) -> Int {
+  slugs.filter(slug => slot.start <= slug.admitted_at < slot.end).sum(slug => slug.liters)
+}
+
+// How much of a turn's water has reached its garden, and how much is still heading there.
+fn progress(world: World, ending: Ending, slot: Slot) -> (Int, Int) {
+  arrivals = ending.arrivals.filter(arrival => arrival.garden == slot.garden)
+  var heading = 0
+  for id, slugs in ending.moving {
+    if world.leads_to(id, slot.garden) { heading += owned(slugs, slot) }
+  }
+
+  (owned(arrivals.map(arrival => arrival.slug), slot), heading)
+}
+
+test "gates are blamed for just what a perfect keeper would have saved" (seed: u64) {
+  world = model.random_world(seed)
+  ending = world.play()
+  (_, outcome) = replayed(world)
+  for index, slot in world.slots {
+    tally = outcome.accounts[index]
+    (received, traveling) = progress(world, ending, slot)
+    best = progress(world, world.play(favored: slot), slot)
+    expect tally.received == received and tally.traveling == traveling
+    expect tally.blame.charges.values().sum() == best.0 + best.1 - received - traveling
+
+    var missing = 0
+    for at in slot.start..min(slot.end, world.end) {
+      missing += model.in_minute(world.usual, at) - world.admitted(at)
+    }
+
+    expect tally.source_shortfall() == missing
+  }
+}
+
+test "a blamed gate stood the wrong way while the turn's water was there" (seed: u64) {
+  world = model.random_world(seed)
+  (log, outcome) = replayed(world)
+  for tally in outcome.accounts {
+    turn = tally.turn
+    for spell, _ in tally.blame.charges {
+      first = turn.start + world.delay_to_gate(spell.gate)
+      minutes = List
+        .filled_by(turn.end - turn.start, i => first + i)
+        .filter(
+          at => log.gates[spell.gate].changes.count(change => change.at <= at) == spell.changes
+        )
+      should_be_open = world.leads_to(spell.gate, turn.garden)
+      expect not minutes.is_empty()
+      expect minutes.all(at => world.is_open(spell.gate, at) != should_be_open)
+    }
+  }
 }

@@ -1,0 +1,192 @@
+// A slow, plain oasis to compare the replay with. It calls none of the program's code. Where the
+// replay follows one minute's water all the way down, this advances a clock, and moves the water in
+// every channel one step at each tick.
+import random
+
+// Ditch 0 is the source, and each other one comes after its parent. Rates are in liters an hour.
+pub data Ditch { parent: Int, is_garden: Bool, travel: Int, fill: Int, seep: Int, width: Int }
+pub data Move { at: Int, gate: Int, open: Bool }
+pub data Slot { garden: Int, start: Int, end: Int }
+
+pub data World {
+  usual: Int,
+  ditches: List<Ditch>,
+  flows: List<(Int, Int)>,  // when, and the rate
+  moves: List<Move>,
+  slots: List<Slot>,
+  end: Int,
+}
+
+pub fn random_world(seed: u64) -> World {
+  var rng = random.new(seed)
+  ditches = random_ditches(edit rng)
+  end = rng.between(1, 150)
+  gardens = List.filled_by(ditches.size, id => id).filter(id => ditches[id].is_garden)
+
+  var flows: List<(Int, Int)> = [(0, rng.below(9000))], moves = List<Move>(), slots = List<Slot>()
+  for _ in 0..rng.below(5) {
+    most = if rng.chance(0.5) { 500 } else { 9000 }
+    flows.push((rng.below(end), rng.below(most)))
+  }
+
+  for gate in 1..ditches.size {
+    moves.push(Move { at: 0, gate, open: rng.chance(0.7) })
+    for _ in 0..rng.below(6) {
+      moves.push(Move { at: rng.below(end), gate, open: rng.chance(0.6) })
+    }
+  }
+
+  var start = rng.below(5)
+  while start < end + 10 {
+    slot = Slot { garden: gardens[rng.below(gardens.size)], start, end: start + rng.between(1, 50) }
+    slots.push(slot)
+    start = slot.end + rng.below(3)
+  }
+
+  flows.sort_by(flow => flow.0)
+  moves.sort_by(move => move.at)
+  World { usual: rng.below(9000), ditches, flows, moves, slots, end }
+}
+
+fn random_ditches(edit rng: random.Rng) -> List<Ditch> {
+  var ditches = List<Ditch>(), channels: List<Int> = [0]
+  count = rng.between(2, 9)
+  for id in 0..count {
+    is_garden = id == count - 1 or (id > 0 and rng.chance(0.5))
+    ditches.push(Ditch {
+      parent: channels[rng.below(channels.size)],
+      is_garden,
+      travel: rng.below(9),
+      fill: rng.below(3) * rng.below(150),
+      seep: rng.below(3) * rng.below(400),
+      width: rng.between(1, 4),
+    })
+
+    if not is_garden { channels.push(id) }
+  }
+
+  ditches
+}
+
+pub fn World.layout_text(self) -> Text {
+  var file = ""
+  for id, ditch in @ditches {
+    kind = if ditch.is_garden { "garden" } else { "channel" }
+    file += if id == 0 {
+      "source d0, usual {@usual} L/h"
+    } else {
+      "{kind} d{id}, from d{ditch.parent}"
+    }
+
+    file += ", travel {ditch.travel} min, fill {ditch.fill} L"
+    file += ", seep {ditch.seep} L/h, width {ditch.width}\n"
+  }
+
+  file
+}
+
+pub fn World.log_text(self) -> Text {
+  var file = "1970-01-01\n{hours(@end)} no change\n"
+  for (at, rate) in @flows { file += "{hours(at)} flow {rate} L/h\n" }
+  for slot in @slots {
+    file += "{hours(slot.start)} turn d{slot.garden}, until {hours(slot.end)}\n"
+  }
+
+  for move in @moves {
+    verb = if move.open { "open" } else { "close" }
+    file += "{hours(move.at)} {verb} d{move.gate}\n"
+  }
+
+  file
+}
+
+fn hours(at: Int) -> Text { "{at / 60}:{(at % 60).zero_pad(2)}" }
+
+// Deals an hour's liters round its minutes, starting with the first.
+pub fn in_minute(rate: Int, at: Int) -> Int { (rate + 59 - at % 60) / 60 }
+
+pub fn World.admitted(self, at: Int) -> Int {
+  (_, rate) = @flows.last_where(flow => flow.0 <= at) else panic("there's a reading at 0")
+  in_minute(rate, at)
+}
+
+pub fn World.is_open(self, gate: Int, at: Int) -> Bool {
+  @moves.last_where(move => move.gate == gate and move.at <= at)?.open else false
+}
+
+pub fn World.delay_to_gate(self, id: Int) -> Int {
+  parent = @ditches[id].parent
+  if id == 0 { 0 } else { @delay_to_gate(parent) + @ditches[parent].travel }
+}
+
+pub fn World.leads_to(self, id: Int, garden: Int) -> Bool {
+  id == garden or (garden != 0 and @leads_to(id, @ditches[garden].parent))
+}
+
+// A perfect keeper sets each gate for the `favored` turn while its water goes by.
+fn World.lets_through(self, gate: Int, at: Int, favored: Slot?) -> Bool {
+  if favored is some(slot) and slot.start <= at - @delay_to_gate(gate) < slot.end {
+    return @leads_to(gate, slot.garden)
+  }
+
+  @is_open(gate, at)
+}
+
+pub data Slug { admitted_at: Int, liters: Int }
+pub data Arrival { garden: Int, at: Int, slug: Slug }
+
+pub data Ending {
+  arrivals: List<Arrival> = [],
+  moving: List<List<Slug>>,  // by ditch, with a slug for each minute of its length
+  standing: List<Int>,
+  seeped: Int = 0,
+  spilled: Int = 0,
+}
+
+const dry = Slug { admitted_at: -1, liters: 0 }
+
+pub fn World.play(self, favored: Slot? = none) -> Ending {
+  var state = Ending {
+    moving: @ditches.map(ditch => List.filled(ditch.travel, dry)),
+    standing: List.filled(@ditches.size, 0),
+  }
+
+  for now in 0..@end {
+    var inflows = List.filled(@ditches.size, dry)
+    inflows[0] = Slug { admitted_at: now, liters: @admitted(now) }
+    for id, ditch in @ditches {
+      slug = state.advance(id, ditch, now, inflows[id])
+      if slug.liters == 0 { continue }
+      if ditch.is_garden {
+        state.arrivals.push(Arrival { garden: id, at: now, slug })
+        continue
+      }
+
+      open = List
+        .filled_by(@ditches.size, gate => gate)
+        .filter(
+          gate => gate > 0 and @ditches[gate].parent == id and @lets_through(gate, now, favored)
+        )
+      var left = slug.liters
+      for index, gate in open {
+        liters = left * @ditches[gate].width / open[index..].sum(other => @ditches[other].width)
+        inflows[gate] = Slug { ..slug, liters }
+        left -= liters
+      }
+
+      state.spilled += left
+    }
+  }
+
+  state
+}
+
+// Moves one ditch on by a minute, and returns what comes out of its end.
+fn Ending.advance(edit self, id: Int, ditch: Ditch, now: Int, inflow: Slug) -> Slug {
+  water = @standing[id] + inflow.liters
+  left = max(water - in_minute(ditch.seep, now), 0)
+  @seeped += water - left
+  @standing[id] = min(left, ditch.fill)
+  @moving[id].push(Slug { ..inflow, liters: left - @standing[id] })
+  @moving[id].remove(0)
+}
