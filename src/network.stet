@@ -23,23 +23,40 @@ data Parcel { reach: ReachId, at: Minute, liters: Liters }
 // A part of one minute's water, with the last reach that it entered, and when.
 pub data Portion { reach: ReachId, at: Minute, liters: Liters, fate: Fate }
 
-pub data Balance {
-  admitted: Liters,
-  delivered: Liters,
-  seeped: Liters,
-  spilled: Liters,
-  standing: Liters,
-  traveling: Liters,
+pub type Balance {
+  pub readonly admitted: Liters,
+  pub readonly delivered: Liters,
+  pub readonly seeped: Liters,
+  pub readonly spilled: Liters,
+  pub readonly standing: Liters,
+  pub readonly traveling: Liters,
 }
+  // Water delivered, lost and still in the channels equals water admitted.
+  claim @delivered + (@seeped + @spilled) + (@standing + @traveling) == @admitted
 
-data Totals {
+pub data Totals {
   delivered: Liters = 0,
   seeped: Liters = 0,
   spilled: Liters = 0,
   traveling: Liters = 0,
 }
 
-pub type Network { beds: List<Bed>, end: Minute, admitted: Liters = 0, totals: Totals = Totals {} }
+pub type Network {
+  beds: List<Bed>,
+  pub readonly end: Minute,
+  pub readonly admitted: Liters = 0,
+  pub readonly totals: Totals = Totals {},
+}
+  claim @totals.sum() + kept(@beds) == @admitted
+
+spec fn Totals.sum(self) -> Int { @delivered + @seeped + @spilled + @traveling }
+spec fn kept(beds: [Bed]) -> Int { beds.sum(each => each.standing + each.drained) }
+
+pub spec fn liters_with(portions: [Portion], fate: Fate) -> Int {
+  portions.sum(portion => if portion.fate == fate { portion.liters } else { 0 })
+}
+
+pub spec fn liters_of(portions: [Portion]) -> Int { portions.sum(portion => portion.liters) }
 
 // Every channel starts dry, and time stops at `end`.
 pub fn Network.new(oasis: Layout, start: Minute, end: Minute) -> Network {
@@ -55,6 +72,9 @@ pub fn Network.admit(
   liters: Liters,
 ) -> List<Portion> {
   require minute < @end
+  claim liters_of(result) == liters
+  claim @admitted == old @admitted + liters
+  claim @totals.delivered == old @totals.delivered + liters_with(result, :delivered)
 
   portions = follow(edit @beds, oasis, gates, @end, minute, liters)
   @admitted += liters
@@ -64,9 +84,13 @@ pub fn Network.admit(
 
 // Where all the water is when time stops.
 pub fn Network.balance(self, oasis: Layout) -> Balance {
+  claim result.admitted == @admitted and result.delivered == @totals.delivered
+
   Totals { delivered, seeped, spilled, traveling } = @totals
   var standing = 0, drained = 0
   for id, last_seen in @beds {
+    invariant standing + drained == kept(@beds[..id])
+
     var current = last_seen
     current.drain_until(oasis.places[id].reach, @end)
     standing += current.standing
@@ -77,7 +101,14 @@ pub fn Network.balance(self, oasis: Layout) -> Balance {
 }
 
 fn Totals.add(edit self, portions: [Portion]) {
-  for portion in portions {
+  claim @sum() + liters_with(portions, :filled) == (old self).sum() + liters_of(portions)
+  claim @delivered == old @delivered + liters_with(portions, :delivered)
+
+  for at, portion in portions {
+    invariant @sum() + liters_with(portions[..at], :filled)
+      == (old self).sum() + liters_of(portions[..at])
+    invariant @delivered == old @delivered + liters_with(portions[..at], :delivered)
+
     match portion.fate {
       :delivered => @delivered += portion.liters
       :seeped => @seeped += portion.liters
@@ -96,9 +127,15 @@ fn follow(
   minute: Minute,
   liters: Liters,
 ) -> List<Portion> {
+  claim liters_of(result) == liters
+  claim kept(beds) == kept(old beds) + liters_with(result, :filled)
+
   var pending: List<Parcel> = [Parcel { reach: layout.source, at: minute, liters }]
   var portions = List<Portion>()
   while pending.pop() is some(parcel) {
+    invariant liters_of(portions) + pending.sum(each => each.liters) == liters
+    invariant kept(beds) == kept(old beds) + liters_with(portions, :filled)
+
     passage = beds[parcel.reach].carry(oasis.places[parcel.reach].reach, parcel.at, parcel.liters)
     settle(edit portions, Parcel { ..parcel, liters: passage.seeped }, :seeped)
     settle(edit portions, Parcel { ..parcel, liters: passage.filled }, :filled)
@@ -123,6 +160,8 @@ type Outlet = ends(Fate) | divides(List<Parcel>)
 
 // What happens to a parcel that runs the length of its reach.
 fn outlet(oasis: Layout, gates: [Gate], end: Minute, parcel: Parcel) -> Outlet {
+  claim if result is :divides(branches) { branches.sum(each => each.liters) == parcel.liters }
+
   place = oasis.places[parcel.reach]
   arrival = parcel.at + place.reach.travel
   if arrival >= end { return :ends(:traveling) }

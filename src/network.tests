@@ -24,14 +24,8 @@ test "open gates divide the water by their widths" {
     Portion { reach: 1, at: 12, liters: 60, fate: :delivered },
     Portion { reach: 2, at: 12, liters: 30, fate: :traveling },
   ]
-  expect balance == Balance {
-    admitted: 300,
-    delivered: 100,
-    seeped: 140,
-    spilled: 0,
-    standing: 10,
-    traveling: 50,
-  }
+  expect (balance.admitted, balance.delivered, balance.seeped) == (300, 100, 140)
+  expect (balance.spilled, balance.standing, balance.traveling) == (0, 10, 50)
 }
 
 test "a gate counts as it stands when the water gets there" {

@@ -17,8 +17,16 @@ pub data Outcome {
 }
 
 type Replay { network: Network, episodes: List<List<Episode>> }
+  claim watered(@episodes) == @network.totals.delivered
+
+pub spec fn watered(episodes: [List<Episode>]) -> Int {
+  episodes.sum(garden => garden.sum(episode => episode.liters))
+}
 
 pub fn run(oasis: Layout, log: Logbook) -> Outcome {
+  // The episodes hold all the water that was delivered, and no more.
+  claim watered(result.episodes) == result.balance.delivered
+
   var replay = Replay {
     network: Network.new(oasis, log.start(), log.end),
     episodes: List.filled(oasis.places.size, List<Episode>()),
@@ -68,17 +76,33 @@ fn Replay.run_minute(
   turn: Turn?,
 ) -> List<Portion> {
   portions = @network.admit(oasis, log.gates, minute, log.admitted_in(minute))
-  for portion in portions {
-    if portion.fate != :delivered { continue }
-    start = portion.at + oasis.places[portion.reach].reach.travel
-    episode = Episode { turn, start, end: start + 1, liters: portion.liters }
-    record(edit @episodes[portion.reach], episode)
-  }
-
+  record_deliveries(edit @episodes, oasis, turn, portions)
   portions
 }
 
+fn record_deliveries(
+  edit episodes: List<List<Episode>>,
+  oasis: Layout,
+  turn: Turn?,
+  portions: [Portion],
+) {
+  claim watered(episodes) == watered(old episodes) + network.liters_with(portions, :delivered)
+
+  for at, portion in portions {
+    invariant watered(episodes)
+      == watered(old episodes) + network.liters_with(portions[..at], :delivered)
+
+    if portion.fate != :delivered { continue }
+    start = portion.at + oasis.places[portion.reach].reach.travel
+    episode = Episode { turn, start, end: start + 1, liters: portion.liters }
+    record(edit episodes[portion.reach], episode)
+  }
+}
+
 fn record(edit episodes: List<Episode>, next: Episode) {
+  claim episodes.sum(episode => episode.liters)
+    == (old episodes).sum(episode => episode.liters) + next.liters
+
   if edit episodes.last() is some(last) and last.end == next.start and last.turn == next.turn {
     last.end = next.end
     last.liters += next.liters

@@ -77,14 +77,12 @@ fn replayed(world: World) -> (Logbook, Outcome) {
 test "the balance is the model's" (seed: u64) {
   world = model.random_world(seed)
   ending = world.play()
-  expect replayed(world).1.balance == Balance {
-    admitted: List.filled_by(world.end, at => world.admitted(at)).sum(),
-    delivered: ending.arrivals.sum(arrival => arrival.slug.liters),
-    seeped: ending.seeped,
-    spilled: ending.spilled,
-    standing: ending.standing.sum(),
-    traveling: ending.moving.sum(slugs => slugs.sum(slug => slug.liters)),
-  }
+  balance = replayed(world).1.balance
+  expect balance.admitted == List.filled_by(world.end, at => world.admitted(at)).sum()
+  expect balance.delivered == ending.arrivals.sum(arrival => arrival.slug.liters)
+  expect balance.seeped == ending.seeped and balance.spilled == ending.spilled
+  expect balance.standing == ending.standing.sum()
+  expect balance.traveling == ending.moving.sum(slugs => slugs.sum(slug => slug.liters))
 }
 
 test "the episodes are the model's arrivals" (seed: u64) {
