@@ -33,6 +33,19 @@ pub type Layout {
   pub readonly places: List<Place>,
   ids: Map<Text, ReachId>,
 }
+  claim @places.size > 0 and @places[source].parent is none and @places[source].minutes_to_head == 0
+
+  // Travel times add up along the way.
+  claim every id, place in @places {
+    if place.parent is some(parent) {
+      parent < id
+        and place.minutes_to_head == @places[parent].minutes_to_head + @places[parent].reach.travel
+    }
+  }
+
+  claim every id, place in @places {
+    every branch in place.branches { branch < @places.size and @places[branch].parent == id }
+  }
 
 pub fn Layout.new(take first: Reach, usual_flow: Rate) -> Layout {
   ids = Map.of_pairs([(unicode.name_key(first.name), source)])

@@ -17,7 +17,7 @@ data Entry { at: Minute, line: Int, event: Event }
 pub fn parse(file: Str, oasis: Layout) -> Logbook {
   entries = parse_entries(file, oasis).sorted_by(entry => entry.at)
   var turns = List<Turn>(), readings = List<Reading>()
-  var gates = List.filled(oasis.places.size, Gate {})
+  var gates = List.filled(oasis.places.size, Gate.new())
   for entry in entries {
     Entry { at, line, event } = entry
     match event {

@@ -10,7 +10,10 @@ pub data Reading { at: Minute, flow: Rate, line: Int }
 pub data GateChange { at: Minute, line: Int }
 
 // A gate starts closed, so its changes open and close it alternately.
-pub data Gate { changes: List<GateChange> = [] }
+pub type Gate { pub readonly changes: List<GateChange> }
+  claim every later in 0..@changes.size {
+    every earlier in 0..later { @changes[earlier].at <= @changes[later].at }
+  }
 
 // Each list is in order of time.
 pub data Logbook {
@@ -20,17 +23,31 @@ pub data Logbook {
   end: Minute,        // of the last observation, after which nothing is known
 } where readings.size > 0
 
+pub fn Gate.new() -> Gate { Gate { changes: [] } }
+
 // How many changes have taken effect by that minute.
 pub fn Gate.changes_by(self, at: Minute) -> Size {
+  claim result == @changes.count(change => change.at <= at)
+
   @changes.partition_point(change => change.at <= at)
 }
 
 pub fn is_open_after(changes: Size) -> Bool { changes % 2 == 1 }
 
-pub fn Gate.is_open(self, at: Minute) -> Bool { is_open_after(@changes_by(at)) }
+pub spec fn Gate.stands_open(self, at: Int) -> Bool {
+  @changes.count(change => change.at <= at) % 2 == 1
+}
+
+pub fn Gate.is_open(self, at: Minute) -> Bool {
+  claim result == @stands_open(at)
+
+  is_open_after(@changes_by(at))
+}
 
 // An entry that leaves the gate as it was is dropped, so that it can't take the blame.
 pub fn Gate.set(edit self, open: Bool, change: GateChange) {
+  require if @changes.last() is some(last) { last.at <= change.at }
+
   if is_open_after(@changes.size) != open { @changes.push(change) }
 }
 

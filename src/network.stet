@@ -58,6 +58,22 @@ pub spec fn liters_with(portions: [Portion], fate: Fate) -> Int {
 
 pub spec fn liters_of(portions: [Portion]) -> Int { portions.sum(portion => portion.liters) }
 
+// Whether water admitted in `minute` finds every gate open, down to the head of this reach.
+pub spec fn way_is_open(oasis: Layout, gates: [Gate], minute: Int, reach: Int) -> Bool {
+  decreases reach
+
+  place = oasis.places.get(reach) else return false
+  parent = place.parent else return reach == layout.source
+  gate = gates.get(reach) else return false
+  gate.stands_open(minute + place.minutes_to_head) and way_is_open(oasis, gates, minute, parent)
+}
+
+// Whether water admitted in `minute` can enter this reach in the minute `at`.
+pub spec fn can_enter(oasis: Layout, gates: [Gate], minute: Int, reach: Int, at: Int) -> Bool {
+  place = oasis.places.get(reach) else return false
+  at == minute + place.minutes_to_head and way_is_open(oasis, gates, minute, reach)
+}
+
 // Every channel starts dry, and time stops at `end`.
 pub fn Network.new(oasis: Layout, start: Minute, end: Minute) -> Network {
   Network { beds: List.filled(oasis.places.size, Bed { as_of: start }), end }
@@ -72,6 +88,7 @@ pub fn Network.admit(
   liters: Liters,
 ) -> List<Portion> {
   require minute < @end
+  claim every portion in result { can_enter(oasis, gates, minute, portion.reach, portion.at) }
   claim liters_of(result) == liters
   claim @admitted == old @admitted + liters
   claim @totals.delivered == old @totals.delivered + liters_with(result, :delivered)
@@ -127,12 +144,15 @@ fn follow(
   minute: Minute,
   liters: Liters,
 ) -> List<Portion> {
+  claim every portion in result { can_enter(oasis, gates, minute, portion.reach, portion.at) }
   claim liters_of(result) == liters
   claim kept(beds) == kept(old beds) + liters_with(result, :filled)
 
   var pending: List<Parcel> = [Parcel { reach: layout.source, at: minute, liters }]
   var portions = List<Portion>()
   while pending.pop() is some(parcel) {
+    invariant every next in pending { can_enter(oasis, gates, minute, next.reach, next.at) }
+    invariant every done in portions { can_enter(oasis, gates, minute, done.reach, done.at) }
     invariant liters_of(portions) + pending.sum(each => each.liters) == liters
     invariant kept(beds) == kept(old beds) + liters_with(portions, :filled)
 

@@ -23,9 +23,29 @@ pub spec fn watered(episodes: [List<Episode>]) -> Int {
   episodes.sum(garden => garden.sum(episode => episode.liters))
 }
 
+// Whether water that reaches a garden in the minute `at` had time to travel there, since the replay
+// and its turn began, and found every gate on the way open.
+pub spec fn could_arrive(oasis: Layout, log: Logbook, garden: Int, turn: Turn?, at: Int) -> Bool {
+  place = oasis.places.get(garden) else return false
+  admitted_at = at - place.reach.travel - place.minutes_to_head
+  if turn is some(agreed) and not (agreed.start <= admitted_at < agreed.end) { return false }
+  admitted_at >= log.start() and network.way_is_open(oasis, log.gates, admitted_at, garden)
+}
+
+pub spec fn are_possible(oasis: Layout, log: Logbook, episodes: [List<Episode>]) -> Bool {
+  every garden, its_episodes in episodes {
+    every episode in its_episodes {
+      every at in episode.start..episode.end { could_arrive(oasis, log, garden, episode.turn, at) }
+    }
+  }
+}
+
 pub fn run(oasis: Layout, log: Logbook) -> Outcome {
   // The episodes hold all the water that was delivered, and no more.
   claim watered(result.episodes) == result.balance.delivered
+
+  // No garden receives water before it could have traveled there, or through a closed gate.
+  claim are_possible(oasis, log, result.episodes)
 
   var replay = Replay {
     network: Network.new(oasis, log.start(), log.end),
@@ -45,10 +65,14 @@ pub fn run(oasis: Layout, log: Logbook) -> Outcome {
 
 // Admits water that's nobody's turn.
 fn Replay.run_gap(edit self, oasis: Layout, log: Logbook, start: Minute, end: Minute) {
+  claim if are_possible(oasis, log, old @episodes) { are_possible(oasis, log, @episodes) }
+
   for minute in start..min(end, log.end) { _ = @run_minute(oasis, log, minute, none) }
 }
 
 fn Replay.run_turn(edit self, oasis: Layout, log: Logbook, turn: Turn) -> Account {
+  claim if are_possible(oasis, log, old @episodes) { are_possible(oasis, log, @episodes) }
+
   way = Route.new(oasis, turn.garden)
   clear_gates = way.clear_gates(turn.start)
 
@@ -75,20 +99,38 @@ fn Replay.run_minute(
   minute: Minute,
   turn: Turn?,
 ) -> List<Portion> {
+  require minute >= log.start()
+  require if turn is some(agreed) { agreed.start <= minute < agreed.end }
+  claim if are_possible(oasis, log, old @episodes) { are_possible(oasis, log, @episodes) }
+
   portions = @network.admit(oasis, log.gates, minute, log.admitted_in(minute))
-  record_deliveries(edit @episodes, oasis, turn, portions)
+  record_deliveries(edit @episodes, oasis, proof_only(log), turn, portions)
   portions
 }
 
 fn record_deliveries(
   edit episodes: List<List<Episode>>,
   oasis: Layout,
+  log: ProofOnly<Logbook>,
   turn: Turn?,
   portions: [Portion],
 ) {
+  proved require every portion in portions {
+    portion.reach < oasis.places.size
+      and could_arrive(
+        oasis,
+        log,
+        portion.reach,
+        turn,
+        portion.at + oasis.places[portion.reach].reach.travel,
+      )
+  }
+
+  claim if are_possible(oasis, log, old episodes) { are_possible(oasis, log, episodes) }
   claim watered(episodes) == watered(old episodes) + network.liters_with(portions, :delivered)
 
   for at, portion in portions {
+    invariant if are_possible(oasis, log, old episodes) { are_possible(oasis, log, episodes) }
     invariant watered(episodes)
       == watered(old episodes) + network.liters_with(portions[..at], :delivered)
 

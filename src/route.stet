@@ -41,8 +41,9 @@ pub fn Route.new(oasis: Layout, garden: ReachId) -> Route {
 
 // The gates as they'd stand if they sent all the water along this route from `start` on.
 pub fn Route.clear_gates(self, start: Minute) -> List<Gate> {
-  open = Gate { changes: [GateChange { at: start, line: 0 }] }
-  @bearings.map(bearing => if bearing is :astray(_, _) { Gate {} } else { open })
+  var open = Gate.new()
+  open.set(true, GateChange { at: start, line: 0 })
+  @bearings.map(bearing => if bearing is :astray(_, _) { Gate.new() } else { open })
 }
 
 // The spell that turned away a portion of the water admitted in `minute`, if any did. Where the
