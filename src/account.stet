@@ -5,7 +5,7 @@
 import ./blame { Blame, Diversion }
 import ./layout { ReachId }
 import ./logbook { Turn }
-import ./network { Fate, Portion }
+import ./network { Fate, Portion, liters_with }
 import ./route { Spell }
 import ./units { Liters }
 
@@ -20,6 +20,11 @@ pub type Account {
   pub readonly blame: Blame,
   pub readonly elsewhere: Map<ReachId, Liters>,  // what other gardens got of it
 }
+  // Every liter that a turn is short has exactly one reason.
+  claim @due - @received - @traveling == (@due - @admitted) + @filled + @seeped + @blame.total()
+
+  // Gates are never blamed for water that the source didn't give, or that the garden got.
+  claim @blame.total() <= @admitted - @received
 
 pub fn Account.new(turn: Turn) -> Account { Account { turn, blame: Blame.new(), elsewhere: Map() } }
 
@@ -34,7 +39,12 @@ pub data Runs { due: Liters, admitted: Liters, actual: List<Portion>, clear: Lis
 
 pub fn Account.add_minute(edit self, runs: Runs, diverter: fn(Portion) -> Spell?) {
   require total(runs.clear, :spilled) == 0
+  proved require network.liters_of(runs.clear) == runs.admitted
+  claim @turn == old @turn
+    and @due == old @due + runs.due
+    and @admitted == old @admitted + runs.admitted
 
+  proof fates_add_up(runs.clear)
   var on_course = List<Portion>(), diversions = List<Diversion>()
   for portion in runs.actual {
     if diverter(portion) is some(spell) {
@@ -58,5 +68,16 @@ pub fn Account.add_minute(edit self, runs: Runs, diverter: fn(Portion) -> Spell?
 }
 
 fn total(portions: [Portion], fate: Fate) -> Liters {
+  claim result == liters_with(portions, fate)
+
   portions.sum(portion => if portion.fate == fate { portion.liters } else { 0 })
+}
+
+proof fn fates_add_up(portions: [Portion]) {
+  claim network.liters_of(portions)
+    == liters_with(portions, :delivered)
+      + liters_with(portions, :seeped)
+      + liters_with(portions, :filled)
+      + liters_with(portions, :spilled)
+      + liters_with(portions, :traveling)
 }

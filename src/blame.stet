@@ -16,12 +16,18 @@ pub type Blame {
 
 pub fn Blame.new() -> Blame { Blame { charges: Map(), uncharged: [] } }
 
+pub spec fn Blame.total(self) -> Int { @charges.values().sum() }
+
 // Takes what gates turned away in one minute, and how much less the garden got because of gates.
 // The loss goes to the latest diversions first, and in proportion among those of one minute.
 pub fn Blame.add_minute(edit self, take diversions: List<Diversion>, loss: Liters) {
+  claim @total() == (old self).total() + loss
+
   if not diversions.is_empty() { @uncharged.push(diversions) }
   var left = loss
   while left > 0 {
+    invariant left >= 0 and @total() + left == (old self).total() + loss
+
     latest = @uncharged.pop() else panic("gates can't cost a garden more than they turned away")
     liters = min(left, latest.sum(diversion => diversion.liters))
     @charge(latest, liters)
@@ -30,9 +36,13 @@ pub fn Blame.add_minute(edit self, take diversions: List<Diversion>, loss: Liter
 }
 
 fn Blame.charge(edit self, diversions: [Diversion], liters: Liters) {
+  claim @total() == (old self).total() + liters
+
   var rest = List<Diversion>()
   parts = divide(liters, diversions.map(diversion => diversion.liters))
   for at, part in parts {
+    invariant @total() == (old self).total() + parts[..at].sum()
+
     Diversion { spell, liters: diverted } = diversions[at]
     if part > 0 { @charges.get_or_insert(spell, 0) += part }
     if part < diverted { rest.push(Diversion { spell, liters: diverted - part }) }

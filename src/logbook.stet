@@ -21,7 +21,7 @@ pub data Logbook {
   readings: List<Reading>,
   gates: List<Gate>,  // by reach
   end: Minute,        // of the last observation, after which nothing is known
-} where readings.size > 0
+} where readings.size > 0 and every i in 1..readings.size { readings[i - 1].at <= readings[i].at }
 
 pub fn Gate.new() -> Gate { Gate { changes: [] } }
 
@@ -58,7 +58,15 @@ pub fn Logbook.reading_at(self, at: Minute) -> Reading {
   @readings[@readings.partition_point(reading => reading.at <= at) - 1]
 }
 
+pub spec fn Logbook.recorded_liters(self, minute: Int) -> Int {
+  taken = @readings.count(reading => reading.at <= minute)
+  latest = @readings.get(taken - 1) else return 0
+  latest.flow.exact_liters_in(minute)
+}
+
 pub fn Logbook.admitted_in(self, minute: Minute) -> Liters {
+  claim result == @recorded_liters(minute)
+
   @reading_at(minute).flow.liters_in(minute)
 }
 

@@ -40,12 +40,27 @@ pub spec fn are_possible(oasis: Layout, log: Logbook, episodes: [List<Episode>])
   }
 }
 
+// A turn's account is of the usual flow and the recorded flow, in the minutes of it that have
+// passed.
+pub spec fn follows_readings(oasis: Layout, log: Logbook, tally: Account, until: Int) -> Bool {
+  minutes = range_list(tally.turn.start, until)
+  tally.due == minutes.sum(minute => oasis.usual_flow.exact_liters_in(minute))
+    and tally.admitted == minutes.sum(minute => log.recorded_liters(minute))
+}
+
 pub fn run(oasis: Layout, log: Logbook) -> Outcome {
   // The episodes hold all the water that was delivered, and no more.
   claim watered(result.episodes) == result.balance.delivered
 
   // No garden receives water before it could have traveled there, or through a closed gate.
   claim are_possible(oasis, log, result.episodes)
+
+  // Each turn has an account, in which the source's part of a shortfall depends on no gate.
+  claim result.accounts.size == log.turns.size
+  claim every index, tally in result.accounts {
+    tally.turn == log.turns[index]
+      and follows_readings(oasis, log, tally, min(tally.turn.end, log.end))
+  }
 
   var replay = Replay {
     network: Network.new(oasis, log.start(), log.end),
@@ -71,6 +86,7 @@ fn Replay.run_gap(edit self, oasis: Layout, log: Logbook, start: Minute, end: Mi
 }
 
 fn Replay.run_turn(edit self, oasis: Layout, log: Logbook, turn: Turn) -> Account {
+  claim result.turn == turn and follows_readings(oasis, log, result, min(turn.end, log.end))
   claim if are_possible(oasis, log, old @episodes) { are_possible(oasis, log, @episodes) }
 
   way = Route.new(oasis, turn.garden)
@@ -79,6 +95,8 @@ fn Replay.run_turn(edit self, oasis: Layout, log: Logbook, turn: Turn) -> Accoun
   // The clear run finds the beds just as wet as the turn really did.
   var clear_network = copy @network, tally = Account.new(turn)
   for minute in turn.start..min(turn.end, log.end) {
+    invariant tally.turn == turn and follows_readings(oasis, log, tally, minute)
+
     due = oasis.usual_flow.liters_in(minute)
     admitted = log.admitted_in(minute)
     actual = @run_minute(oasis, log, minute, turn)

@@ -11,7 +11,13 @@ pub data Rate { liters_per_hour: Amount }
 // The whole liters that flow in one minute. Liters that don't divide evenly go to the first minutes
 // of each hour, so an hour's total is exact and a lower rate never gives more in any minute.
 pub fn Rate.liters_in(self, minute: Int) -> Liters {
+  claim result == @exact_liters_in(minute)
+
   @liters_per_hour / 60 + if minute.floor_mod(60) < @liters_per_hour % 60 { 1 } else { 0 }
+}
+
+pub spec fn Rate.exact_liters_in(self, minute: Int) -> Int {
+  (@liters_per_hour + 59 - minute.floor_mod(60)) / 60
 }
 
 // The total of `liters_in` over `start..end`.
