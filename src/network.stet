@@ -121,11 +121,7 @@ fn Totals.add(edit self, portions: [Portion]) {
   claim @sum() + liters_with(portions, :filled) == (old self).sum() + liters_of(portions)
   claim @delivered == old @delivered + liters_with(portions, :delivered)
 
-  for at, portion in portions {
-    invariant @sum() + liters_with(portions[..at], :filled)
-      == (old self).sum() + liters_of(portions[..at])
-    invariant @delivered == old @delivered + liters_with(portions[..at], :delivered)
-
+  for portion in portions {
     match portion.fate {
       :delivered => @delivered += portion.liters
       :seeped => @seeped += portion.liters

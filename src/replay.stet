@@ -147,11 +147,7 @@ fn record_deliveries(
   claim if are_possible(oasis, log, old episodes) { are_possible(oasis, log, episodes) }
   claim watered(episodes) == watered(old episodes) + network.liters_with(portions, :delivered)
 
-  for at, portion in portions {
-    invariant if are_possible(oasis, log, old episodes) { are_possible(oasis, log, episodes) }
-    invariant watered(episodes)
-      == watered(old episodes) + network.liters_with(portions[..at], :delivered)
-
+  for portion in portions {
     if portion.fate != :delivered { continue }
     start = portion.at + oasis.places[portion.reach].reach.travel
     episode = Episode { turn, start, end: start + 1, liters: portion.liters }
