@@ -19,3 +19,25 @@ SPEC.md doesn't settle these. Each says what the program does for now.
 3. A shortage caused by low flow at the source is never blamed on a neighbor.
 4. Every liter that a turn is short is explained, and only once.
 5. A gate is only blamed if it stood the wrong way when the turn's water reached it.
+
+## Other rules
+- Times are read from one unbroken clock. If the clocks change during a log, as for Ramadan, the
+  keeper has to stay on the old time.
+- Of entries in the same minute, the last in the file holds. Opening an open gate, or closing a
+  closed one, changes nothing and is never cited.
+- A log needs a flow reading, and a turn can't start before the first one.
+- Names match whatever their case.
+- An amount must come to whole liters, minutes or liters an hour, and at most 10,000,000,000 of them.
+  A width is from 1 to 1,000,000.
+- Water that reaches the end of a channel and finds no gate open spills, and is lost.
+- Liters that don't divide evenly at a fork go to the gates that are later in the layout.
+- If a gate on the garden's own route was closed, that gate is cited, and not the one that the water
+  then went through.
+- Gates that are wrong together share the loss in proportion to what each turned away. A gate that
+  lets a channel dry out during a turn also answers for filling it again in that turn.
+- High flow in one part of a turn makes up for low flow in another. Water that a garden gets from
+  someone else's turn doesn't make up for its own.
+- Water that's still on its way when the log ends isn't counted as short, and a turn that's still
+  running is due only the minutes that have passed.
+- A turn with no shortfall lists no reasons. Gardens that got some of its water are named under it
+  only if a gate cost it something.
