@@ -34,6 +34,13 @@ pub fn Account.shortfall(self) -> Int { @due - @received - @traveling }
 // This is negative if the source gave more than usual.
 pub fn Account.source_shortfall(self) -> Int { @due - @admitted }
 
+// Ties the account's claims to the two figures that the report asks for.
+pub proof fn reasons_add_up(tally: Account) {
+  claim tally.source_shortfall() + tally.admitted == tally.due
+  claim tally.shortfall()
+    == tally.source_shortfall() + tally.filled + tally.seeped + tally.blame.total()
+}
+
 // One minute's water, followed down the channels both ways.
 pub data Runs { due: Liters, admitted: Liters, actual: List<Portion>, clear: List<Portion> }
 
