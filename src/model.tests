@@ -100,7 +100,7 @@ pub fn World.log_text(self) -> Text {
   file
 }
 
-fn hours(at: Int) -> Text { "{at / 60}:{(at % 60).zero_pad(2)}" }
+pub fn hours(at: Int) -> Text { "{(at / 60).zero_pad(2)}:{(at % 60).zero_pad(2)}" }
 
 // Deals an hour's liters round its minutes, starting with the first.
 pub fn in_minute(rate: Int, at: Int) -> Int { (rate + 59 - at % 60) / 60 }
@@ -108,6 +108,11 @@ pub fn in_minute(rate: Int, at: Int) -> Int { (rate + 59 - at % 60) / 60 }
 pub fn World.admitted(self, at: Int) -> Int {
   (_, rate) = @flows.last_where(flow => flow.0 <= at) else panic("there's a reading at 0")
   in_minute(rate, at)
+}
+
+// The minutes of a turn that have passed.
+pub fn World.minutes_of(self, slot: Slot) -> List<Int> {
+  List.filled_by(@end, at => at).filter(at => slot.start <= at < slot.end)
 }
 
 pub fn World.is_open(self, gate: Int, at: Int) -> Bool {
@@ -130,6 +135,21 @@ fn World.lets_through(self, gate: Int, at: Int, favored: Slot?) -> Bool {
   }
 
   @is_open(gate, at)
+}
+
+// The same world, with every gate set for each turn just as its water gets there.
+pub fn World.well_kept(self) -> World {
+  var moves = List<Move>()
+  for slot in @slots {
+    for gate in 1..@ditches.size {
+      at = slot.start + @delay_to_gate(gate)
+      if at < @end {
+        moves.push(Move { at, gate, open: @leads_to(gate, slot.garden) })
+      }
+    }
+  }
+
+  World { ..self, moves: moves.sorted_by(move => move.at) }
 }
 
 pub data Slug { admitted_at: Int, liters: Int }
