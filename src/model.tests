@@ -128,6 +128,11 @@ pub fn World.leads_to(self, id: Int, garden: Int) -> Bool {
   id == garden or (garden != 0 and @leads_to(id, @ditches[garden].parent))
 }
 
+// The ditches from the source to a garden.
+pub fn World.route(self, garden: Int) -> List<Int> {
+  List.filled_by(@ditches.size, id => id).filter(id => @leads_to(id, garden))
+}
+
 // A perfect keeper sets each gate for the `favored` turn while its water goes by.
 fn World.lets_through(self, gate: Int, at: Int, favored: Slot?) -> Bool {
   if favored is some(slot) and slot.start <= at - @delay_to_gate(gate) < slot.end {
@@ -155,10 +160,14 @@ pub fn World.well_kept(self) -> World {
 pub data Slug { admitted_at: Int, liters: Int }
 pub data Arrival { garden: Int, at: Int, slug: Slug }
 
+// One minute at the head of a ditch: what came in and ran on, and what stood there.
+pub data Tick { inflow: Int, passed: Int, stood_before: Int, stood_after: Int }
+
 pub data Ending {
   arrivals: List<Arrival> = [],
   moving: List<List<Slug>>,  // by ditch, with a slug for each minute of its length
   standing: List<Int>,
+  ticks: List<List<Tick>>,  // by ditch and minute
   seeped: Int = 0,
   spilled: Int = 0,
 }
@@ -169,6 +178,7 @@ pub fn World.play(self, favored: Slot? = none) -> Ending {
   var state = Ending {
     moving: @ditches.map(ditch => List.filled(ditch.travel, dry)),
     standing: List.filled(@ditches.size, 0),
+    ticks: List.filled(@ditches.size, List<Tick>()),
   }
 
   for now in 0..@end {
@@ -203,10 +213,30 @@ pub fn World.play(self, favored: Slot? = none) -> Ending {
 
 // Moves one ditch on by a minute, and returns what comes out of its end.
 fn Ending.advance(edit self, id: Int, ditch: Ditch, now: Int, inflow: Slug) -> Slug {
-  water = @standing[id] + inflow.liters
+  stood_before = @standing[id]
+  water = stood_before + inflow.liters
   left = max(water - in_minute(ditch.seep, now), 0)
   @seeped += water - left
   @standing[id] = min(left, ditch.fill)
-  @moving[id].push(Slug { ..inflow, liters: left - @standing[id] })
+  passed = left - @standing[id]
+  @ticks[id].push(Tick { inflow: inflow.liters, passed, stood_before, stood_after: @standing[id] })
+  @moving[id].push(Slug { ..inflow, liters: passed })
   @moving[id].remove(0)
+}
+
+// How much of a turn's water a garden got.
+pub fn Ending.received(self, garden: Int, slot: Slot) -> Int {
+  @arrivals
+    .filter(
+      arrival => arrival.garden == garden and slot.start <= arrival.slug.admitted_at < slot.end
+    )
+    .sum(arrival => arrival.slug.liters)
+}
+
+// How much of a turn's water has reached its garden, or is still heading there.
+pub fn World.saved(self, ending: Ending, slot: Slot) -> Int {
+  heading = @route(slot.garden)
+    .flat_map(id => ending.moving[id])
+    .filter(slug => slot.start <= slug.admitted_at < slot.end)
+  ending.received(slot.garden, slot) + heading.sum(slug => slug.liters)
 }

@@ -1,6 +1,6 @@
 import ./layout_file
 import ./log_file
-import ./model { Ending, Slot, Slug, World }
+import ./model { World }
 
 // Aicha's turn is from 01:00 to 02:00, so its water is at the gates from 01:10 to 02:10.
 fn aicha_turn(flow: Int, entries: Str, ditch: Str = "") -> Account {
@@ -105,31 +105,17 @@ test "the episodes are the model's arrivals" (seed: u64) {
   }
 }
 
-fn owned(slugs: [Slug], slot: Slot) -> Int {
-  slugs.filter(slug => slot.start <= slug.admitted_at < slot.end).sum(slug => slug.liters)
-}
-
-// How much of a turn's water has reached its garden, and how much is still heading there.
-fn progress(world: World, ending: Ending, slot: Slot) -> (Int, Int) {
-  arrivals = ending.arrivals.filter(arrival => arrival.garden == slot.garden)
-  var heading = 0
-  for id, slugs in ending.moving {
-    if world.leads_to(id, slot.garden) { heading += owned(slugs, slot) }
-  }
-
-  (owned(arrivals.map(arrival => arrival.slug), slot), heading)
-}
-
 test "gates are blamed for just what a perfect keeper would have saved" (seed: u64) {
   world = model.random_world(seed)
   ending = world.play()
   (_, outcome) = replayed(world)
   for index, slot in world.slots {
     tally = outcome.accounts[index]
-    (received, traveling) = progress(world, ending, slot)
-    best = progress(world, world.play(favored: slot), slot)
-    expect tally.received == received and tally.traveling == traveling
-    expect tally.blame.charges.values().sum() == best.0 + best.1 - received - traveling
+    saved = world.saved(ending, slot)
+    expect tally.received == ending.received(slot.garden, slot)
+    expect tally.received + tally.traveling == saved
+    expect tally.blame.charges.values().sum()
+      == world.saved(world.play(favored: slot), slot) - saved
 
     var missing = 0
     for at in slot.start..min(slot.end, world.end) {

@@ -55,3 +55,37 @@ test "however low the flow, a well-kept turn names no gate and no neighbor" (see
     expect turn.elsewhere.is_empty()
   }
 }
+
+test "seepage and filling are what a perfect keeper would have lost to each" (seed: u64) {
+  world = model.random_world(seed)
+  for turn in printout.of(world).turns {
+    if turn.short == 0 { continue }
+    best = world.play(favored: turn.slot)
+    var filled = 0, kept = 0
+    for id in world.route(turn.slot.garden) {
+      for admitted_at in world.minutes_of(turn.slot) {
+        tick = best.ticks[id].get(admitted_at + world.delay_to_gate(id)) else break
+        filled += max(tick.stood_after - tick.stood_before, 0)
+        kept += tick.inflow - tick.passed
+      }
+    }
+
+    expect turn.put_down_to("filling dry channels") == filled
+    expect turn.put_down_to("seepage on the way") == kept - filled
+  }
+}
+
+test "a turn that a gate harmed names each garden that got its water, and how much" (seed: u64) {
+  world = model.random_world(seed)
+  ending = world.play()
+  for turn in printout.of(world).turns {
+    slot = turn.slot
+    others = List
+      .filled_by(world.ditches.size, id => (id, ending.received(id, slot)))
+      .filter(((id, amount)) => id != slot.garden and amount > 0)
+    was_harmed = world.saved(world.play(favored: slot), slot) > world.saved(ending, slot)
+    expect turn.arrived == ending.received(slot.garden, slot)
+    expect turn.arrived + turn.traveling == world.saved(ending, slot)
+    expect turn.elsewhere.sorted() == if was_harmed { others } else { [] }
+  }
+}
