@@ -24,7 +24,7 @@ SPEC.md doesn't settle these. Each says what the program does for now.
 - Times are read from one unbroken clock. If the clocks change during a log, as for Ramadan, the
   keeper has to stay on the old time.
 - Of entries in the same minute, the last in the file holds. Opening an open gate, or closing a
-  closed one, changes nothing and is never cited.
+  closed one, changes nothing and is never cited. Nor is a change that's undone in the same minute.
 - A log needs a flow reading, and a turn can't start before the first one.
 - Names match whatever their case.
 - An amount must come to whole liters, minutes or liters an hour, and at most 10,000,000,000 of them.

@@ -44,6 +44,12 @@ test "each way that a gate can be wrong is told with its change" {
   expect explained(entries)[1] == reason
 }
 
+test "an entry that's undone in the same minute isn't cited" {
+  expect explained("01:25 open Aicha\n01:25 close Aicha")[1] == "6,000 L  gate Aicha wasn't opened"
+  expect explained("01:00 open Aicha\n01:00 open Brahim\n01:30 close Brahim\n01:30 open Brahim")[1]
+    == "3,000 L  gate Brahim opened at 01:00 (line 6) and left open"
+}
+
 test "a full turn needs no reasons" {
   expect explained("01:00 open Aicha")
     == ["Turn of 2027-03-01 01:00: 6,000 L arrived of 6,000 L due, no shortfall"]

@@ -9,10 +9,10 @@ pub data Turn { garden: ReachId, start: Minute, end: Minute, line: Int } where s
 pub data Reading { at: Minute, flow: Rate, line: Int }
 pub data GateChange { at: Minute, line: Int }
 
-// A gate starts closed, so its changes open and close it alternately.
+// A gate starts closed, so its changes open and close it alternately. No two are in one minute.
 pub type Gate { pub readonly changes: List<GateChange> }
   claim every later in 0..@changes.size {
-    every earlier in 0..later { @changes[earlier].at <= @changes[later].at }
+    every earlier in 0..later { @changes[earlier].at < @changes[later].at }
   }
 
 // Each list is in order of time.
@@ -44,11 +44,16 @@ pub fn Gate.is_open(self, at: Minute) -> Bool {
   is_open_after(@changes_by(at))
 }
 
-// An entry that leaves the gate as it was is dropped, so that it can't take the blame.
+// An entry that leaves the gate as it was is dropped, and so is one that's undone in the same
+// minute, so that neither can take the blame.
 pub fn Gate.set(edit self, open: Bool, change: GateChange) {
   require if @changes.last() is some(last) { last.at <= change.at }
+  claim every at: Int {
+    @stands_open(at) == if at < change.at { (old self).stands_open(at) } else { open }
+  }
 
-  if is_open_after(@changes.size) != open { @changes.push(change) }
+  if is_open_after(@changes.size) == open { return }
+  if @changes.last()?.at == change.at { _ = @changes.pop() } else { @changes.push(change) }
 }
 
 pub fn Logbook.start(self) -> Minute { @readings[0].at }

@@ -105,10 +105,11 @@ pub fn hours(at: Int) -> Text { "{(at / 60).zero_pad(2)}:{(at % 60).zero_pad(2)}
 // Deals an hour's liters round its minutes, starting with the first.
 pub fn in_minute(rate: Int, at: Int) -> Int { (rate + 59 - at % 60) / 60 }
 
-pub fn World.admitted(self, at: Int) -> Int {
-  (_, rate) = @flows.last_where(flow => flow.0 <= at) else panic("there's a reading at 0")
-  in_minute(rate, at)
+pub fn World.reading(self, at: Int) -> (Int, Int) {
+  @flows.last_where(flow => flow.0 <= at) else panic("there's a reading at 0")
 }
+
+pub fn World.admitted(self, at: Int) -> Int { in_minute(@reading(at).1, at) }
 
 // The minutes of a turn that have passed.
 pub fn World.minutes_of(self, slot: Slot) -> List<Int> {

@@ -52,6 +52,24 @@ pub fn TurnSection.put_down_to(self, reason: Str) -> Int {
   @rows.filter(row => row.reason.starts_with(reason)).sum(row => row.liters)
 }
 
+// Words such as "opened at 01:25 (line 5)".
+pub data Citation { verb: Text, at: Int, line: Int }
+
+pub fn Row.citations(self) -> List<Citation> {
+  words = @reason.words().list()
+  var found = List<Citation>()
+  for index, word in words {
+    if word != "(line" { continue }
+    time = words[index - 1]
+    at = number(time[..2]) * 60 + number(time[3..])
+    found.push(Citation { verb: words[index - 3], at, line: number(words[index + 1]) })
+  }
+
+  found
+}
+
+pub fn Row.gate(self) -> Int? { ditch_id((try @reason.strip_prefix("gate ")).cut(' ').0) }
+
 fn read_garden(lines: [Str]) -> GardenSection {
   GardenSection {
     id: ditch_id(lines[0].cut(':').0),
@@ -92,12 +110,15 @@ fn read_turn(world: World, garden: Int, lines: [Str]) -> TurnSection {
   turn
 }
 
-fn ditch_id(name: Str) -> Int {
-  name.trim_prefix("d").to_int() else panic("it's a ditch's name")
-}
+fn ditch_id(name: Str) -> Int { number(name.trim_prefix("d")) }
 
 fn number_before(line: Str, words: Str) -> Int {
   (before, some(_)) = line.cut_text(words) else panic("the line has those words")
-  number = before.words().last() else panic("something comes before them")
-  number.trim_prefix("(").replace(",", "").to_int() else panic("that's a number")
+  number(before.words().last() else panic("something comes before them"))
 }
+
+fn number(word: Str) -> Int {
+  word.trim_chars(punctuation).replace(",", "").to_int() else panic("the word is a number")
+}
+
+const punctuation = ascii_set("(),")

@@ -1,5 +1,6 @@
 // These tests look only at the printed text of reports on random oases.
 import ./model
+import ./model_blame
 import ./printout
 
 test "each turn that has begun is printed once, under its garden" (seed: u64) {
@@ -87,5 +88,45 @@ test "a turn that a gate harmed names each garden that got its water, and how mu
     expect turn.arrived == ending.received(slot.garden, slot)
     expect turn.arrived + turn.traveling == world.saved(ending, slot)
     expect turn.elsewhere.sorted() == if was_harmed { others } else { [] }
+  }
+}
+
+test "a cited line of the log is that gate's, and really moved it at that time" (seed: u64) {
+  world = model.random_world(seed)
+  log_text = world.log_text()
+  for row in printout.of(world).turns.flat_map(turn => turn.rows) {
+    gate = row.gate() else continue
+    for cited in row.citations() {
+      verb = if cited.verb == "closed" { "close" } else { "open" }
+      expect log_text.lines()[cited.line - 1] == "{model.hours(cited.at)} {verb} d{gate}"
+      expect model_blame.changes_at(world, gate, cited.at)
+      expect world.is_open(gate, cited.at) == (verb == "open")
+    }
+  }
+}
+
+test "a gate is told with the changes around a time that it was wrong" (seed: u64) {
+  world = model.random_world(seed)
+  for turn in printout.of(world).turns {
+    for row in turn.rows {
+      gate = row.gate() else continue
+      wrong = world.minutes_of(turn.slot)
+        .map(at => at + world.delay_to_gate(gate))
+        .filter(at => world.is_open(gate, at) != world.leads_to(gate, turn.slot.garden))
+      expect wrong.any(at => model_blame.story(world, turn.slot, gate, at) == row.reason)
+    }
+  }
+}
+
+test "low flow cites the turn's lowest reading, which is below the usual flow" (seed: u64) {
+  world = model.random_world(seed)
+  log_text = world.log_text()
+  for turn in printout.of(world).turns {
+    row = turn.rows.first_where(each_row => each_row.reason.starts_with("low flow")) else continue
+    first = world.minutes_of(turn.slot).min_by(at => world.reading(at).1) else panic("it has begun")
+    (read_at, rate) = world.reading(first)
+    cited = row.citations()[0]
+    expect cited.at == read_at and rate < world.usual
+    expect log_text.lines()[cited.line - 1] == "{model.hours(read_at)} flow {rate} L/h"
   }
 }
