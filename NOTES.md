@@ -33,8 +33,11 @@ SPEC.md doesn't settle these. Each says what the program does for now.
 - Liters that don't divide evenly at a fork go to the gates that are later in the layout.
 - If a gate on the garden's own route was closed, that gate is cited, and not the one that the water
   then went through.
-- Gates that are wrong together share the loss in proportion to what each turned away. A gate that
-  lets a channel dry out during a turn also answers for filling it again in that turn.
+- Gates that are wrong together share the loss in proportion to what each turned away. The shares
+  are rounded each minute, in each stretch, with the odd liters going to the gate that's further
+  down, or later in the layout.
+- A gate that lets a channel dry out during a turn also answers for filling it again in that turn.
+  If several did, the latest answers first, for no more than it kept from that channel.
 - High flow in one part of a turn makes up for low flow in another. Water that a garden gets from
   someone else's turn doesn't make up for its own.
 - Water that's still on its way when the log ends isn't counted as short, and a turn that's still

@@ -2,11 +2,11 @@
 //
 // Each minute of a turn is run twice at the flow that was really recorded: with the gates as they
 // stood, and with a clear route to the garden. Gates are blamed only for the difference.
-import ./blame { Blame, Diversion }
+import ./blame { Blame }
 import ./layout { ReachId }
 import ./logbook { Turn }
-import ./network { Fate, Portion, liters_with }
-import ./route { Spell }
+import ./network { Portion }
+import ./runs { Runs }
 import ./units { Liters }
 
 pub type Account {
@@ -41,50 +41,24 @@ pub proof fn reasons_add_up(tally: Account) {
     == tally.source_shortfall() + tally.filled + tally.seeped + tally.blame.total()
 }
 
-// One minute's water, followed down the channels both ways.
-pub data Runs { due: Liters, admitted: Liters, actual: List<Portion>, clear: List<Portion> }
-
-pub fn Account.add_minute(edit self, runs: Runs, diverter: fn(Portion) -> Spell?) {
-  require total(runs.clear, :spilled) == 0
-  proved require network.liters_of(runs.clear) == runs.admitted
+pub fn Account.add_minute(edit self, due: Liters, water: Runs, has_arrived: Bool) {
   claim @turn == old @turn
-    and @due == old @due + runs.due
-    and @admitted == old @admitted + runs.admitted
+    and @due == old @due + due
+    and @admitted == old @admitted + water.admitted
 
-  proof fates_add_up(runs.clear)
-  var on_course = List<Portion>(), diversions = List<Diversion>()
-  for portion in runs.actual {
-    if diverter(portion) is some(spell) {
-      diversions.push(Diversion { spell, liters: portion.liters })
-      if portion.fate == :delivered { @elsewhere.get_or_insert(portion.reach, 0) += portion.liters }
-    } else {
-      on_course.push(portion)
+  @blame.charge(water.missing)
+  @due += due
+  @admitted += water.admitted
+  if has_arrived { @received += water.actual } else { @traveling += water.actual }
+  @filled += water.filled
+  @seeped += water.seeped
+}
+
+// Notes what other gardens got of one minute's water.
+pub fn Account.add_strays(edit self, portions: [Portion]) {
+  for portion in portions {
+    if portion.fate == :delivered and portion.reach != @turn.garden {
+      @elsewhere.get_or_insert(portion.reach, 0) += portion.liters
     }
   }
-
-  received = total(on_course, :delivered)
-  traveling = total(on_course, :traveling)
-  possible = total(runs.clear, :delivered) + total(runs.clear, :traveling)
-  @blame.add_minute(diversions, loss: possible - received - traveling)
-  @due += runs.due
-  @admitted += runs.admitted
-  @received += received
-  @traveling += traveling
-  @filled += total(runs.clear, :filled)
-  @seeped += total(runs.clear, :seeped)
-}
-
-fn total(portions: [Portion], fate: Fate) -> Liters {
-  claim result == liters_with(portions, fate)
-
-  portions.sum(portion => if portion.fate == fate { portion.liters } else { 0 })
-}
-
-proof fn fates_add_up(portions: [Portion]) {
-  claim network.liters_of(portions)
-    == liters_with(portions, :delivered)
-      + liters_with(portions, :seeped)
-      + liters_with(portions, :filled)
-      + liters_with(portions, :spilled)
-      + liters_with(portions, :traveling)
 }

@@ -7,46 +7,83 @@ import ./route { Spell }
 import ./shares { divide }
 import ./units { Liters }
 
-pub data Diversion { spell: Spell, liters: Liters }
+pub data Diversion { spell: Spell, liters: Liters } where liters > 0
 
-pub type Blame {
-  pub readonly charges: Map<Spell, Liters>,
-  uncharged: List<List<Diversion>>,  // by minute, the latest last
+pub spec fn liters_of(diversions: [Diversion]) -> Int { diversions.sum(each => each.liters) }
+
+// The water that gates have kept from one bed, and that hasn't been missed below it yet.
+pub type Debts { by_minute: List<List<Diversion>> }  // the latest last
+  claim every diversions in @by_minute { diversions.size > 0 }
+
+pub fn Debts.new() -> Debts { Debts { by_minute: [] } }
+
+pub spec fn Debts.total(self) -> Int { @by_minute.sum(diversions => liters_of(diversions)) }
+
+// Shares what one minute's diversions cost the bed among them, in proportion.
+pub fn Debts.add(edit self, diversions: [Diversion], cost: Liters) {
+  proved require cost <= liters_of(diversions)
+  claim @total() == (old self).total() + cost
+
+  if cost > 0 { @by_minute.push(split(diversions, cost).0) }
 }
 
-pub fn Blame.new() -> Blame { Blame { charges: Map(), uncharged: [] } }
+// Puts a loss below the bed down to the latest debts first, and in proportion among those of one
+// minute.
+pub fn Debts.collect(edit self, loss: Liters) -> List<Diversion> {
+  proved require loss <= @total()
+  claim liters_of(result) == loss and @total() == (old self).total() - loss
 
-pub spec fn Blame.total(self) -> Int { @charges.values().sum() }
-
-// Takes what gates turned away in one minute, and how much less the garden got because of gates.
-// The loss goes to the latest diversions first, and in proportion among those of one minute.
-pub fn Blame.add_minute(edit self, take diversions: List<Diversion>, loss: Liters) {
-  claim @total() == (old self).total() + loss
-
-  if not diversions.is_empty() { @uncharged.push(diversions) }
-  var left = loss
+  var causes = List<Diversion>(), left = loss
   while left > 0 {
-    invariant left >= 0 and @total() + left == (old self).total() + loss
+    invariant left >= 0 and liters_of(causes) + left == loss
+    invariant @total() - left == (old self).total() - loss
 
-    latest = @uncharged.pop() else panic("gates can't cost a garden more than they turned away")
+    latest = @by_minute.pop() else panic("gates can't cost a garden more than they turned away")
     liters = min(left, latest.sum(diversion => diversion.liters))
-    @charge(latest, liters)
+    (paid, rest) = split(latest, liters)
+    for diversion in paid { merge(edit causes, diversion) }
+    if not rest.is_empty() { @by_minute.push(rest) }
     left -= liters
   }
+
+  causes
 }
 
-fn Blame.charge(edit self, diversions: [Diversion], liters: Liters) {
-  claim @total() == (old self).total() + liters
+// Takes so many liters from the diversions in proportion, and returns those and the rest.
+fn split(diversions: [Diversion], liters: Liters) -> (List<Diversion>, List<Diversion>) {
+  proved require diversions.size > 0 and liters <= liters_of(diversions)
+  claim liters_of(result.0) == liters and liters_of(result.1) == liters_of(diversions) - liters
 
-  var rest = List<Diversion>()
+  var taken = List<Diversion>(), rest = List<Diversion>()
   parts = divide(liters, diversions.map(diversion => diversion.liters))
   for at, part in parts {
-    invariant @total() == (old self).total() + parts[..at].sum()
+    invariant liters_of(taken) == parts[..at].sum()
+    invariant liters_of(taken) + liters_of(rest) == liters_of(diversions[..at])
 
     Diversion { spell, liters: diverted } = diversions[at]
-    if part > 0 { @charges.get_or_insert(spell, 0) += part }
+    if part > 0 { taken.push(Diversion { spell, liters: part }) }
     if part < diverted { rest.push(Diversion { spell, liters: diverted - part }) }
   }
 
-  if not rest.is_empty() { @uncharged.push(rest) }
+  (taken, rest)
+}
+
+fn merge(edit diversions: List<Diversion>, next: Diversion) {
+  if diversions.find_where(diversion => diversion.spell == next.spell) is some(at) {
+    diversions[at] = Diversion { ..next, liters: diversions[at].liters + next.liters }
+  } else {
+    diversions.push(next)
+  }
+}
+
+pub type Blame { pub readonly charges: Map<Spell, Liters> }
+
+pub fn Blame.new() -> Blame { Blame { charges: Map() } }
+
+pub spec fn Blame.total(self) -> Int { @charges.values().sum() }
+
+pub fn Blame.charge(edit self, losses: [Diversion]) {
+  claim @total() == (old self).total() + liters_of(losses)
+
+  for loss in losses { @charges.get_or_insert(loss.spell, 0) += loss.liters }
 }

@@ -18,7 +18,7 @@ pub type Fate =
   | traveling  // hadn't come to the end of its reach when the log ended
 
 // Water that entered a reach in the minute `at`.
-data Parcel { reach: ReachId, at: Minute, liters: Liters }
+pub data Parcel { reach: ReachId, at: Minute, liters: Liters }
 
 // A part of one minute's water, with the last reach that it entered, and when.
 pub data Portion { reach: ReachId, at: Minute, liters: Liters, fate: Fate }
@@ -42,7 +42,7 @@ pub data Totals {
 }
 
 pub type Network {
-  beds: List<Bed>,
+  pub readonly beds: List<Bed>,
   pub readonly end: Minute,
   pub readonly admitted: Liters = 0,
   pub readonly totals: Totals = Totals {},
@@ -183,8 +183,22 @@ fn outlet(oasis: Layout, gates: [Gate], end: Minute, parcel: Parcel) -> Outlet {
   if arrival >= end { return :ends(:traveling) }
   if place.reach.kind == :garden { return :ends(:delivered) }
 
-  open = place.branches.filter(branch => gates[branch].is_open(arrival))
-  if open.is_empty() { return :ends(:spilled) }
-  parts = divide(parcel.liters, open.map(branch => oasis.places[branch].reach.width))
-  :divides(List.filled_by(open.size, i => Parcel { reach: open[i], at: arrival, liters: parts[i] }))
+  branches = fork(oasis, gates, parcel.reach, arrival, parcel.liters)
+  if branches.is_empty() { :ends(:spilled) } else { :divides(branches) }
+}
+
+// Divides the water that comes to the end of a reach in the minute `at` among the open gates there.
+pub fn fork(
+  oasis: Layout,
+  gates: [Gate],
+  reach: ReachId,
+  at: Minute,
+  liters: Liters,
+) -> List<Parcel> {
+  claim result.is_empty() or result.sum(each => each.liters) == liters
+
+  open = oasis.places[reach].branches.filter(branch => gates[branch].is_open(at))
+  if open.is_empty() { return [] }
+  parts = divide(liters, open.map(branch => oasis.places[branch].reach.width))
+  List.filled_by(open.size, i => Parcel { reach: open[i], at, liters: parts[i] })
 }

@@ -1,5 +1,5 @@
 // Runs the whole log through the channels, and records what each garden got.
-import ./account { Account, Runs }
+import ./account { Account }
 import ./clock { Minute }
 import ./layout { Layout }
 import ./logbook { Logbook, Turn }
@@ -89,22 +89,14 @@ fn Replay.run_turn(edit self, oasis: Layout, log: Logbook, turn: Turn) -> Accoun
   claim result.turn == turn and follows_readings(oasis, log, result, min(turn.end, log.end))
   claim if are_possible(oasis, log, old @episodes) { are_possible(oasis, log, @episodes) }
 
-  way = Route.new(oasis, turn.garden)
-  clear_gates = way.clear_gates(turn.start)
-
-  // The clear run finds the beds just as wet as the turn really did.
-  var clear_network = copy @network, tally = Account.new(turn)
+  var way = Route.new(oasis, @network, turn.garden), tally = Account.new(turn)
   for minute in turn.start..min(turn.end, log.end) {
     invariant tally.turn == turn and follows_readings(oasis, log, tally, minute)
 
     due = oasis.usual_flow.liters_in(minute)
-    admitted = log.admitted_in(minute)
-    actual = @run_minute(oasis, log, minute, turn)
-    clear = clear_network.admit(oasis, clear_gates, minute, admitted)
-    tally.add_minute(
-      Runs { due, admitted, actual, clear },
-      portion => way.diverter(oasis, log.gates, minute, portion),
-    )
+    has_arrived = minute + oasis.minutes_to_end(turn.garden) < log.end
+    tally.add_minute(due, way.follow(oasis, log, minute), has_arrived)
+    tally.add_strays(@run_minute(oasis, log, minute, turn))
   }
 
   tally

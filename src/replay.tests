@@ -63,6 +63,41 @@ test "a gate that lets a ditch dry out answers for filling it again" {
   expect turn.charged() == [("Aicha closed", 20 * 80 + 300)]
 }
 
+// Aicha's gate opens 3 minutes late, so her ditch lacks the 270 L that would have filled it. Then
+// the source drops to a trickle that never gets past east, and recovers at 01:40.
+fn charged_after_drought(east: Str, entries: Str) -> List<(Text, Int)> {
+  oasis = layout_file.parse("""
+    source spring, usual 100 L/min, travel 0 min
+    channel east, from spring, travel 0 min, seep 10 L/min{east}
+    garden Brahim, from spring, travel 0 min
+    garden Aicha, from east, travel 0 min, fill 270 L
+    """)
+  file = """
+    1970-01-01
+    00:50 flow 100 L/min
+    00:50 open east
+    01:00 turn Aicha, until 02:00
+    01:03 open Aicha
+    01:03 flow 10 L/min
+    01:40 flow 100 L/min
+    03:00 no change
+    {entries}
+    """
+  tally = run(oasis, log_file.parse(file, oasis)).accounts[0]
+  tally.blame.charges.map((spell, liters) => ("{oasis.name(spell.gate)}", Int(liters)))
+}
+
+test "a neighbor who takes a trickle doesn't answer for a ditch that another gate left dry" {
+  expect charged_after_drought("", each("", "01:10 open Brahim\n01:40 close Brahim"))
+    == [("Aicha", 270)]
+}
+
+test "a neighbor doesn't answer for a channel that the drought then dried anyway" {
+  theft = "01:10 open Brahim\n01:20 close Brahim"
+  expect charged_after_drought(", fill 50 L", theft).sorted() == [("Aicha", 270), ("Brahim", 50)]
+  expect charged_after_drought(", fill 50 L", "{theft}\n01:20 flow 0 L/min") == [("Aicha", 270)]
+}
+
 test "water that's still on its way isn't short" {
   turn = aicha_turn(100, "01:00 open Aicha\n01:30 no change")
   expect (turn.due, turn.received, turn.traveling, turn.shortfall()) == (3000, 1500, 1500, 0)

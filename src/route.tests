@@ -1,30 +1,28 @@
 import ./layout_file
 import ./log_file
-import ./network { Fate }
 
-// What turned Aicha's first minute of water away, if it met this fate in the named reach.
-fn cause(entries: Str, reach_name: Str, fate: Fate) -> Text {
+// What turned Aicha's first minute of water away, and how much of it.
+fn causes(entries: Str) -> List<Text> {
   oasis = layout_file.parse("""
     source spring, usual 100 L/min, travel 10 min
-    channel east, from spring, travel 10 min
+    channel east, from spring, travel 10 min, seep 10 L/min
     channel west, from spring, travel 10 min
     garden Aicha, from east, travel 1 min
     garden Driss, from west, travel 1 min
     """)
-  log = log_file.parse("1970-01-01\n00:00 flow 1 L/s\n{entries}", oasis)
-  reach = oasis.find(reach_name) else panic("it's in the layout")
-  portion = Portion { reach, at: oasis.places[reach].minutes_to_head, liters: 1, fate }
-  spell = Route.new(oasis, 3).diverter(oasis, log.gates, 0, portion) else return "nothing"
-  "{oasis.name(spell.gate)} after {spell.changes}"
+  log = log_file.parse("1970-01-01\n00:00 flow 1 L/s\n01:00 no change\n{entries}", oasis)
+  var way = Route.new(oasis, Network.new(oasis, 0, log.end), 3)
+  way.follow(oasis, log, 0).missing
+    .map(lost => "{oasis.name(lost.spell.gate)} after {lost.spell.changes}: {lost.liters}")
 }
 
-expect cause("00:00 open east", "east", :seeped) == "nothing"
-expect cause("00:00 open east\n00:00 open Aicha", "Aicha", :delivered) == "nothing"
-expect cause("00:00 open east", "east", :spilled) == "Aicha after 0"
-expect cause("00:00 open east\n00:10 open west", "west", :spilled) == "west after 1"
+const clear = "00:00 open east\n00:00 open Aicha"
 
-expect cause("00:00 open east\n00:00 open west\n00:00 open Driss", "Driss", :delivered)
-  == "west after 1"
+expect causes(clear).is_empty()
+expect causes("00:00 open east") == ["Aicha after 0: 50"]
+expect causes("{clear}\n00:10 open west") == ["west after 1: 30"]
+expect causes("{clear}\n00:11 open west").is_empty()
+expect causes("{clear}\n00:10 close east\n00:10 open west") == ["east after 2: 50"]
 
-expect cause("00:00 open east\n00:10 close east\n00:10 open west", "west", :seeped)
-  == "east after 2"
+expect causes("00:00 open east\n00:00 open west\n00:00 open Driss")
+  == ["west after 1: 30", "Aicha after 0: 20"]

@@ -7,12 +7,18 @@ pub fn divide(water: Liters, weights: [Int]) -> List<Liters> {
   require weights.size > 0 and weights.all(weight => weight > 0)
   claim result.size == weights.size
   claim result.sum() == water
+  claim if water <= weights.sum() {
+    every at, share in result { share <= weights[at] }
+  }
 
   var shares = List<Liters>(), water_left = water, weight_left = weights.sum()
   for at, weight in weights {
     invariant shares.sum() + water_left == water
     invariant weight_left == weights[at..].sum()
     invariant at < weights.size or water_left == 0
+    invariant if water <= weights.sum() {
+      water_left <= weight_left and every done, part in shares { part <= weights[done] }
+    }
 
     share = water_left * weight / weight_left
     shares.push(share)

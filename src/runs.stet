@@ -1,0 +1,58 @@
+// One minute's water, run down a garden's route twice, side by side: with the gates as they stood,
+// and with the route clear.
+import ./bed { Bed }
+import ./blame { Debts, Diversion }
+import ./clock { Minute }
+import ./layout { Reach, ReachId }
+import ./route { Spell }
+import ./units { Liters }
+
+pub type Runs {
+  pub readonly admitted: Liters,
+  pub readonly actual: Liters,  // what has really come this far
+  pub readonly clear: Liters,   // what would have on a clear route
+  pub readonly missing: List<Diversion> = [],
+  pub readonly seeped: Liters = 0,  // on the clear route
+  pub readonly filled: Liters = 0,  // on the clear route
+}
+  claim @clear + @seeped + @filled == @admitted
+
+  // Every liter of the difference is some gate's doing.
+  claim @actual + blame.liters_of(@missing) == @clear
+
+// A reach on the route, with its bed as each run has left it.
+pub type Stretch { pub readonly id: ReachId, actual: Bed, clear: Bed, debts: Debts }
+  claim @actual.as_of == @clear.as_of
+
+  // The real bed is never the wetter one, and gates answer for all that it lacks.
+  claim 0 <= @clear.standing - @actual.standing <= @debts.total()
+
+pub fn Stretch.new(id: ReachId, found: Bed) -> Stretch {
+  Stretch { id, actual: found, clear: found, debts: Debts.new() }
+}
+
+pub fn Runs.new(admitted: Liters) -> Runs { Runs { admitted, actual: admitted, clear: admitted } }
+
+pub fn Runs.divert(edit self, spell: Spell, liters: Liters) {
+  proved require liters <= @actual
+
+  @actual -= liters
+  if liters > 0 { @missing.push(Diversion { spell, liters }) }
+}
+
+// Takes both runs through a stretch that they enter in the minute `at`.
+pub fn Runs.cross(edit self, edit stretch: Stretch, reach: Reach, at: Minute) {
+  lacked = stretch.clear.standing - stretch.actual.standing
+  actual = stretch.actual.carry(reach, at, @actual)
+  clear = stretch.clear.carry(reach, at, @clear)
+  lacks = stretch.clear.standing - stretch.actual.standing
+
+  // The missing water counts only as far as it would have run on, or left the bed wetter.
+  loss = clear.passed - actual.passed
+  stretch.debts.add(@missing, cost: max(loss + lacks - lacked, 0))
+  @missing = stretch.debts.collect(loss)
+  @actual = actual.passed
+  @clear = clear.passed
+  @seeped += clear.seeped
+  @filled += clear.filled
+}
