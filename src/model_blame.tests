@@ -1,6 +1,6 @@
 // What the report should say about the gates of one of the model's worlds. Like the model, this
 // calls none of the program's code.
-import ./model { Slot, World, hours }
+import ./model { Ending, Slot, Tick, World, hours }
 
 pub fn changes_at(world: World, gate: Int, at: Int) -> Bool {
   world.is_open(gate, at) != world.is_open(gate, at - 1)
@@ -43,4 +43,86 @@ fn cite(world: World, gate: Int, at: Int) -> Text {
   }
 
   "{hours(at)} (line {number})"
+}
+
+// Liters of one minute's water, and the reason that would be printed for them.
+data Share { story: Text, liters: Int }
+
+// What was kept out of a ditch on the route, at its own fork, of the water admitted in `minute`.
+fn kept_out(world: World, real: Ending, slot: Slot, id: Int, minute: Int) -> List<Share> {
+  at = minute + world.delay_to_gate(id)
+  if id == 0 or at >= world.end { return [] }
+  parent = world.ditches[id].parent
+  var amounts = List<(Int, Int)>()
+  if world.is_open(id, at) {
+    for other in 1..world.ditches.size {
+      if other != id and world.ditches[other].parent == parent {
+        amounts.push((other, real.ticks[other][at].inflow))
+      }
+    }
+  } else {
+    amounts.push((id, real.ticks[parent][minute + world.delay_to_gate(parent)].passed))
+  }
+
+  amounts
+    .filter(amount => amount.1 > 0)
+    .map(((gate, liters)) => Share { story: story(world, slot, gate, at), liters })
+}
+
+// All that each gate turned away of a turn's water, whether or not it would have arrived.
+pub fn turned_away(world: World, real: Ending, slot: Slot) -> Map<Text, Int> {
+  var shares = List<Share>()
+  for id in world.route(slot.garden) {
+    for minute in world.minutes_of(slot) { shares += kept_out(world, real, slot, id, minute) }
+  }
+
+  totals(shares)
+}
+
+// What each gate should be charged for a turn. Where the program takes each minute down the route,
+// this takes the whole turn through each ditch, from two finished plays of the world.
+pub fn charges(world: World, real: Ending, slot: Slot) -> Map<Text, Int> {
+  best = world.play(favored: slot)
+  var missing = Map.of(world.minutes_of(slot), minute => (minute, List<Share>()))
+  for id in world.route(slot.garden) {
+    var debts = List<List<Share>>()
+    for minute in world.minutes_of(slot) {
+      at = minute + world.delay_to_gate(id)
+      if at >= world.end { break }
+      (was, could) = (real.ticks[id][at], best.ticks[id][at])
+      var causes = missing[minute] + kept_out(world, real, slot, id, minute)
+      debts.insert(0, draw(edit causes, max(gain(could) - gain(was), 0)))
+
+      var paid = List<Share>()
+      for edit debt in debts {
+        paid += draw(edit debt, could.passed - was.passed - paid.sum(share => share.liters))
+      }
+
+      missing[minute] = totals(paid).map((text, liters) => Share { story: text, liters })
+    }
+  }
+
+  totals(missing.values().flat_map(shares => shares))
+}
+
+fn gain(tick: Tick) -> Int { tick.passed + tick.stood_after - tick.stood_before }
+
+// Removes up to `most` liters from the shares, in proportion, and returns what it removed.
+fn draw(edit shares: List<Share>, most: Int) -> List<Share> {
+  var left = min(most, shares.sum(share => share.liters)), drawn = List<Share>()
+  for at in 0..shares.size {
+    liters = left * shares[at].liters / shares[at..].sum(share => share.liters)
+    if liters > 0 { drawn.push(Share { ..shares[at], liters }) }
+    shares[at].liters -= liters
+    left -= liters
+  }
+
+  shares.retain(share => share.liters > 0)
+  drawn
+}
+
+fn totals(shares: [Share]) -> Map<Text, Int> {
+  var found = Map<Text, Int>()
+  for share in shares { found.get_or_insert(share.story, 0) += share.liters }
+  found
 }

@@ -52,6 +52,10 @@ pub fn TurnSection.put_down_to(self, reason: Str) -> Int {
   @rows.filter(row => row.reason.starts_with(reason)).sum(row => row.liters)
 }
 
+pub fn TurnSection.charges(self) -> Map<Text, Int> {
+  Map.of(@rows.filter(row => row.gate() is not none), row => (row.reason, row.liters))
+}
+
 // Words such as "opened at 01:25 (line 5)".
 pub data Citation { verb: Text, at: Int, line: Int }
 

@@ -130,3 +130,34 @@ test "low flow cites the turn's lowest reading, which is below the usual flow" (
     expect log_text.lines()[cited.line - 1] == "{model.hours(read_at)} flow {rate} L/h"
   }
 }
+
+test "each gate is charged the model's liters, for the model's changes and lines" (seed: u64) {
+  world = model.random_world(seed)
+  real = world.play()
+  for turn in printout.of(world).turns {
+    if turn.short > 0 {
+      expect turn.charges() == model_blame.charges(world, real, turn.slot)
+    }
+  }
+}
+
+// The next two tests would hold under any fair way of sharing a loss.
+test "no gate is charged more than it turned away" (seed: u64) {
+  world = model.random_world(seed)
+  real = world.play()
+  for turn in printout.of(world).turns {
+    most = model_blame.turned_away(world, real, turn.slot)
+    for story, amount in turn.charges() { expect amount <= most[story] }
+  }
+}
+
+test "where the channels keep nothing, a gate is charged all that it turned away" (seed: u64) {
+  var world = model.random_world(seed)
+  world.ditches = world.ditches.map(ditch => model.Ditch { ..ditch, fill: 0, seep: 0 })
+  real = world.play()
+  for turn in printout.of(world).turns {
+    if turn.short > 0 {
+      expect turn.charges() == model_blame.turned_away(world, real, turn.slot)
+    }
+  }
+}
