@@ -5,19 +5,19 @@ import ./clock { Minute }
 import ./layout { Layout }
 import ./logbook { GateChange, Logbook, Turn }
 import ./route { Spell }
-import ./wording { indented, liters, name }
+import ./wording { Figure, indented, liters, name }
 
 pub fn text(oasis: Layout, log: Logbook, tally: Account) -> Text {
-  var rows = List<List<Text>>()
-  if tally.shortfall() > 0 {
-    rows = reasons(oasis, log, tally).map(((amount, reason)) => [liters(amount), reason])
-  }
-
+  rows: List<List<Text>> =
+    reasons(oasis, log, tally).map(reason => [liters(reason.liters), reason.words])
   details = unicode.format_table(rows, [:right]) + other_gardens(oasis, tally)
   "{summary(log, tally)}\n{indented(details)}"
 }
 
 fn summary(log: Logbook, tally: Account) -> Text {
+  spec short = tally.due - tally.received - tally.traveling
+  claim result.ends_with(if short > 0 { ", {liters(short)} short" } else { ", no shortfall" })
+
   var line = "Turn of {clock.text(tally.turn.start)}: {liters(tally.received)} arrived"
   line += " of {liters(tally.due)} due"
   if tally.turn.end > log.end { line += " so far" }
@@ -26,24 +26,61 @@ fn summary(log: Logbook, tally: Account) -> Text {
     + if tally.shortfall() > 0 { ", {liters(tally.shortfall())} short" } else { ", no shortfall" }
 }
 
-// These add up to the shortfall, the largest first.
-fn reasons(oasis: Layout, log: Logbook, tally: Account) -> List<(Int, Text)> {
-  var found: List<(Int, Text)> = [
-    (tally.source_shortfall(), source_reason(log, tally)),
-    (tally.filled, "filling dry channels"),
-    (tally.seeped, "seepage on the way"),
-  ]
+spec fn total(rows: [Figure]) -> Int { rows.sum(row => row.liters) }
 
-  for spell, amount in tally.blame.charges {
-    found.push(
-      (amount, "gate {name(oasis, spell.gate)} {gate_story(oasis, log, tally.turn, spell)}")
-    )
+// The liters in the rows whose words begin this way.
+spec fn put_down_to(rows: [Figure], words: Str) -> Int {
+  rows.sum(row => if row.words.starts_with(words) { row.liters } else { 0 })
+}
+
+fn reasons(oasis: Layout, log: Logbook, tally: Account) -> List<Figure> {
+  spec short = tally.due - tally.received - tally.traveling
+  claim total(result) == max(short, 0)
+
+  // Low flow is printed against the source, and gates have only what the account charged them.
+  claim if short > 0 {
+    put_down_to(result, "low flow at the source") == max(tally.due - tally.admitted, 0)
+      and put_down_to(result, "gate ") == tally.blame.total()
   }
 
-  found.filter(reason => reason.0 != 0).sorted_by(reason => -reason.0)
+  if tally.shortfall() <= 0 { return [] }
+  largest_first(natural_reasons(log, tally) + gate_reasons(oasis, log, tally))
+}
+
+fn largest_first(rows: [Figure]) -> List<Figure> {
+  claim total(result) == total(rows)
+  claim every words: Text { put_down_to(result, words) == put_down_to(rows, words) }
+
+  rows.filter(row => row.liters != 0).sorted_by(row => -row.liters)
+}
+
+fn natural_reasons(log: Logbook, tally: Account) -> List<Figure> {
+  claim total(result) == tally.due - tally.admitted + tally.filled + tally.seeped
+  claim put_down_to(result, "low flow at the source") == max(tally.due - tally.admitted, 0)
+  claim put_down_to(result, "gate ") == 0
+
+  [
+    Figure { liters: tally.source_shortfall(), words: source_reason(log, tally) },
+    Figure { liters: tally.filled, words: "filling dry channels" },
+    Figure { liters: tally.seeped, words: "seepage on the way" },
+  ]
+}
+
+fn gate_reasons(oasis: Layout, log: Logbook, tally: Account) -> List<Figure> {
+  claim total(result) == tally.blame.total()
+  claim put_down_to(result, "low flow at the source") == 0
+  claim put_down_to(result, "gate ") == total(result)
+
+  tally.blame.charges.map((spell, amount) => Figure {
+    liters: amount,
+    words: "gate {name(oasis, spell.gate)} {gate_story(oasis, log, tally.turn, spell)}",
+  })
 }
 
 fn source_reason(log: Logbook, tally: Account) -> Text {
+  claim result.starts_with("low flow at the source") == (tally.due >= tally.admitted)
+  claim not result.starts_with("gate ")
+
   if tally.source_shortfall() < 0 { return "made up by high flow at the source" }
   lowest = log.lowest_reading(tally.turn)
   "low flow at the source, lowest as read at {cite(tally.turn, lowest.at, lowest.line)}"

@@ -6,7 +6,7 @@ import ./layout { Layout, ReachId }
 import ./logbook { Logbook, Turn }
 import ./network { Balance }
 import ./replay { Episode, Outcome }
-import ./wording { indented, liters, name }
+import ./wording { Figure, indented, liters, name }
 
 pub fn text(oasis: Layout, log: Logbook, outcome: Outcome) -> Text {
   var sections: List<Text> = ["Replay of {clock.span_text(log.start(), log.end)}\n"]
@@ -72,13 +72,21 @@ fn whose(oasis: Layout, garden: ReachId, episode: Episode) -> Text {
 }
 
 fn balance_table(balance: Balance) -> Text {
-  rows: List<List<Text>> = [
-    ["Delivered to gardens", liters(balance.delivered)],
-    ["Lost by seepage", liters(balance.seeped)],
-    ["Lost by spilling", liters(balance.spilled)],
-    ["Still in the channels", liters(balance.standing + balance.traveling)],
-    ["Admitted at the source", liters(balance.admitted)],
-  ]
-
+  rows: List<List<Text>> = balance_rows(balance).map(row => [row.words, liters(row.liters)])
   "All the water\n{indented(unicode.format_table(rows, [:left, :right]))}"
+}
+
+fn balance_rows(balance: Balance) -> List<Figure> {
+  // The last row is the water admitted, and the others add up to it.
+  claim result.last() is some(total)
+    and total.liters == balance.admitted
+    and result[..result.size - 1].sum(row => row.liters) == total.liters
+
+  [
+    Figure { words: "Delivered to gardens", liters: balance.delivered },
+    Figure { words: "Lost by seepage", liters: balance.seeped },
+    Figure { words: "Lost by spilling", liters: balance.spilled },
+    Figure { words: "Still in the channels", liters: balance.standing + balance.traveling },
+    Figure { words: "Admitted at the source", liters: balance.admitted },
+  ]
 }

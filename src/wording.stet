@@ -2,6 +2,15 @@
 import printf
 import ./layout { Layout, ReachId }
 
+// A row of a table that has to add up.
+pub data Figure { liters: Int, words: Text }
+
 pub fn name(oasis: Layout, id: ReachId) -> Text { printf.replace_control_chars(oasis.name(id)) }
-pub fn liters(amount: Int) -> Text { "{amount.with_commas()} L" }
+
+pub fn liters(amount: Int) -> Text {
+  claim result.bytes == decimal_with_commas(amount) + " L".bytes
+
+  "{amount.with_commas()} L"
+}
+
 pub fn indented(block: Str) -> Text { block.lines().map(line => "  {line}\n").join("") }
