@@ -11,6 +11,10 @@ pub data Diversion { spell: Spell, liters: Liters } where liters > 0
 
 pub spec fn liters_of(diversions: [Diversion]) -> Int { diversions.sum(each => each.liters) }
 
+pub spec fn blames(diversions: [Diversion], spell: Spell) -> Bool {
+  any diversion in diversions { diversion.spell == spell }
+}
+
 // The water that gates have kept from one bed, and that hasn't been missed below it yet.
 pub type Debts { by_minute: List<List<Diversion>> }  // the latest last
   claim every diversions in @by_minute { diversions.size > 0 }
@@ -19,10 +23,17 @@ pub fn Debts.new() -> Debts { Debts { by_minute: [] } }
 
 pub spec fn Debts.total(self) -> Int { @by_minute.sum(diversions => liters_of(diversions)) }
 
+pub spec fn Debts.has(self, spell: Spell) -> Bool {
+  any diversions in @by_minute { blames(diversions, spell) }
+}
+
 // Shares what one minute's diversions cost the bed among them, in proportion.
 pub fn Debts.add(edit self, diversions: [Diversion], cost: Liters) {
   proved require cost <= liters_of(diversions)
   claim @total() == (old self).total() + cost
+  claim every spell: Spell {
+    if @has(spell) { (old self).has(spell) or blames(diversions, spell) }
+  }
 
   if cost > 0 { @by_minute.push(split(diversions, cost).0) }
 }
@@ -32,11 +43,17 @@ pub fn Debts.add(edit self, diversions: [Diversion], cost: Liters) {
 pub fn Debts.collect(edit self, loss: Liters) -> List<Diversion> {
   proved require loss <= @total()
   claim liters_of(result) == loss and @total() == (old self).total() - loss
+  claim every spell: Spell {
+    if @has(spell) or blames(result, spell) { (old self).has(spell) }
+  }
 
   var causes = List<Diversion>(), left = loss
   while left > 0 {
     invariant left >= 0 and liters_of(causes) + left == loss
     invariant @total() - left == (old self).total() - loss
+    invariant every spell: Spell {
+      if @has(spell) or blames(causes, spell) { (old self).has(spell) }
+    }
 
     latest = @by_minute.pop() else panic("gates can't cost a garden more than they turned away")
     liters = min(left, latest.sum(diversion => diversion.liters))
@@ -53,6 +70,8 @@ pub fn Debts.collect(edit self, loss: Liters) -> List<Diversion> {
 fn split(diversions: [Diversion], liters: Liters) -> (List<Diversion>, List<Diversion>) {
   proved require diversions.size > 0 and liters <= liters_of(diversions)
   claim liters_of(result.0) == liters and liters_of(result.1) == liters_of(diversions) - liters
+  claim every part in result.0 { blames(diversions, part.spell) }
+  claim every part in result.1 { blames(diversions, part.spell) }
 
   var taken = List<Diversion>(), rest = List<Diversion>()
   parts = divide(liters, diversions.map(diversion => diversion.liters))
@@ -84,6 +103,7 @@ pub spec fn Blame.total(self) -> Int { @charges.values().sum() }
 
 pub fn Blame.charge(edit self, losses: [Diversion]) {
   claim @total() == (old self).total() + liters_of(losses)
+  claim every spell, _ in @charges { (old @charges).has(spell) or blames(losses, spell) }
 
   for loss in losses { @charges.get_or_insert(loss.spell, 0) += loss.liters }
 }

@@ -72,3 +72,27 @@ pub fn Layout.is_garden(self, id: ReachId) -> Bool { @places[id].reach.kind == :
 pub fn Layout.minutes_to_end(self, id: ReachId) -> Int {
   @places[id].minutes_to_head + @places[id].reach.travel
 }
+
+// Whether a reach is on the way from the source to `goal`.
+pub spec fn Layout.leads_to(self, id: Int, goal: Int) -> Bool {
+  decreases goal
+  claim if result { 0 <= id <= goal }
+
+  place = @places.get(goal) else return false
+  id == goal or (place.parent is some(parent) and @leads_to(id, parent))
+}
+
+// The reach above one that's on the way is on the way too, and no other branch of it is.
+pub proof fn one_way(oasis: Layout, parent: ReachId, branch: ReachId, goal: Int) {
+  require branch < oasis.places.size and oasis.places[branch].parent == parent
+  require oasis.leads_to(branch, goal)
+  decreases goal
+  claim oasis.leads_to(parent, goal)
+  claim every other in oasis.places[parent].branches {
+    other == branch or not oasis.leads_to(other, goal)
+  }
+
+  if goal != branch and oasis.places[goal].parent is some(above) {
+    one_way(oasis, parent, branch, above)
+  }
+}

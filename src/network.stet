@@ -195,6 +195,13 @@ pub fn fork(
   at: Minute,
   liters: Liters,
 ) -> List<Parcel> {
+  claim result.is_empty() == not oasis.places[reach].branches.any(id => gates[id].stands_open(at))
+  claim every parcel in result {
+    oasis.places[reach].branches.has(parcel.reach)
+      and gates[parcel.reach].stands_open(at)
+      and parcel.at == at
+  }
+
   claim result.is_empty() or result.sum(each => each.liters) == liters
 
   open = oasis.places[reach].branches.filter(branch => gates[branch].is_open(at))

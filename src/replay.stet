@@ -48,6 +48,10 @@ pub spec fn follows_readings(oasis: Layout, log: Logbook, tally: Account, until:
     and tally.admitted == minutes.sum(minute => log.recorded_liters(minute))
 }
 
+pub spec fn is_fair(oasis: Layout, log: Logbook, tally: Account) -> Bool {
+  every spell, _ in tally.blame.charges { route.stood_wrong(oasis, log.gates, tally.turn, spell) }
+}
+
 pub fn run(oasis: Layout, log: Logbook) -> Outcome {
   // The episodes hold all the water that was delivered, and no more.
   claim watered(result.episodes) == result.balance.delivered
@@ -61,6 +65,9 @@ pub fn run(oasis: Layout, log: Logbook) -> Outcome {
     tally.turn == log.turns[index]
       and follows_readings(oasis, log, tally, min(tally.turn.end, log.end))
   }
+
+  // A gate is only blamed if it stood the wrong way when the turn's water reached it.
+  claim every tally in result.accounts { is_fair(oasis, log, tally) }
 
   var replay = Replay {
     network: Network.new(oasis, log.start(), log.end),
@@ -87,11 +94,13 @@ fn Replay.run_gap(edit self, oasis: Layout, log: Logbook, start: Minute, end: Mi
 
 fn Replay.run_turn(edit self, oasis: Layout, log: Logbook, turn: Turn) -> Account {
   claim result.turn == turn and follows_readings(oasis, log, result, min(turn.end, log.end))
+  claim is_fair(oasis, log, result)
   claim if are_possible(oasis, log, old @episodes) { are_possible(oasis, log, @episodes) }
 
-  var way = Route.new(oasis, @network, turn.garden), tally = Account.new(turn)
+  var way = Route.new(oasis, @network, turn), tally = Account.new(turn)
   for minute in turn.start..min(turn.end, log.end) {
     invariant tally.turn == turn and follows_readings(oasis, log, tally, minute)
+    invariant is_fair(oasis, log, tally) and way.is_fair(oasis, log.gates) and way.turn == turn
 
     due = oasis.usual_flow.liters_in(minute)
     has_arrived = minute + oasis.minutes_to_end(turn.garden) < log.end

@@ -1,7 +1,7 @@
 // The way from the source to one garden, and which gates turned water away from it.
 import ./clock { Minute }
 import ./layout { Layout, ReachId }
-import ./logbook { Gate, Logbook }
+import ./logbook { Gate, Logbook, Turn }
 import ./network { Network }
 import ./runs { Runs, Stretch }
 
@@ -10,28 +10,75 @@ pub data Spell { gate: ReachId, changes: Size }
 
 pub fn Spell.is_open(self) -> Bool { logbook.is_open_after(@changes) }
 
-pub type Route { stretches: List<Stretch> }  // from the source down
+// Whether some of a turn's water, on reaching the gate, would find it in this spell.
+pub spec fn is_met(oasis: Layout, gates: [Gate], turn: Turn, spell: Spell) -> Bool {
+  place = oasis.places.get(spell.gate) else return false
+  gate = gates.get(spell.gate) else return false
+  any at in turn.start + place.minutes_to_head..turn.end + place.minutes_to_head {
+    gate.changes.count(change => change.at <= at) == spell.changes
+  }
+}
+
+// Whether a turn met the gate closed on the way to its garden, or open off that way.
+pub spec fn stood_wrong(oasis: Layout, gates: [Gate], turn: Turn, spell: Spell) -> Bool {
+  is_met(oasis, gates, turn, spell)
+    and (spell.changes % 2 == 1) != oasis.leads_to(spell.gate, turn.garden)
+}
+
+pub spec fn blames_fairly(water: Runs, oasis: Layout, gates: [Gate], turn: Turn) -> Bool {
+  every lost in water.missing { stood_wrong(oasis, gates, turn, lost.spell) }
+}
+
+pub type Route {
+  pub readonly turn: Turn,
+  stretches: List<Stretch>,  // from the source down
+}
+
+// Whether this is the way to the turn's garden, and only gates that stood wrong have debts on it.
+pub spec fn Route.is_fair(self, oasis: Layout, gates: [Gate]) -> Bool {
+  every stretch in @stretches {
+    oasis.leads_to(stretch.id, @turn.garden) and every spell: Spell {
+      if stretch.debts.has(spell) { stood_wrong(oasis, gates, @turn, spell) }
+    }
+  }
+}
 
 // Both runs find the beds just as wet as they really are in `channels`.
-pub fn Route.new(oasis: Layout, channels: Network, garden: ReachId) -> Route {
-  var stretches = List<Stretch>(), next: ReachId? = garden
-  while next is some(id) {
+pub fn Route.new(oasis: Layout, channels: Network, turn: Turn) -> Route {
+  claim result.turn == turn and every gates: List<Gate> { result.is_fair(oasis, gates) }
+
+  var stretches = List<Stretch>(), id = turn.garden
+  loop {
+    invariant if id < oasis.places.size { oasis.leads_to(id, turn.garden) }
+    invariant every stretch in stretches {
+      oasis.leads_to(stretch.id, turn.garden)
+        and every spell: Spell { not stretch.debts.has(spell) }
+    }
+
     stretches.push(Stretch.new(id, channels.beds[id]))
-    next = oasis.places[id].parent
+    parent = oasis.places[id].parent else break
+    proof layout.one_way(oasis, parent, id, turn.garden)
+    id = parent
   }
 
   stretches.reverse()
-  Route { stretches }
+  Route { turn, stretches }
 }
 
 // Follows one minute's water to the garden, or until the log ends. Minutes have to come in order.
 pub fn Route.follow(edit self, oasis: Layout, log: Logbook, minute: Minute) -> Runs {
+  proved require @turn.start <= minute < @turn.end and @is_fair(oasis, log.gates)
+  claim @turn == old @turn and result.admitted == log.recorded_liters(minute)
+  claim @is_fair(oasis, log.gates) and blames_fairly(result, oasis, log.gates, @turn)
+
   var water = Runs.new(log.admitted_in(minute))
   for edit stretch in @stretches {
+    invariant @is_fair(oasis, log.gates) and blames_fairly(water, oasis, log.gates, @turn)
+
     place = oasis.places[stretch.id]
     at = minute + place.minutes_to_head
     if at >= log.end { break }
-    pass_gate(edit water, oasis, log.gates, stretch.id, at)
+    pass_gate(edit water, oasis, log.gates, proof_only(@turn), stretch.id, at)
     water.cross(edit stretch, place.reach, at)
   }
 
@@ -40,9 +87,23 @@ pub fn Route.follow(edit self, oasis: Layout, log: Logbook, minute: Minute) -> R
 
 // Where the route's own gate was closed, that's the cause, whichever other gate the water then went
 // through.
-fn pass_gate(edit water: Runs, oasis: Layout, gates: [Gate], gate: ReachId, at: Minute) {
+fn pass_gate(
+  edit water: Runs,
+  oasis: Layout,
+  gates: [Gate],
+  turn: ProofOnly<Turn>,
+  gate: ReachId,
+  at: Minute,
+) {
+  proved require gate < oasis.places.size and oasis.leads_to(gate, turn.garden)
+  proved require turn.start <= at - oasis.places[gate].minutes_to_head < turn.end
+  proved require blames_fairly(water, oasis, gates, turn)
+  claim blames_fairly(water, oasis, gates, turn)
+
   parent = oasis.places[gate].parent else return
+  proof layout.one_way(oasis, parent, gate, turn.garden)
   own = spell_at(gates, gate, at)
+  prove is_met(oasis, gates, turn, own)
   if not own.is_open() {
     water.divert(own, water.actual)
     return
@@ -51,10 +112,12 @@ fn pass_gate(edit water: Runs, oasis: Layout, gates: [Gate], gate: ReachId, at: 
   parcels = network.fork(oasis, gates, parent, at, water.actual)
   for index, parcel in parcels {
     invariant parcels[index..].sum(each => each.liters) <= water.actual
+    invariant blames_fairly(water, oasis, gates, turn)
 
-    if parcel.reach != gate {
-      water.divert(spell_at(gates, parcel.reach, at), parcel.liters)
-    }
+    if parcel.reach == gate { continue }
+    other = spell_at(gates, parcel.reach, at)
+    prove is_met(oasis, gates, turn, other)
+    water.divert(other, parcel.liters)
   }
 }
 

@@ -1,7 +1,7 @@
 // One minute's water, run down a garden's route twice, side by side: with the gates as they stood,
 // and with the route clear.
 import ./bed { Bed }
-import ./blame { Debts, Diversion }
+import ./blame { Debts, Diversion, blames }
 import ./clock { Minute }
 import ./layout { Reach, ReachId }
 import ./route { Spell }
@@ -21,7 +21,7 @@ pub type Runs {
   claim @actual + blame.liters_of(@missing) == @clear
 
 // A reach on the route, with its bed as each run has left it.
-pub type Stretch { pub readonly id: ReachId, actual: Bed, clear: Bed, debts: Debts }
+pub type Stretch { pub readonly id: ReachId, actual: Bed, clear: Bed, pub readonly debts: Debts }
   claim @actual.as_of == @clear.as_of
 
   // The real bed is never the wetter one, and gates answer for all that it lacks.
@@ -42,6 +42,13 @@ pub fn Runs.divert(edit self, spell: Spell, liters: Liters) {
 
 // Takes both runs through a stretch that they enter in the minute `at`.
 pub fn Runs.cross(edit self, edit stretch: Stretch, reach: Reach, at: Minute) {
+  claim stretch.id == old stretch.id
+  claim every spell: Spell {
+    if stretch.debts.has(spell) or blames(@missing, spell) {
+      (old stretch).debts.has(spell) or blames(old @missing, spell)
+    }
+  }
+
   lacked = stretch.clear.standing - stretch.actual.standing
   actual = stretch.actual.carry(reach, at, @actual)
   clear = stretch.clear.carry(reach, at, @clear)
