@@ -28,7 +28,7 @@ SPEC.md doesn't settle these. Each says what the program does for now.
 - A log needs a flow reading, and a turn can't start before the first one.
 - Names match whatever their case.
 - An amount must come to whole liters, minutes or liters an hour, and at most 10,000,000,000 of them.
-  A width is from 1 to 1,000,000.
+  A width is from 1 to 1,000,000, and a layout has at most 100,000,000 stretches.
 - Water that reaches the end of a channel and finds no gate open spills, and is lost.
 - Liters that don't divide evenly at a fork go to the gates that are later in the layout.
 - If a gate on the garden's own route was closed, that gate is cited, and not the one that the water

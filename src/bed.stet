@@ -1,24 +1,33 @@
 // A reach's bed has to fill before water runs on, and it seeps for as long as it's wet.
 import ./clock { Minute }
 import ./layout { Reach }
-import ./units { Liters }
+import ./units { Amount, Liters, MinuteLiters }
 
 pub data Bed {
-  standing: Liters = 0,
+  standing: Amount = 0,
   drained: Liters = 0,  // all the water that has stood here and then seeped away
   as_of: Minute,        // the first minute that isn't counted yet
-}
+} where drained <= units.most_before(as_of) - standing
 
 // What became of one minute's inflow.
-pub data Passage { seeped: Liters, filled: Liters, passed: Liters }
+pub data Passage { seeped: MinuteLiters, filled: MinuteLiters, passed: MinuteLiters }
+
+// Whether this is a bed that the reach could have, at or before the minute `at`.
+pub fn Bed.is_ready(self, reach: Reach, at: Int) -> Bool {
+  @as_of <= at and @standing <= reach.fill
+}
 
 // Lets time pass with no inflow.
 pub fn Bed.drain_until(edit self, reach: Reach, at: Minute) {
+  require @as_of <= at
+
   @drain(reach.seep.liters_between(@as_of, at))
   @as_of = at
 }
 
-pub fn Bed.carry(edit self, reach: Reach, at: Minute, inflow: Liters) -> Passage {
+pub fn Bed.carry(edit self, reach: Reach, at: Minute, inflow: MinuteLiters) -> Passage {
+  require @is_ready(reach, at) and at < clock.latest
+  claim @is_ready(reach, at + 1) and @as_of == at + 1
   claim result.seeped + result.filled + result.passed == inflow
   claim @standing + @drained == old @standing + old @drained + result.filled
 
@@ -27,8 +36,8 @@ pub fn Bed.carry(edit self, reach: Reach, at: Minute, inflow: Liters) -> Passage
   seeped = min(inflow, seepage)
   @drain(seepage - seeped)
   filled = min(inflow - seeped, reach.fill - @standing)
-  @standing += filled
   @as_of = at + 1
+  @standing += filled
   Passage { seeped, filled, passed: inflow - seeped - filled }
 }
 

@@ -5,9 +5,9 @@
 // cause, while a bed that was starved fills up again.
 import ./route { Spell }
 import ./shares { divide }
-import ./units { Liters }
+import ./units { Amount, Liters, MinuteLiters }
 
-pub data Diversion { spell: Spell, liters: Liters } where liters > 0
+pub data Diversion { spell: Spell, liters: MinuteLiters } where liters > 0
 
 pub spec fn liters_of(diversions: [Diversion]) -> Int { diversions.sum(each => each.liters) }
 
@@ -17,7 +17,7 @@ pub spec fn blames(diversions: [Diversion], spell: Spell) -> Bool {
 
 // The water that gates have kept from one bed, and that hasn't been missed below it yet.
 pub type Debts { by_minute: List<List<Diversion>> }  // the latest last
-  claim every diversions in @by_minute { diversions.size > 0 }
+  claim every diversions in @by_minute { 0 < liters_of(diversions) <= units.most_in_a_minute }
 
 pub fn Debts.new() -> Debts { Debts { by_minute: [] } }
 
@@ -28,8 +28,8 @@ pub spec fn Debts.has(self, spell: Spell) -> Bool {
 }
 
 // Shares what one minute's diversions cost the bed among them, in proportion.
-pub fn Debts.add(edit self, diversions: [Diversion], cost: Liters) {
-  proved require cost <= liters_of(diversions)
+pub fn Debts.add(edit self, diversions: [Diversion], cost: MinuteLiters) {
+  proved require cost <= liters_of(diversions) <= units.most_in_a_minute
   claim @total() == (old self).total() + cost
   claim every spell: Spell {
     if @has(spell) { (old self).has(spell) or blames(diversions, spell) }
@@ -40,7 +40,7 @@ pub fn Debts.add(edit self, diversions: [Diversion], cost: Liters) {
 
 // Puts a loss below the bed down to the latest debts first, and in proportion among those of one
 // minute.
-pub fn Debts.collect(edit self, loss: Liters) -> List<Diversion> {
+pub fn Debts.collect(edit self, loss: MinuteLiters) -> List<Diversion> {
   proved require loss <= @total()
   claim liters_of(result) == loss and @total() == (old self).total() - loss
   claim every spell: Spell {
@@ -67,14 +67,14 @@ pub fn Debts.collect(edit self, loss: Liters) -> List<Diversion> {
 }
 
 // Takes so many liters from the diversions in proportion, and returns those and the rest.
-fn split(diversions: [Diversion], liters: Liters) -> (List<Diversion>, List<Diversion>) {
-  proved require diversions.size > 0 and liters <= liters_of(diversions)
+fn split(diversions: [Diversion], liters: MinuteLiters) -> (List<Diversion>, List<Diversion>) {
+  proved require diversions.size > 0 and liters <= liters_of(diversions) <= units.most_in_a_minute
   claim liters_of(result.0) == liters and liters_of(result.1) == liters_of(diversions) - liters
   claim every part in result.0 { blames(diversions, part.spell) }
   claim every part in result.1 { blames(diversions, part.spell) }
 
   var taken = List<Diversion>(), rest = List<Diversion>()
-  parts = divide(liters, diversions.map(diversion => diversion.liters))
+  parts = divide(liters, diversions.map(diversion => Amount(diversion.liters)))
   for at, part in parts {
     invariant liters_of(taken) == parts[..at].sum()
     invariant liters_of(taken) + liters_of(rest) == liters_of(diversions[..at])
@@ -87,7 +87,7 @@ fn split(diversions: [Diversion], liters: Liters) -> (List<Diversion>, List<Dive
   (taken, rest)
 }
 
-fn merge(edit diversions: List<Diversion>, next: Diversion) {
+inline fn merge(edit diversions: List<Diversion>, next: Diversion) {
   if diversions.find_where(diversion => diversion.spell == next.spell) is some(at) {
     diversions[at] = Diversion { ..next, liters: diversions[at].liters + next.liters }
   } else {

@@ -1,10 +1,12 @@
 // Times on the water keeper's clock, to the minute.
 import time
 
-// Minutes since the start of 1970.
-pub type Minute = Int
+// Minutes since the start of 1970, within the years 0 to 9999 that a date can have.
+pub type Minute = Int where earliest <= it <= latest
 
 const minutes_per_day = 24 * 60
+pub const earliest = -719_528 * minutes_per_day
+pub const latest = 2_932_897 * minutes_per_day - 1
 
 // Reads a time such as "06:30" on the given day.
 pub fn parse(date: time.Date, text: Str) -> Minute? {

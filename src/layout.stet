@@ -7,8 +7,12 @@ pub type ReachId = Size
 
 pub const source: ReachId = 0
 
+// This is far more than any oasis has, and lets travel times and widths be added without overflow.
+pub const max_reaches = 100_000_000
+
 pub type Kind = source | channel | garden
 pub type Width = Int where 1 <= it <= 1_000_000
+pub type Delay = Int where 0 <= it <= max_reaches * units.max_amount
 
 // A stretch of channel with no fork in it. Every reach but the source has a gate at its head.
 pub data Reach {
@@ -25,7 +29,7 @@ pub data Place {
   reach: Reach,
   parent: ReachId?,
   branches: List<ReachId>,
-  minutes_to_head: Int,  // from the source
+  minutes_to_head: Delay,  // from the source
 }
 
 pub type Layout {
@@ -47,6 +51,11 @@ pub type Layout {
     every branch in place.branches { branch < @places.size and @places[branch].parent == id }
   }
 
+  claim @places.size <= max_reaches
+  claim every id, place in @places {
+    place.minutes_to_head <= id * units.max_amount and place.branches.size < @places.size
+  }
+
 pub fn Layout.new(take first: Reach, usual_flow: Rate) -> Layout {
   ids = Map.of_pairs([(unicode.name_key(first.name), source)])
   root = Place { reach: first, parent: none, branches: [], minutes_to_head: 0 }
@@ -55,7 +64,7 @@ pub fn Layout.new(take first: Reach, usual_flow: Rate) -> Layout {
 
 // Adds a branch at the end of `parent`.
 pub fn Layout.add(edit self, parent: ReachId, take reach: Reach) {
-  require parent < @places.size
+  require parent < @places.size < max_reaches
 
   id = @places.size
   minutes_to_head = @minutes_to_end(parent)
@@ -69,7 +78,7 @@ pub fn Layout.name(self, id: ReachId) -> Str { @places[id].reach.name }
 pub fn Layout.is_garden(self, id: ReachId) -> Bool { @places[id].reach.kind == :garden }
 
 // How long water takes from the source to the end of a reach.
-pub fn Layout.minutes_to_end(self, id: ReachId) -> Int {
+pub fn Layout.minutes_to_end(self, id: ReachId) -> Delay {
   @places[id].minutes_to_head + @places[id].reach.travel
 }
 

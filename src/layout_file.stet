@@ -37,6 +37,7 @@ fn add_branch(edit oasis: Layout, line: Line) {
     fail line.bad("'{parent_name}' is a garden, so it has no branches")
   }
 
+  if oasis.places.size == layout.max_reaches { fail line.bad("the layout has too many lines") }
   oasis.add(parent, reach)
 }
 

@@ -5,10 +5,10 @@ import ./blame { Debts, Diversion, blames }
 import ./clock { Minute }
 import ./layout { Reach, ReachId }
 import ./route { Spell }
-import ./units { Liters }
+import ./units { Liters, MinuteLiters }
 
 pub type Runs {
-  pub readonly admitted: Liters,
+  pub readonly admitted: MinuteLiters,
   pub readonly actual: Liters,  // what has really come this far
   pub readonly clear: Liters,   // what would have on a clear route
   pub readonly missing: List<Diversion> = [],
@@ -31,7 +31,11 @@ pub fn Stretch.new(id: ReachId, found: Bed) -> Stretch {
   Stretch { id, actual: found, clear: found, debts: Debts.new() }
 }
 
-pub fn Runs.new(admitted: Liters) -> Runs { Runs { admitted, actual: admitted, clear: admitted } }
+pub fn Stretch.is_ready(self, reach: Reach, at: Int) -> Bool { @clear.is_ready(reach, at) }
+
+pub fn Runs.new(admitted: MinuteLiters) -> Runs {
+  Runs { admitted, actual: admitted, clear: admitted }
+}
 
 pub fn Runs.divert(edit self, spell: Spell, liters: Liters) {
   proved require liters <= @actual
@@ -42,7 +46,9 @@ pub fn Runs.divert(edit self, spell: Spell, liters: Liters) {
 
 // Takes both runs through a stretch that they enter in the minute `at`.
 pub fn Runs.cross(edit self, edit stretch: Stretch, reach: Reach, at: Minute) {
-  claim stretch.id == old stretch.id
+  require stretch.is_ready(reach, at) and at < clock.latest
+  claim never panics
+  claim stretch.id == old stretch.id and stretch.is_ready(reach, at + 1)
   claim every spell: Spell {
     if stretch.debts.has(spell) or blames(@missing, spell) {
       (old stretch).debts.has(spell) or blames(old @missing, spell)

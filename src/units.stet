@@ -1,16 +1,27 @@
 // Volumes, flows and travel times, as the water keeper writes them.
+import ./clock { Minute }
 
 pub type Liters = Int where it >= 0
 
 // A number that was read from a file, in liters, minutes or liters an hour. The limit is far above
 // any oasis's, and lets a flow be added up over the whole calendar without overflow.
-pub type Amount = Int where 0 <= it <= 10_000_000_000
+pub type Amount = Int where 0 <= it <= max_amount
+
+pub const max_amount = 10_000_000_000
+
+// Some or all of the water that was admitted in one minute.
+pub type MinuteLiters = Int where 0 <= it <= most_in_a_minute
+
+pub const most_in_a_minute = max_amount / 60 + 1
+
+// No replay can have admitted more than this, which shows that its totals fit in an Int.
+pub fn most_before(at: Minute) -> Liters { most_in_a_minute * (at - clock.earliest) }
 
 pub data Rate { liters_per_hour: Amount }
 
 // The whole liters that flow in one minute. Liters that don't divide evenly go to the first minutes
 // of each hour, so an hour's total is exact and a lower rate never gives more in any minute.
-pub fn Rate.liters_in(self, minute: Int) -> Liters {
+pub fn Rate.liters_in(self, minute: Int) -> MinuteLiters {
   claim result == @exact_liters_in(minute)
 
   @liters_per_hour / 60 + if minute.floor_mod(60) < @liters_per_hour % 60 { 1 } else { 0 }
@@ -21,13 +32,13 @@ pub spec fn Rate.exact_liters_in(self, minute: Int) -> Int {
 }
 
 // The total of `liters_in` over `start..end`.
-pub fn Rate.liters_between(self, start: Int, end: Int) -> Liters {
+pub fn Rate.liters_between(self, start: Minute, end: Minute) -> Liters {
   require start <= end
 
   @liters_before(end) - @liters_before(start)
 }
 
-fn Rate.liters_before(self, minute: Int) -> Int {
+fn Rate.liters_before(self, minute: Minute) -> Int {
   odd_liters = @liters_per_hour % 60
   minute * (@liters_per_hour / 60)
     + minute.floor_div(60) * odd_liters

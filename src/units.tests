@@ -22,6 +22,7 @@ test "a span's liters are those of its minutes" (rate: Rate, start: i16, length:
   expect rate.liters_between(start, end) == total
 }
 
-test "any hour has exactly an hour's water" (rate: Rate, start: i32) {
-  expect rate.liters_between(start, Int(start) + 60) == rate.liters_per_hour
+test "any hour has exactly an hour's water" (rate: Rate, minute: Minute) {
+  start = min(minute, clock.latest - 60)
+  expect rate.liters_between(start, start + 60) == rate.liters_per_hour
 }
