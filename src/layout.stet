@@ -51,7 +51,13 @@ pub type Layout {
     every branch in place.branches { branch < @places.size and @places[branch].parent == id }
   }
 
-  claim @places.size <= max_reaches
+  claim every place in @places {
+    every later in 0..place.branches.size {
+      every earlier in 0..later { place.branches[earlier] < place.branches[later] }
+    }
+  }
+
+  claim @places.size <= max_reaches and every _, id in @ids { id < @places.size }
   claim every id, place in @places {
     place.minutes_to_head <= id * units.max_amount and place.branches.size < @places.size
   }
@@ -74,11 +80,23 @@ pub fn Layout.add(edit self, parent: ReachId, take reach: Reach) {
 }
 
 pub fn Layout.find(self, name: Str) -> ReachId? { @ids.get(unicode.name_key(name)) }
-pub fn Layout.name(self, id: ReachId) -> Str { @places[id].reach.name }
-pub fn Layout.is_garden(self, id: ReachId) -> Bool { @places[id].reach.kind == :garden }
+
+pub fn Layout.name(self, id: ReachId) -> Str {
+  require id < @places.size
+
+  @places[id].reach.name
+}
+
+pub fn Layout.is_garden(self, id: ReachId) -> Bool {
+  require id < @places.size
+
+  @places[id].reach.kind == :garden
+}
 
 // How long water takes from the source to the end of a reach.
 pub fn Layout.minutes_to_end(self, id: ReachId) -> Delay {
+  require id < @places.size
+
   @places[id].minutes_to_head + @places[id].reach.travel
 }
 

@@ -14,11 +14,24 @@ import ./units { Rate }
 type Event = flow(Rate) | open(ReachId) | close(ReachId) | no_change | turn(Turn)
 data Entry { at: Minute, line: Int, event: Event }
 
+spec fn Event.fits(self, oasis: Layout) -> Bool {
+  match self {
+    :open(gate) | :close(gate) => gate < oasis.places.size
+    :turn(turn) => turn.garden < oasis.places.size
+    :flow(_) | :no_change => true
+  }
+}
+
 pub fn parse(file: Str, oasis: Layout) -> Logbook {
+  claim if succeeds { result.fits(oasis) }
+
   entries = parse_entries(file, oasis).sorted_by(entry => entry.at)
   var turns = List<Turn>(), readings = List<Reading>()
   var gates = List.filled(oasis.places.size, Gate.new())
   for entry in entries {
+    invariant logbook.are_in_order(turns)
+      and every turn in turns { turn.garden < oasis.places.size }
+
     Entry { at, line, event } = entry
     match event {
       :flow(flow) => readings.push(Reading { at, flow, line })
@@ -48,6 +61,10 @@ fn add_turn(edit turns: List<Turn>, turn: Turn) {
 }
 
 fn parse_entries(file: Str, oasis: Layout) -> List<Entry> {
+  claim if succeeds {
+    every entry in result { entry.event.fits(oasis) }
+  }
+
   var entries = List<Entry>(), today: time.Date? = none
   for line in lines.entries(file) {
     if time.Date.parse(line.text) is some(date) {
@@ -62,6 +79,8 @@ fn parse_entries(file: Str, oasis: Layout) -> List<Entry> {
 }
 
 fn parse_entry(line: Line, date: time.Date, oasis: Layout) -> Entry {
+  claim if succeeds { result.event.fits(oasis) }
+
   (time_text, action) = lines.keyword(line.text)
   at = clock.parse(date, time_text)
     else fail line.bad("expected a time such as 06:30, or just a date such as 2027-03-01")

@@ -1,7 +1,7 @@
 // What the water keeper wrote down: agreed turns, flow readings and gate changes.
 import ./clock { Minute }
-import ./layout { ReachId }
-import ./units { Liters, Rate }
+import ./layout { Layout, ReachId }
+import ./units { MinuteLiters, Rate }
 
 // A turn owns the water that's admitted at the source in `start..end`.
 pub data Turn { garden: ReachId, start: Minute, end: Minute, line: Int } where start < end
@@ -56,10 +56,30 @@ pub fn Gate.set(edit self, open: Bool, change: GateChange) {
   if @changes.last()?.at == change.at { _ = @changes.pop() } else { @changes.push(change) }
 }
 
-pub fn Logbook.start(self) -> Minute { @readings[0].at }
+pub fn Logbook.start(self) -> Minute {
+  claim result == @readings[0].at
+
+  @readings[0].at
+}
+
+// Whether this is a log of that oasis, with turns that follow one another from its start on.
+pub spec fn Logbook.fits(self, oasis: Layout) -> Bool {
+  @gates.size == oasis.places.size
+    and @start() <= @end
+    and are_in_order(@turns)
+    and every turn in @turns { turn.garden < oasis.places.size and turn.start >= @start() }
+}
+
+pub spec fn are_in_order(turns: [Turn]) -> Bool {
+  every later in 0..turns.size {
+    every earlier in 0..later { turns[earlier].end <= turns[later].start }
+  }
+}
 
 // A reading holds until the next one.
 pub fn Logbook.reading_at(self, at: Minute) -> Reading {
+  require at >= @start()
+
   @readings[@readings.partition_point(reading => reading.at <= at) - 1]
 }
 
@@ -69,7 +89,8 @@ pub spec fn Logbook.recorded_liters(self, minute: Int) -> Int {
   latest.flow.exact_liters_in(minute)
 }
 
-pub fn Logbook.admitted_in(self, minute: Minute) -> Liters {
+pub fn Logbook.admitted_in(self, minute: Minute) -> MinuteLiters {
+  require minute >= @start()
   claim result == @recorded_liters(minute)
 
   @reading_at(minute).flow.liters_in(minute)
@@ -77,6 +98,8 @@ pub fn Logbook.admitted_in(self, minute: Minute) -> Liters {
 
 // The lowest of the readings that held during a turn.
 pub fn Logbook.lowest_reading(self, turn: Turn) -> Reading {
+  require turn.start >= @start()
+
   var lowest = @reading_at(turn.start)
   for minute in turn.start..min(turn.end, @end) {
     reading = @reading_at(minute)

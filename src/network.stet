@@ -3,12 +3,14 @@
 // There's only one way to each reach, and it always takes the same time, so one minute's water
 // never overtakes another's. That lets us follow a minute all the way down before admitting the
 // next, and visit only the reaches that it wets.
+must not panic
+
 import ./bed { Bed }
 import ./clock { Minute }
 import ./shares { divide }
 import ./layout { Layout, ReachId }
 import ./logbook { Gate }
-import ./units { Liters }
+import ./units { Liters, MinuteLiters }
 
 pub type Fate =
   | delivered
@@ -18,10 +20,10 @@ pub type Fate =
   | traveling  // hadn't come to the end of its reach when the log ended
 
 // Water that entered a reach in the minute `at`.
-pub data Parcel { reach: ReachId, at: Minute, liters: Liters }
+pub data Parcel { reach: ReachId, at: Minute, liters: MinuteLiters }
 
 // A part of one minute's water, with the last reach that it entered, and when.
-pub data Portion { reach: ReachId, at: Minute, liters: Liters, fate: Fate }
+pub data Portion { reach: ReachId, at: Minute, liters: MinuteLiters, fate: Fate }
 
 pub type Balance {
   pub readonly admitted: Liters,
@@ -43,11 +45,13 @@ pub data Totals {
 
 pub type Network {
   pub readonly beds: List<Bed>,
+  pub readonly now: Minute,  // the next minute to admit
   pub readonly end: Minute,
   pub readonly admitted: Liters = 0,
   pub readonly totals: Totals = Totals {},
 }
   claim @totals.sum() + kept(@beds) == @admitted
+  claim @admitted <= units.most_before(@now)
 
 spec fn Totals.sum(self) -> Int { @delivered + @seeped + @spilled + @traveling }
 spec fn kept(beds: [Bed]) -> Int { beds.sum(each => each.standing + each.drained) }
@@ -74,9 +78,22 @@ pub spec fn can_enter(oasis: Layout, gates: [Gate], minute: Int, reach: Int, at:
   at == minute + place.minutes_to_head and way_is_open(oasis, gates, minute, reach)
 }
 
+// Whether these are the layout's beds, and no water admitted from `minute` on has been through
+// them.
+pub spec fn are_ready(oasis: Layout, beds: [Bed], minute: Int, end: Int) -> Bool {
+  beds.size == oasis.places.size and every id, place in oasis.places {
+    beds[id].standing <= place.reach.fill
+      and beds[id].as_of <= min(minute + place.minutes_to_head, end)
+  }
+}
+
+pub spec fn Network.fits(self, oasis: Layout) -> Bool { are_ready(oasis, @beds, @now, @end) }
+
 // Every channel starts dry, and time stops at `end`.
 pub fn Network.new(oasis: Layout, start: Minute, end: Minute) -> Network {
-  Network { beds: List.filled(oasis.places.size, Bed { as_of: start }), end }
+  claim if start <= end { result.fits(oasis) }
+
+  Network { beds: List.filled(oasis.places.size, Bed { as_of: start }), now: start, end }
 }
 
 // Admits one minute's water. Minutes have to come in order.
@@ -85,15 +102,18 @@ pub fn Network.admit(
   oasis: Layout,
   gates: [Gate],
   minute: Minute,
-  liters: Liters,
+  liters: MinuteLiters,
 ) -> List<Portion> {
-  require minute < @end
+  require minute == @now and minute < @end
+  proved require @fits(oasis) and gates.size == oasis.places.size
+  claim @fits(oasis) and @now == minute + 1 and @end == old @end
   claim every portion in result { can_enter(oasis, gates, minute, portion.reach, portion.at) }
   claim liters_of(result) == liters
   claim @admitted == old @admitted + liters
   claim @totals.delivered == old @totals.delivered + liters_with(result, :delivered)
 
   portions = follow(edit @beds, oasis, gates, @end, minute, liters)
+  @now = minute + 1
   @admitted += liters
   @totals.add(portions)
   portions
@@ -101,6 +121,7 @@ pub fn Network.admit(
 
 // Where all the water is when time stops.
 pub fn Network.balance(self, oasis: Layout) -> Balance {
+  proved require @fits(oasis)
   claim result.admitted == @admitted and result.delivered == @totals.delivered
 
   Totals { delivered, seeped, spilled, traveling } = @totals
@@ -118,6 +139,7 @@ pub fn Network.balance(self, oasis: Layout) -> Balance {
 }
 
 fn Totals.add(edit self, portions: [Portion]) {
+  proved require @sum() + liters_of(portions) <= Int.max_value()
   claim @sum() + liters_with(portions, :filled) == (old self).sum() + liters_of(portions)
   claim @delivered == old @delivered + liters_with(portions, :delivered)
 
@@ -132,14 +154,46 @@ fn Totals.add(edit self, portions: [Portion]) {
   }
 }
 
+spec fn was_crossed(oasis: Layout, beds: [Bed], minute: Int, id: Int) -> Bool {
+  place = oasis.places.get(id) else return false
+  beds.get(id) is some(its_bed) and its_bed.as_of > minute + place.minutes_to_head
+}
+
+spec fn is_fed(oasis: Layout, beds: [Bed], minute: Int, id: Int) -> Bool {
+  place = oasis.places.get(id) else return false
+  parent = place.parent else return true
+  was_crossed(oasis, beds, minute, parent)
+}
+
+// The pending parcels are each in a different reach, just below those that this minute's water has
+// crossed. So no bed is crossed twice in a minute.
+spec fn is_front(oasis: Layout, beds: [Bed], minute: Int, pending: [Parcel]) -> Bool {
+  are_apart(pending)
+    and every next in pending {
+      is_fed(oasis, beds, minute, next.reach) and not was_crossed(oasis, beds, minute, next.reach)
+    }
+    and every id in 0..beds.size {
+      if was_crossed(oasis, beds, minute, id) { is_fed(oasis, beds, minute, id) }
+    }
+}
+
+pub spec fn are_apart(parcels: [Parcel]) -> Bool {
+  every later in 0..parcels.size {
+    every earlier in 0..later { parcels[earlier].reach != parcels[later].reach }
+  }
+}
+
 fn follow(
   edit beds: List<Bed>,
   oasis: Layout,
   gates: [Gate],
   end: Minute,
   minute: Minute,
-  liters: Liters,
+  liters: MinuteLiters,
 ) -> List<Portion> {
+  proved require minute < end and gates.size == oasis.places.size
+  proved require are_ready(oasis, beds, minute, end)
+  claim are_ready(oasis, beds, minute + 1, end)
   claim every portion in result { can_enter(oasis, gates, minute, portion.reach, portion.at) }
   claim liters_of(result) == liters
   claim kept(beds) == kept(old beds) + liters_with(result, :filled)
@@ -151,6 +205,8 @@ fn follow(
     invariant every done in portions { can_enter(oasis, gates, minute, done.reach, done.at) }
     invariant liters_of(portions) + pending.sum(each => each.liters) == liters
     invariant kept(beds) == kept(old beds) + liters_with(portions, :filled)
+    invariant are_ready(oasis, beds, minute + 1, end) and every next in pending { next.at < end }
+    invariant is_front(oasis, beds, minute, pending)
 
     passage = beds[parcel.reach].carry(oasis.places[parcel.reach].reach, parcel.at, parcel.liters)
     settle(edit portions, Parcel { ..parcel, liters: passage.seeped }, :seeped)
@@ -176,6 +232,7 @@ type Outlet = ends(Fate) | divides(List<Parcel>)
 
 // What happens to a parcel that runs the length of its reach.
 fn outlet(oasis: Layout, gates: [Gate], end: Minute, parcel: Parcel) -> Outlet {
+  proved require parcel.reach < oasis.places.size and gates.size == oasis.places.size
   claim if result is :divides(branches) { branches.sum(each => each.liters) == parcel.liters }
 
   place = oasis.places[parcel.reach]
@@ -193,8 +250,10 @@ pub fn fork(
   gates: [Gate],
   reach: ReachId,
   at: Minute,
-  liters: Liters,
+  liters: MinuteLiters,
 ) -> List<Parcel> {
+  proved require reach < oasis.places.size and gates.size == oasis.places.size
+  claim are_apart(result)
   claim result.is_empty() == not oasis.places[reach].branches.any(id => gates[id].stands_open(at))
   claim every parcel in result {
     oasis.places[reach].branches.has(parcel.reach)

@@ -52,7 +52,27 @@ pub spec fn is_fair(oasis: Layout, log: Logbook, tally: Account) -> Bool {
   every spell, _ in tally.blame.charges { route.stood_wrong(oasis, log.gates, tally.turn, spell) }
 }
 
+pub spec fn recorded_until(log: Logbook, end: Int) -> Int {
+  range_list(log.start(), end).sum(minute => log.recorded_liters(minute))
+}
+
+// Whether the log has been replayed up to this minute, or to its end if that comes first.
+spec fn Replay.is_at(self, oasis: Layout, log: Logbook, minute: Int) -> Bool {
+  log.fits(oasis)
+    and @network.fits(oasis)
+    and @episodes.size == oasis.places.size
+    and minute >= log.start()
+    and @network.now == min(minute, log.end)
+    and @network.end == log.end
+    and @network.admitted == recorded_until(log, @network.now)
+}
+
 pub fn run(oasis: Layout, log: Logbook) -> Outcome {
+  proved require log.fits(oasis)
+
+  // The water admitted is the recorded flow of every minute, counted once.
+  claim result.balance.admitted == recorded_until(log, log.end)
+
   // The episodes hold all the water that was delivered, and no more.
   claim watered(result.episodes) == result.balance.delivered
 
@@ -75,7 +95,10 @@ pub fn run(oasis: Layout, log: Logbook) -> Outcome {
   }
 
   var accounts = List<Account>(), now = log.start()
-  for turn in log.turns {
+  for index, turn in log.turns {
+    invariant replay.is_at(oasis, log, now)
+    invariant now == if index == 0 { log.start() } else { log.turns[index - 1].end }
+
     replay.run_gap(oasis, log, now, turn.start)
     accounts.push(replay.run_turn(oasis, log, turn))
     now = turn.end
@@ -87,18 +110,27 @@ pub fn run(oasis: Layout, log: Logbook) -> Outcome {
 
 // Admits water that's nobody's turn.
 fn Replay.run_gap(edit self, oasis: Layout, log: Logbook, start: Minute, end: Minute) {
+  proved require @is_at(oasis, log, start) and min(start, log.end) <= end
+  claim @is_at(oasis, log, end)
   claim if are_possible(oasis, log, old @episodes) { are_possible(oasis, log, @episodes) }
 
-  for minute in start..min(end, log.end) { _ = @run_minute(oasis, log, minute, none) }
+  for minute in start..min(end, log.end) {
+    invariant @is_at(oasis, log, minute)
+
+    _ = @run_minute(oasis, log, minute, none)
+  }
 }
 
 fn Replay.run_turn(edit self, oasis: Layout, log: Logbook, turn: Turn) -> Account {
+  proved require @is_at(oasis, log, turn.start)
+  claim @is_at(oasis, log, turn.end)
   claim result.turn == turn and follows_readings(oasis, log, result, min(turn.end, log.end))
   claim is_fair(oasis, log, result)
   claim if are_possible(oasis, log, old @episodes) { are_possible(oasis, log, @episodes) }
 
   var way = Route.new(oasis, @network, turn), tally = Account.new(turn)
   for minute in turn.start..min(turn.end, log.end) {
+    invariant @is_at(oasis, log, minute)
     invariant tally.turn == turn and follows_readings(oasis, log, tally, minute)
     invariant is_fair(oasis, log, tally) and way.is_fair(oasis, log.gates) and way.turn == turn
 
@@ -118,8 +150,9 @@ fn Replay.run_minute(
   minute: Minute,
   turn: Turn?,
 ) -> List<Portion> {
-  require minute >= log.start()
   require if turn is some(agreed) { agreed.start <= minute < agreed.end }
+  proved require @is_at(oasis, log, minute) and minute < log.end
+  claim @is_at(oasis, log, minute + 1)
   claim if are_possible(oasis, log, old @episodes) { are_possible(oasis, log, @episodes) }
 
   portions = @network.admit(oasis, log.gates, minute, log.admitted_in(minute))

@@ -67,6 +67,7 @@ pub fn Route.new(oasis: Layout, channels: Network, turn: Turn) -> Route {
 
 // Follows one minute's water to the garden, or until the log ends. Minutes have to come in order.
 pub fn Route.follow(edit self, oasis: Layout, log: Logbook, minute: Minute) -> Runs {
+  proved require log.fits(oasis)
   proved require @turn.start <= minute < @turn.end and @is_fair(oasis, log.gates)
   claim @turn == old @turn and result.admitted == log.recorded_liters(minute)
   claim @is_fair(oasis, log.gates) and blames_fairly(result, oasis, log.gates, @turn)
@@ -95,6 +96,7 @@ fn pass_gate(
   gate: ReachId,
   at: Minute,
 ) {
+  proved require gates.size == oasis.places.size
   proved require gate < oasis.places.size and oasis.leads_to(gate, turn.garden)
   proved require turn.start <= at - oasis.places[gate].minutes_to_head < turn.end
   proved require blames_fairly(water, oasis, gates, turn)
