@@ -3,8 +3,8 @@
 // Each minute of a turn is run twice at the flow that was really recorded: with the gates as they
 // stood, and with a clear route to the garden. Gates are blamed only for the difference.
 import ./blame { Blame }
-import ./layout { ReachId }
-import ./logbook { Turn }
+import ./layout { Layout, ReachId }
+import ./logbook { Logbook, Turn }
 import ./network { Portion }
 import ./runs { Runs }
 import ./units { Liters }
@@ -28,6 +28,17 @@ pub type Account {
 
 pub fn Account.new(turn: Turn) -> Account { Account { turn, blame: Blame.new(), elsewhere: Map() } }
 
+// Whether the layout and the log have all that the account refers to.
+pub spec fn Account.fits(self, oasis: Layout, log: Logbook) -> Bool {
+  @turn.start >= log.start()
+    and every spell, _ in @blame.charges { spell.fits(oasis, log) }
+    and @names_others(oasis)
+}
+
+pub spec fn Account.names_others(self, oasis: Layout) -> Bool {
+  every garden, _ in @elsewhere { garden < oasis.places.size and garden != @turn.garden }
+}
+
 // This is negative if the garden gets more than it's due.
 pub fn Account.shortfall(self) -> Int { @due - @received - @traveling }
 
@@ -42,6 +53,7 @@ pub proof fn reasons_add_up(tally: Account) {
 }
 
 pub fn Account.add_minute(edit self, due: Liters, water: Runs, has_arrived: Bool) {
+  proved require max(@due + due, @admitted + water.admitted) <= Int.max_value()
   claim @turn == old @turn
     and @due == old @due + due
     and @admitted == old @admitted + water.admitted
@@ -54,8 +66,13 @@ pub fn Account.add_minute(edit self, due: Liters, water: Runs, has_arrived: Bool
   @seeped += water.seeped
 }
 
+pub spec fn Account.strayed(self) -> Int { @elsewhere.values().sum() }
+
 // Notes what other gardens got of one minute's water.
 pub fn Account.add_strays(edit self, portions: [Portion]) {
+  proved require @strayed() + network.liters_of(portions) <= Int.max_value()
+  claim @strayed() <= (old self).strayed() + network.liters_of(portions)
+
   for portion in portions {
     if portion.fate == :delivered and portion.reach != @turn.garden {
       @elsewhere.get_or_insert(portion.reach, 0) += portion.liters

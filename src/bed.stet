@@ -13,7 +13,7 @@ pub data Bed {
 pub data Passage { seeped: MinuteLiters, filled: MinuteLiters, passed: MinuteLiters }
 
 // Whether this is a bed that the reach could have, at or before the minute `at`.
-pub fn Bed.is_ready(self, reach: Reach, at: Int) -> Bool {
+pub spec fn Bed.is_ready(self, reach: Reach, at: Int) -> Bool {
   @as_of <= at and @standing <= reach.fill
 }
 
@@ -26,7 +26,7 @@ pub fn Bed.drain_until(edit self, reach: Reach, at: Minute) {
 }
 
 pub fn Bed.carry(edit self, reach: Reach, at: Minute, inflow: MinuteLiters) -> Passage {
-  require @is_ready(reach, at) and at < clock.latest
+  proved require @is_ready(reach, at) and at < clock.latest
   claim @is_ready(reach, at + 1) and @as_of == at + 1
   claim result.seeped + result.filled + result.passed == inflow
   claim @standing + @drained == old @standing + old @drained + result.filled

@@ -102,6 +102,7 @@ pub fn Blame.new() -> Blame { Blame { charges: Map() } }
 pub spec fn Blame.total(self) -> Int { @charges.values().sum() }
 
 pub fn Blame.charge(edit self, losses: [Diversion]) {
+  proved require @total() + liters_of(losses) <= Int.max_value()
   claim @total() == (old self).total() + liters_of(losses)
   claim every spell, _ in @charges { (old @charges).has(spell) or blames(losses, spell) }
 

@@ -2,12 +2,14 @@
 import unicode
 import ./account { Account }
 import ./clock { Minute }
-import ./layout { Layout }
+import ./layout { Delay, Layout }
 import ./logbook { GateChange, Logbook, Turn }
 import ./route { Spell }
 import ./wording { Figure, indented, liters, name }
 
 pub fn text(oasis: Layout, log: Logbook, tally: Account) -> Text {
+  proved require tally.fits(oasis, log)
+
   rows: List<List<Text>> =
     reasons(oasis, log, tally).map(reason => [liters(reason.liters), reason.words])
   details = unicode.format_table(rows, [:right]) + other_gardens(oasis, tally)
@@ -34,6 +36,7 @@ spec fn put_down_to(rows: [Figure], words: Str) -> Int {
 }
 
 fn reasons(oasis: Layout, log: Logbook, tally: Account) -> List<Figure> {
+  proved require tally.fits(oasis, log)
   spec short = tally.due - tally.received - tally.traveling
   claim total(result) == max(short, 0)
 
@@ -55,6 +58,7 @@ fn largest_first(rows: [Figure]) -> List<Figure> {
 }
 
 fn natural_reasons(log: Logbook, tally: Account) -> List<Figure> {
+  require tally.turn.start >= log.start()
   claim total(result) == tally.due - tally.admitted + tally.filled + tally.seeped
   claim put_down_to(result, "low flow at the source") == max(tally.due - tally.admitted, 0)
   claim put_down_to(result, "gate ") == 0
@@ -67,17 +71,26 @@ fn natural_reasons(log: Logbook, tally: Account) -> List<Figure> {
 }
 
 fn gate_reasons(oasis: Layout, log: Logbook, tally: Account) -> List<Figure> {
+  proved require tally.fits(oasis, log)
   claim total(result) == tally.blame.total()
   claim put_down_to(result, "low flow at the source") == 0
   claim put_down_to(result, "gate ") == total(result)
 
   tally.blame.charges.map((spell, amount) => Figure {
     liters: amount,
-    words: "gate {name(oasis, spell.gate)} {gate_story(oasis, log, tally.turn, spell)}",
+    words: gate_reason(oasis, log, tally.turn, spell),
   })
 }
 
+fn gate_reason(oasis: Layout, log: Logbook, turn: Turn, spell: Spell) -> Text {
+  proved require spell.fits(oasis, log)
+  claim result.starts_with("gate ") and not result.starts_with("low flow at the source")
+
+  "gate {name(oasis, spell.gate)} {gate_story(oasis, log, turn, spell)}"
+}
+
 fn source_reason(log: Logbook, tally: Account) -> Text {
+  require tally.turn.start >= log.start()
   claim result.starts_with("low flow at the source") == (tally.due >= tally.admitted)
   claim not result.starts_with("gate ")
 
@@ -88,6 +101,8 @@ fn source_reason(log: Logbook, tally: Account) -> Text {
 
 // Names the change that put a gate wrong, or the one that came too late to put it right.
 fn gate_story(oasis: Layout, log: Logbook, turn: Turn, spell: Spell) -> Text {
+  proved require spell.fits(oasis, log)
+
   delay = oasis.places[spell.gate].minutes_to_head
   changes = log.gates[spell.gate].changes
   began: GateChange? = changes.get(spell.changes - 1)
@@ -112,7 +127,7 @@ fn open_story(turn: Turn, opening: GateChange, closing: GateChange?) -> Text {
   "opened at {cite_change(turn, opening)} and {ending}"
 }
 
-fn closed_story(turn: Turn, delay: Int, closing: GateChange?, opening: GateChange?) -> Text {
+fn closed_story(turn: Turn, delay: Delay, closing: GateChange?, opening: GateChange?) -> Text {
   (water_came, water_gone) = (turn.start + delay, turn.end + delay)
   match (closing, opening) {
     (some(closed), some(opened)) if closed.at >= water_came =>
@@ -132,6 +147,8 @@ fn cite(turn: Turn, at: Minute, line: Int) -> Text {
 }
 
 fn other_gardens(oasis: Layout, tally: Account) -> Text {
+  proved require tally.names_others(oasis)
+
   // Naming a neighbor when no gate cost the garden anything would read as blame.
   if tally.elsewhere.is_empty() or tally.blame.charges.is_empty() { return "" }
   gardens = tally.elsewhere.map((garden, amount) => "{name(oasis, garden)} ({liters(amount)})")

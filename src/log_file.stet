@@ -28,7 +28,12 @@ pub fn parse(file: Str, oasis: Layout) -> Logbook {
   entries = parse_entries(file, oasis).sorted_by(entry => entry.at)
   var turns = List<Turn>(), readings = List<Reading>()
   var gates = List.filled(oasis.places.size, Gate.new())
-  for entry in entries {
+  for index, entry in entries {
+    invariant every gate in gates {
+      every change in gate.changes { index > 0 and change.at <= entries[index - 1].at }
+    }
+
+    invariant readings.is_empty() or entries.any(each => each.event is :flow(_))
     invariant logbook.are_in_order(turns)
       and every turn in turns { turn.garden < oasis.places.size }
 

@@ -1,4 +1,6 @@
 // whose-turn LAYOUT LOG
+must not panic
+
 import cli
 import io
 import system

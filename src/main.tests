@@ -67,6 +67,38 @@ test "each garden's episodes are printed beside its turns" with scenarios {
   })
 }
 
+test "the largest amounts give a report, at either end of the calendar" with scenarios {
+  most = "10000000000"
+  date = each("0000-01-01", "9999-12-31")
+  with_tool(() => {
+    write_file(
+      "layout",
+      """
+        source spring, usual {most} L/h, travel 0 min, fill {most} L
+        garden near, from spring, travel 0 min, seep {most} L/h, width 1000000
+        garden far, from spring, travel {most} min, width 1000000
+        """,
+    )
+    write_file(
+      "log",
+      """
+        {date}
+        00:00 flow {most} L/h
+        00:00 turn near, until 02:00
+        02:00 turn far, until 23:59
+        00:00 open near
+        03:00 close near
+        03:00 open far
+        23:00 no change
+        """,
+    )
+    printed = run_command("layout log").stdout
+    expect printed.contains("02:00  no water\n") and printed.contains("23:59  no water yet\n")
+    expect printed.contains(" 10,000,000,000 L  gate far opened at 03:00 (line 7), 60 min late")
+    expect printed.ends_with("Admitted at the source  230,000,000,000 L\n")
+  })
+}
+
 test "a mistake in a file is reported with its place" with scenarios {
   with_tool(() => {
     write_file("typo", "2027-03-01\n06:00 open Aisha\n")

@@ -3,8 +3,6 @@
 // There's only one way to each reach, and it always takes the same time, so one minute's water
 // never overtakes another's. That lets us follow a minute all the way down before admitting the
 // next, and visit only the reaches that it wets.
-must not panic
-
 import ./bed { Bed }
 import ./clock { Minute }
 import ./shares { divide }
@@ -78,6 +76,12 @@ pub spec fn can_enter(oasis: Layout, gates: [Gate], minute: Int, reach: Int, at:
   at == minute + place.minutes_to_head and way_is_open(oasis, gates, minute, reach)
 }
 
+// Nothing is delivered after the log ends.
+pub spec fn is_in_time(oasis: Layout, portion: Portion, end: Int) -> Bool {
+  place = oasis.places.get(portion.reach) else return false
+  portion.fate != :delivered or portion.at + place.reach.travel < end
+}
+
 // Whether these are the layout's beds, and no water admitted from `minute` on has been through
 // them.
 pub spec fn are_ready(oasis: Layout, beds: [Bed], minute: Int, end: Int) -> Bool {
@@ -108,6 +112,7 @@ pub fn Network.admit(
   proved require @fits(oasis) and gates.size == oasis.places.size
   claim @fits(oasis) and @now == minute + 1 and @end == old @end
   claim every portion in result { can_enter(oasis, gates, minute, portion.reach, portion.at) }
+  claim every portion in result { is_in_time(oasis, portion, @end) }
   claim liters_of(result) == liters
   claim @admitted == old @admitted + liters
   claim @totals.delivered == old @totals.delivered + liters_with(result, :delivered)
@@ -195,6 +200,7 @@ fn follow(
   proved require are_ready(oasis, beds, minute, end)
   claim are_ready(oasis, beds, minute + 1, end)
   claim every portion in result { can_enter(oasis, gates, minute, portion.reach, portion.at) }
+  claim every portion in result { is_in_time(oasis, portion, end) }
   claim liters_of(result) == liters
   claim kept(beds) == kept(old beds) + liters_with(result, :filled)
 

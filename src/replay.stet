@@ -60,15 +60,31 @@ pub spec fn recorded_until(log: Logbook, end: Int) -> Int {
 spec fn Replay.is_at(self, oasis: Layout, log: Logbook, minute: Int) -> Bool {
   log.fits(oasis)
     and @network.fits(oasis)
-    and @episodes.size == oasis.places.size
+    and belong_to(oasis, @episodes)
     and minute >= log.start()
     and @network.now == min(minute, log.end)
     and @network.end == log.end
     and @network.admitted == recorded_until(log, @network.now)
 }
 
+// Whether the layout and the log have all that the outcome refers to.
+pub spec fn Outcome.fits(self, oasis: Layout, log: Logbook) -> Bool {
+  belong_to(oasis, @episodes) and every tally in @accounts { tally.fits(oasis, log) }
+}
+
+pub spec fn belong_to(oasis: Layout, episodes: [List<Episode>]) -> Bool {
+  episodes.size == oasis.places.size and every garden in episodes {
+    every episode in garden { episode.fits(oasis) }
+  }
+}
+
+pub spec fn Episode.fits(self, oasis: Layout) -> Bool {
+  if @turn is some(turn) { turn.garden < oasis.places.size } else { true }
+}
+
 pub fn run(oasis: Layout, log: Logbook) -> Outcome {
   proved require log.fits(oasis)
+  claim result.fits(oasis, log)
 
   // The water admitted is the recorded flow of every minute, counted once.
   claim result.balance.admitted == recorded_until(log, log.end)
@@ -122,16 +138,19 @@ fn Replay.run_gap(edit self, oasis: Layout, log: Logbook, start: Minute, end: Mi
 }
 
 fn Replay.run_turn(edit self, oasis: Layout, log: Logbook, turn: Turn) -> Account {
-  proved require @is_at(oasis, log, turn.start)
+  proved require @is_at(oasis, log, turn.start) and turn.garden < oasis.places.size
   claim @is_at(oasis, log, turn.end)
   claim result.turn == turn and follows_readings(oasis, log, result, min(turn.end, log.end))
-  claim is_fair(oasis, log, result)
+  claim is_fair(oasis, log, result) and result.fits(oasis, log)
   claim if are_possible(oasis, log, old @episodes) { are_possible(oasis, log, @episodes) }
 
   var way = Route.new(oasis, @network, turn), tally = Account.new(turn)
   for minute in turn.start..min(turn.end, log.end) {
     invariant @is_at(oasis, log, minute)
     invariant tally.turn == turn and follows_readings(oasis, log, tally, minute)
+    invariant tally.strayed() <= tally.admitted
+      and max(tally.due, tally.admitted) <= units.most_before(minute)
+    invariant way.is_ready(oasis, minute) and tally.names_others(oasis)
     invariant is_fair(oasis, log, tally) and way.is_fair(oasis, log.gates) and way.turn == turn
 
     due = oasis.usual_flow.liters_in(minute)
@@ -150,9 +169,12 @@ fn Replay.run_minute(
   minute: Minute,
   turn: Turn?,
 ) -> List<Portion> {
-  require if turn is some(agreed) { agreed.start <= minute < agreed.end }
+  require if turn is some(agreed) {
+    agreed.start <= minute < agreed.end and agreed.garden < oasis.places.size
+  }
+
   proved require @is_at(oasis, log, minute) and minute < log.end
-  claim @is_at(oasis, log, minute + 1)
+  claim @is_at(oasis, log, minute + 1) and network.liters_of(result) == log.recorded_liters(minute)
   claim if are_possible(oasis, log, old @episodes) { are_possible(oasis, log, @episodes) }
 
   portions = @network.admit(oasis, log.gates, minute, log.admitted_in(minute))
@@ -167,6 +189,10 @@ fn record_deliveries(
   turn: Turn?,
   portions: [Portion],
 ) {
+  proved require belong_to(oasis, episodes)
+  proved require if turn is some(agreed) { agreed.garden < oasis.places.size }
+  proved require watered(episodes) + network.liters_with(portions, :delivered) <= Int.max_value()
+  proved require every portion in portions { network.is_in_time(oasis, portion, log.end) }
   proved require every portion in portions {
     portion.reach < oasis.places.size
       and could_arrive(
@@ -179,6 +205,7 @@ fn record_deliveries(
   }
 
   claim if are_possible(oasis, log, old episodes) { are_possible(oasis, log, episodes) }
+  claim belong_to(oasis, episodes)
   claim watered(episodes) == watered(old episodes) + network.liters_with(portions, :delivered)
 
   for portion in portions {
@@ -190,6 +217,7 @@ fn record_deliveries(
 }
 
 fn record(edit episodes: List<Episode>, next: Episode) {
+  proved require episodes.sum(episode => episode.liters) + next.liters <= Int.max_value()
   claim episodes.sum(episode => episode.liters)
     == (old episodes).sum(episode => episode.liters) + next.liters
 

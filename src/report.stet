@@ -1,6 +1,6 @@
 // Words the outcome of a replay for the growers.
 import unicode
-import ./clock { Minute }
+import ./clock
 import ./explain
 import ./layout { Layout, ReachId }
 import ./logbook { Logbook, Turn }
@@ -9,6 +9,9 @@ import ./replay { Episode, Outcome }
 import ./wording { Figure, indented, liters, name }
 
 pub fn text(oasis: Layout, log: Logbook, outcome: Outcome) -> Text {
+  proved require outcome.fits(oasis, log)
+  proved require replay.watered(outcome.episodes) == outcome.balance.delivered
+
   var sections: List<Text> = ["Replay of {clock.span_text(log.start(), log.end)}\n"]
   for garden, episodes in outcome.episodes {
     if not oasis.is_garden(garden) { continue }
@@ -27,6 +30,9 @@ pub fn text(oasis: Layout, log: Logbook, outcome: Outcome) -> Text {
 }
 
 fn heading(oasis: Layout, garden: ReachId, episodes: [Episode]) -> Text {
+  require garden < oasis.places.size
+  proved require episodes.sum(episode => episode.liters) <= Int.max_value()
+
   total = liters(episodes.sum(episode => episode.liters))
   "{name(oasis, garden)}: {oasis.minutes_to_end(garden)} min from the source, {total} in all\n"
 }
@@ -39,7 +45,10 @@ fn watering_table(
   turns: [Turn],
   episodes: [Episode],
 ) -> Text {
-  var rows = List<(Minute, List<Text>)>(), shown = Set<Turn>()
+  require garden < oasis.places.size
+  proved require every episode in episodes { episode.fits(oasis) }
+
+  var rows = List<(Int, List<Text>)>(), shown = Set<Turn>()
   for episode in episodes {
     agreed = if episode.turn is some(turn) and turn.garden == garden and shown.add(turn) {
       clock.span_text(turn.start, turn.end)
@@ -67,6 +76,8 @@ fn watering_table(
 }
 
 fn whose(oasis: Layout, garden: ReachId, episode: Episode) -> Text {
+  proved require episode.fits(oasis)
+
   turn = episode.turn else return "nobody's"
   if turn.garden == garden { "own" } else { "{name(oasis, turn.garden)}'s" }
 }

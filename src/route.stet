@@ -10,6 +10,10 @@ pub data Spell { gate: ReachId, changes: Size }
 
 pub fn Spell.is_open(self) -> Bool { logbook.is_open_after(@changes) }
 
+pub spec fn Spell.fits(self, oasis: Layout, log: Logbook) -> Bool {
+  @gate < oasis.places.size and @gate < log.gates.size and @changes <= log.gates[@gate].changes.size
+}
+
 // Whether some of a turn's water, on reaching the gate, would find it in this spell.
 pub spec fn is_met(oasis: Layout, gates: [Gate], turn: Turn, spell: Spell) -> Bool {
   place = oasis.places.get(spell.gate) else return false
@@ -43,8 +47,17 @@ pub spec fn Route.is_fair(self, oasis: Layout, gates: [Gate]) -> Bool {
   }
 }
 
+pub spec fn Route.is_ready(self, oasis: Layout, minute: Int) -> Bool {
+  every stretch in @stretches {
+    oasis.places.get(stretch.id) is some(place)
+      and stretch.is_ready(place.reach, minute + place.minutes_to_head)
+  }
+}
+
 // Both runs find the beds just as wet as they really are in `channels`.
 pub fn Route.new(oasis: Layout, channels: Network, turn: Turn) -> Route {
+  proved require channels.fits(oasis) and turn.garden < oasis.places.size
+  claim result.is_ready(oasis, channels.now)
   claim result.turn == turn and every gates: List<Gate> { result.is_fair(oasis, gates) }
 
   var stretches = List<Stretch>(), id = turn.garden
@@ -67,8 +80,9 @@ pub fn Route.new(oasis: Layout, channels: Network, turn: Turn) -> Route {
 
 // Follows one minute's water to the garden, or until the log ends. Minutes have to come in order.
 pub fn Route.follow(edit self, oasis: Layout, log: Logbook, minute: Minute) -> Runs {
-  proved require log.fits(oasis)
+  proved require log.fits(oasis) and minute >= log.start() and @is_ready(oasis, minute)
   proved require @turn.start <= minute < @turn.end and @is_fair(oasis, log.gates)
+  claim @is_ready(oasis, minute + 1)
   claim @turn == old @turn and result.admitted == log.recorded_liters(minute)
   claim @is_fair(oasis, log.gates) and blames_fairly(result, oasis, log.gates, @turn)
 
@@ -124,5 +138,7 @@ fn pass_gate(
 }
 
 fn spell_at(gates: [Gate], gate: ReachId, at: Minute) -> Spell {
+  require gate < gates.size
+
   Spell { gate, changes: gates[gate].changes_by(at) }
 }

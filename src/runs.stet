@@ -31,7 +31,7 @@ pub fn Stretch.new(id: ReachId, found: Bed) -> Stretch {
   Stretch { id, actual: found, clear: found, debts: Debts.new() }
 }
 
-pub fn Stretch.is_ready(self, reach: Reach, at: Int) -> Bool { @clear.is_ready(reach, at) }
+pub spec fn Stretch.is_ready(self, reach: Reach, at: Int) -> Bool { @clear.is_ready(reach, at) }
 
 pub fn Runs.new(admitted: MinuteLiters) -> Runs {
   Runs { admitted, actual: admitted, clear: admitted }
@@ -46,8 +46,7 @@ pub fn Runs.divert(edit self, spell: Spell, liters: Liters) {
 
 // Takes both runs through a stretch that they enter in the minute `at`.
 pub fn Runs.cross(edit self, edit stretch: Stretch, reach: Reach, at: Minute) {
-  require stretch.is_ready(reach, at) and at < clock.latest
-  claim never panics
+  proved require stretch.is_ready(reach, at) and at < clock.latest
   claim stretch.id == old stretch.id and stretch.is_ready(reach, at + 1)
   claim every spell: Spell {
     if stretch.debts.has(spell) or blames(@missing, spell) {

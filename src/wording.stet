@@ -3,9 +3,13 @@ import printf
 import ./layout { Layout, ReachId }
 
 // A row of a table that has to add up.
-pub data Figure { liters: Int, words: Text }
+pub data Figure { liters: Int, words: Text } where liters > Int.min_value()
 
-pub fn name(oasis: Layout, id: ReachId) -> Text { printf.replace_control_chars(oasis.name(id)) }
+pub fn name(oasis: Layout, id: ReachId) -> Text {
+  require id < oasis.places.size
+
+  printf.replace_control_chars(oasis.name(id))
+}
 
 pub fn liters(amount: Int) -> Text {
   claim result.bytes == decimal_with_commas(amount) + " L".bytes
