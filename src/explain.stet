@@ -104,12 +104,11 @@ fn gate_story(oasis: Layout, log: Logbook, turn: Turn, spell: Spell) -> Text {
   proved require spell.fits(oasis, log)
 
   delay = oasis.places[spell.gate].minutes_to_head
-  changes = log.gates[spell.gate].changes
-  began: GateChange? = changes.get(spell.changes - 1)
+  (began, next) = log.gates[spell.gate].changes_around(spell.changes)
 
   // A change that came after the turn's water had gone by is no part of the story.
   var ended: GateChange? = none
-  if changes.get(spell.changes) is some(next) and next.at < turn.end + delay { ended = next }
+  if next is some(change) and change.at < turn.end + delay { ended = change }
   if spell.is_open() {
     open_story(turn, began else panic("gates start closed"), ended)
   } else {

@@ -33,7 +33,10 @@ pub fn parse(file: Str, oasis: Layout) -> Logbook {
       every change in gate.changes { index > 0 and change.at <= entries[index - 1].at }
     }
 
-    invariant readings.is_empty() or entries.any(each => each.event is :flow(_))
+    invariant if readings.first() is some(reading) {
+      entries.any(each => each.event is :flow(_) and each.at == reading.at)
+    }
+
     invariant logbook.are_in_order(turns)
       and every turn in turns { turn.garden < oasis.places.size }
 
@@ -54,6 +57,7 @@ pub fn parse(file: Str, oasis: Layout) -> Logbook {
 
   // Turns are agreed in advance, so they don't show how far the keeper's record goes.
   last = entries.last_where(entry => entry.event is not :turn(_)) else panic("there's a reading")
+  prove first.at <= last.at
   Logbook { turns, readings, gates, end: last.at }
 }
 

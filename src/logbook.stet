@@ -44,6 +44,25 @@ pub fn Gate.is_open(self, at: Minute) -> Bool {
   is_open_after(@changes_by(at))
 }
 
+// The changes that began and ended the time that the gate spent after so many of them.
+pub fn Gate.changes_around(self, changes: Size) -> (GateChange?, GateChange?) {
+  require changes <= @changes.size
+  spec open = changes % 2 == 1
+  claim if result.0 is some(began) { @moves(began, open) }
+  claim if result.1 is some(ended) { @moves(ended, not open) }
+  claim every at: Int {
+    (@changes.count(change => change.at <= at) == changes)
+      == ((result.0?.at else at) <= at < (result.1?.at else (at + 1)))
+  }
+
+  (@changes.get(changes - 1), @changes.get(changes))
+}
+
+// Whether this change really opened the gate, or really closed it.
+pub spec fn Gate.moves(self, change: GateChange, open: Bool) -> Bool {
+  @changes.has(change) and @stands_open(change.at) == open and @stands_open(change.at - 1) != open
+}
+
 // An entry that leaves the gate as it was is dropped, and so is one that's undone in the same
 // minute, so that neither can take the blame.
 pub fn Gate.set(edit self, open: Bool, change: GateChange) {
@@ -57,7 +76,7 @@ pub fn Gate.set(edit self, open: Bool, change: GateChange) {
 }
 
 pub fn Logbook.start(self) -> Minute {
-  claim result == @readings[0].at
+  claim @readings.all(each => result <= each.at) and @readings.any(each => result == each.at)
 
   @readings[0].at
 }
@@ -79,6 +98,9 @@ pub spec fn are_in_order(turns: [Turn]) -> Bool {
 // A reading holds until the next one.
 pub fn Logbook.reading_at(self, at: Minute) -> Reading {
   require at >= @start()
+  claim @readings.has(result) and result.at <= at
+  claim every other in @readings { other.at <= result.at or other.at > at }
+  claim result.flow.exact_liters_in(at) == @recorded_liters(at)
 
   @readings[@readings.partition_point(reading => reading.at <= at) - 1]
 }
@@ -99,9 +121,18 @@ pub fn Logbook.admitted_in(self, minute: Minute) -> MinuteLiters {
 // The lowest of the readings that held during a turn.
 pub fn Logbook.lowest_reading(self, turn: Turn) -> Reading {
   require turn.start >= @start()
+  claim @readings.has(result) and result.at < turn.end
+  claim every other in @readings { other.at <= result.at or other.at > turn.start }
+  claim every minute in turn.start..min(turn.end, @end) {
+    result.flow.exact_liters_in(minute) <= @recorded_liters(minute)
+  }
 
   var lowest = @reading_at(turn.start)
   for minute in turn.start..min(turn.end, @end) {
+    invariant every done in turn.start..minute {
+      lowest.flow.exact_liters_in(done) <= @recorded_liters(done)
+    }
+
     reading = @reading_at(minute)
     if reading.flow.liters_per_hour < lowest.flow.liters_per_hour { lowest = reading }
   }

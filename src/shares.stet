@@ -13,12 +13,17 @@ pub fn divide(water: MinuteLiters, weights: [Amount]) -> List<MinuteLiters> {
     every at, share in result { share <= weights[at] }
   }
 
+  // Each share is at least its exact part, rounded down, so none can swallow another.
+  claim every at, share in result { (share + 1) * weights.sum() > water * weights[at] }
+
   proof sum_bounds(weights, weight => weight, 0, units.max_amount)
   var shares = List<MinuteLiters>(), water_left: MinuteLiters = water, weight_left = weights.sum()
   for at, weight in weights {
     invariant shares.sum() + water_left == water
     invariant weight_left == weights[at..].sum()
     invariant at < weights.size or water_left == 0
+    invariant water_left * weights.sum() >= water * weight_left
+    invariant every done, part in shares { (part + 1) * weights.sum() > water * weights[done] }
     invariant if water <= weights.sum() {
       water_left <= weight_left and every done, part in shares { part <= weights[done] }
     }
