@@ -17,7 +17,8 @@ pub data TurnSection {
   elsewhere: List<(Int, Int)> = [],  // each other garden, and its liters
 }
 
-pub data GardenSection { id: Int, total: Int, episodes: List<Int> = [] }
+pub data Watering { start: Int, end: Int, liters: Int, whose: Text }
+pub data GardenSection { id: Int, total: Int, episodes: List<Watering> }
 
 pub data Printout {
   gardens: List<GardenSection> = [],
@@ -64,8 +65,7 @@ pub fn Row.citations(self) -> List<Citation> {
   var found = List<Citation>()
   for index, word in words {
     if word != "(line" { continue }
-    time = words[index - 1]
-    at = number(time[..2]) * 60 + number(time[3..])
+    at = minute(words[index - 1])
     found.push(Citation { verb: words[index - 3], at, line: number(words[index + 1]) })
   }
 
@@ -78,8 +78,14 @@ fn read_garden(lines: [Str]) -> GardenSection {
   GardenSection {
     id: ditch_id(lines[0].cut(':').0),
     total: number_before(lines[0], " L in all"),
-    episodes: lines[1..].filter(line => line.contains(" L")).map(line => number_before(line, " L")),
+    episodes: lines[1..].filter(line => line.contains(" L")).map(read_watering),
   }
+}
+
+fn read_watering(line: Str) -> Watering {
+  words = line.words().list()
+  [start, "to", end, liters, "L", whose] = words.last_items(6) else panic("the row has an episode")
+  Watering { start: minute(start), end: minute(end), liters: number(liters), whose }
 }
 
 fn read_turn(world: World, garden: Int, lines: [Str]) -> TurnSection {
@@ -114,6 +120,7 @@ fn read_turn(world: World, garden: Int, lines: [Str]) -> TurnSection {
   turn
 }
 
+fn minute(time: Str) -> Int { number(time[..2]) * 60 + number(time[3..]) }
 fn ditch_id(name: Str) -> Int { number(name.trim_prefix("d")) }
 
 fn number_before(line: Str, words: Str) -> Int {

@@ -24,7 +24,9 @@ test "the printed balance adds up, and so do the gardens and their episodes" (se
   admitted = printed.balance["Admitted at the source"]
   expect printed.balance.values().sum() - admitted == admitted
   expect printed.gardens.sum(garden => garden.total) == printed.balance["Delivered to gardens"]
-  for garden in printed.gardens { expect garden.episodes.sum() == garden.total }
+  for garden in printed.gardens {
+    expect garden.episodes.sum(episode => episode.liters) == garden.total
+  }
 }
 
 test "each line of the printed balance is the model's" (seed: u64) {
@@ -36,6 +38,30 @@ test "each line of the printed balance is the model's" (seed: u64) {
   expect balance["Lost by seepage"] == ending.seeped
   expect balance["Lost by spilling"] == ending.spilled
   expect balance["Still in the channels"] == ending.standing.sum() + moving
+}
+
+test "the printed episodes are the model's, and none starts before water could get there" (
+  seed: u64,
+) {
+  world = model.random_world(seed)
+  ending = world.play()
+  for garden in printout.of(world).gardens {
+    arrivals = ending.arrivals.filter(arrival => arrival.garden == garden.id)
+    expect garden.episodes.sum(episode => episode.end - episode.start) == arrivals.size
+    for episode in garden.episodes {
+      during = arrivals.filter(arrival => episode.start <= arrival.at < episode.end)
+      expect episode.start >= world.route(garden.id).sum(id => world.ditches[id].travel)
+      expect during.size == episode.end - episode.start
+      expect during.sum(arrival => arrival.slug.liters) == episode.liters
+      expect during.all(arrival => owner(world, arrival) == episode.whose)
+    }
+  }
+}
+
+fn owner(world: model.World, arrival: model.Arrival) -> Text {
+  at = arrival.slug.admitted_at
+  turn = world.slots.first_where(slot => slot.start <= at < slot.end) else return "nobody's"
+  if turn.garden == arrival.garden { "own" } else { "d{turn.garden}'s" }
 }
 
 test "the source is printed with the usual flow less the recorded flow" (seed: u64) {
