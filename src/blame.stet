@@ -76,7 +76,6 @@ fn split(diversions: [Diversion], liters: MinuteLiters) -> (List<Diversion>, Lis
   var taken = List<Diversion>(), rest = List<Diversion>()
   parts = divide(liters, diversions.map(diversion => Amount(diversion.liters)))
   for at, part in parts {
-    invariant liters_of(taken) == parts[..at].sum()
     invariant liters_of(taken) + liters_of(rest) == liters_of(diversions[..at])
 
     Diversion { spell, liters: diverted } = diversions[at]

@@ -86,7 +86,9 @@ fn gate_reason(oasis: Layout, log: Logbook, turn: Turn, spell: Spell) -> Text {
   proved require spell.fits(oasis, log)
   claim result.starts_with("gate ") and not result.starts_with("low flow at the source")
 
-  "gate {name(oasis, spell.gate)} {gate_story(oasis, log, turn, spell)}"
+  words = "gate {name(oasis, spell.gate)} {gate_story(oasis, log, turn, spell)}"
+  prove words[0] == 'g'  // So no gate's name can make this read as low flow.
+  words
 }
 
 fn source_reason(log: Logbook, tally: Account) -> Text {

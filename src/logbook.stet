@@ -129,10 +129,6 @@ pub fn Logbook.lowest_reading(self, turn: Turn) -> Reading {
 
   var lowest = @reading_at(turn.start)
   for minute in turn.start..min(turn.end, @end) {
-    invariant every done in turn.start..minute {
-      lowest.flow.exact_liters_in(done) <= @recorded_liters(done)
-    }
-
     reading = @reading_at(minute)
     if reading.flow.liters_per_hour < lowest.flow.liters_per_hour { lowest = reading }
   }

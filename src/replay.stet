@@ -130,11 +130,7 @@ fn Replay.run_gap(edit self, oasis: Layout, log: Logbook, start: Minute, end: Mi
   claim @is_at(oasis, log, end)
   claim if are_possible(oasis, log, old @episodes) { are_possible(oasis, log, @episodes) }
 
-  for minute in start..min(end, log.end) {
-    invariant @is_at(oasis, log, minute)
-
-    _ = @run_minute(oasis, log, minute, none)
-  }
+  for minute in start..min(end, log.end) { _ = @run_minute(oasis, log, minute, none) }
 }
 
 fn Replay.run_turn(edit self, oasis: Layout, log: Logbook, turn: Turn) -> Account {

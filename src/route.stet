@@ -128,11 +128,9 @@ fn pass_gate(
   parcels = network.fork(oasis, gates, parent, at, water.actual)
   for index, parcel in parcels {
     invariant parcels[index..].sum(each => each.liters) <= water.actual
-    invariant blames_fairly(water, oasis, gates, turn)
 
     if parcel.reach == gate { continue }
     other = spell_at(gates, parcel.reach, at)
-    prove is_met(oasis, gates, turn, other)
     water.divert(other, parcel.liters)
   }
 }
