@@ -143,6 +143,17 @@ fn World.lets_through(self, gate: Int, at: Int, favored: Slot?) -> Bool {
   @is_open(gate, at)
 }
 
+// The same world, with a source that keeps dropping to a trickle and recovering within a turn.
+pub fn World.with_droughts(self, seed: u64) -> World {
+  var rng = random.new(seed), flows = List<(Int, Int)>(), at = 0
+  while at < @end {
+    flows.push((at, rng.below(if flows.size % 2 == 0 { 9000 } else { 600 })))
+    at += rng.between(1, 12)
+  }
+
+  World { ..self, flows }
+}
+
 // The same world, with every gate set for each turn just as its water gets there.
 pub fn World.well_kept(self) -> World {
   var moves = List<Move>()

@@ -63,6 +63,13 @@ test "a gate that lets a ditch dry out answers for filling it again" {
   expect turn.charged() == [("Aicha closed", 20 * 80 + 300)]
 }
 
+test "a neighbor who takes a trickle from a ditch that's already dry doesn't answer for it" {
+  drought = "01:10 flow 20 L/min\n01:25 open Brahim\n01:35 close Brahim\n01:30 flow 100 L/min"
+  turn =
+    aicha_turn(100, "01:20 open Aicha\n{drought}\n03:00 no change", ", fill 300 L, seep 20 L/min")
+  expect turn.charged() == [("Aicha closed", 10 * 80)]
+}
+
 // Aicha's gate opens 3 minutes late, so her ditch lacks the 270 L that would have filled it. Then
 // the source drops to a trickle that never gets past east, and recovers at 01:40.
 fn charged_after_drought(east: Str, entries: Str) -> List<(Text, Int)> {

@@ -77,7 +77,9 @@ test "the source is printed with the usual flow less the recorded flow" (seed: u
 }
 
 test "however low the flow, a well-kept turn names no gate and no neighbor" (seed: u64) {
-  for turn in printout.of(model.random_world(seed).well_kept()).turns {
+  steady = model.random_world(seed)
+  world = each(steady, steady.with_droughts(seed))
+  for turn in printout.of(world.well_kept()).turns {
     expect not turn.rows.any(row => row.reason.contains("gate"))
     expect turn.elsewhere.is_empty()
   }
@@ -158,7 +160,8 @@ test "low flow cites the turn's lowest reading, which is below the usual flow" (
 }
 
 test "each gate is charged the model's liters, for the model's changes and lines" (seed: u64) {
-  world = model.random_world(seed)
+  steady = model.random_world(seed)
+  world = each(steady, steady.with_droughts(seed))
   real = world.play()
   for turn in printout.of(world).turns {
     if turn.short > 0 {
