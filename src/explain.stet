@@ -78,17 +78,20 @@ fn gate_reasons(oasis: Layout, log: Logbook, tally: Account) -> List<Figure> {
 
   tally.blame.charges.map((spell, amount) => Figure {
     liters: amount,
-    words: gate_reason(oasis, log, tally.turn, spell),
+    words: gate_reason(name(oasis, spell.gate), gate_story(oasis, log, tally.turn, spell)),
   })
 }
 
-fn gate_reason(oasis: Layout, log: Logbook, turn: Turn, spell: Spell) -> Text {
-  proved require spell.fits(oasis, log)
+fn gate_reason(gate: Str, story: Str) -> Text {
   claim result.starts_with("gate ") and not result.starts_with("low flow at the source")
 
-  words = "gate {name(oasis, spell.gate)} {gate_story(oasis, log, turn, spell)}"
-  prove words[0] == 'g'  // So no gate's name can make this read as low flow.
+  words = "gate {gate} {story}"
+  proof same_first_letter(words, "low flow at the source")
   words
+}
+
+proof fn same_first_letter(words: Str, prefix: Str) {
+  claim if prefix.size > 0 and words.starts_with(prefix) { words[0] == prefix[0] }
 }
 
 fn source_reason(log: Logbook, tally: Account) -> Text {
