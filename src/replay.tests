@@ -90,6 +90,10 @@ fn charged_after_drought(east: Str, entries: Str) -> List<(Text, Int)> {
     03:00 no change
     {entries}
     """
+  charged_gates(oasis, file)
+}
+
+fn charged_gates(oasis: Layout, file: Str) -> List<(Text, Int)> {
   tally = run(oasis, log_file.parse(file, oasis)).accounts[0]
   tally.blame.charges.map((spell, liters) => ("{oasis.name(spell.gate)}", Int(liters)))
 }
@@ -103,6 +107,31 @@ test "a neighbor doesn't answer for a channel that the drought then dried anyway
   theft = "01:10 open Brahim\n01:20 close Brahim"
   expect charged_after_drought(", fill 50 L", theft).sorted() == [("Aicha", 270), ("Brahim", 50)]
   expect charged_after_drought(", fill 50 L", "{theft}\n01:20 flow 0 L/min") == [("Aicha", 270)]
+}
+
+// Brahim takes half of a trickle that Aicha's ditch would have soaked up, which lowers east by
+// 300 L. The trickle would have made that good by 02:30, but the keeper shuts east until it's dry.
+test "a neighbor who takes a trickle doesn't answer for a channel that's shut off afterward" {
+  oasis = layout_file.parse("""
+    source spring, usual 100 L/min, travel 0 min
+    channel east, from spring, travel 0 min, fill 1000 L, seep 20 L/min
+    garden Brahim, from spring, travel 0 min
+    garden Aicha, from east, travel 0 min, seep 20 L/min
+    """)
+  file = """
+    1970-01-01
+    00:00 flow 100 L/min
+    00:00 open east
+    00:00 open Aicha
+    01:00 turn Aicha, until 05:00
+    01:00 flow 30 L/min
+    02:00 close east
+    02:50 open east
+    04:00 flow 100 L/min
+    06:00 no change
+    {each("", "01:00 open Brahim\n02:00 close Brahim")}
+    """
+  expect charged_gates(oasis, file) == [("east", 240)]
 }
 
 test "water that's still on its way isn't short" {
