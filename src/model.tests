@@ -154,6 +154,11 @@ pub fn World.with_droughts(self, seed: u64) -> World {
   World { ..self, flows }
 }
 
+// The same world, with a log that goes on until every turn's water has had time to arrive.
+pub fn World.seen_through(self) -> World {
+  World { ..self, end: max(@end, @slots.last()?.end else 0) + @ditches.sum(ditch => ditch.travel) }
+}
+
 // The same world, with every gate set for each turn just as its water gets there.
 pub fn World.well_kept(self) -> World {
   var moves = List<Move>()

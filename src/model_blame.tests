@@ -79,6 +79,30 @@ pub fn turned_away(world: World, real: Ending, slot: Slot) -> Map<Text, Int> {
   totals(shares)
 }
 
+// A part of a turn in which the same gates turned its water away, and what that added to its loss.
+pub data Lapse { stories: List<Text>, liters: Int }
+
+// This knows no rule for sharing a loss. It only asks what a perfect keeper would have saved, by
+// taking over at the start of each lapse and not at its end.
+pub fn lapses(world: World, real: Ending, slot: Slot) -> List<Lapse> {
+  var found = List<Lapse>()
+  var saved_later = world.saved(real, slot)
+  var wrong = List<(Int, List<Text>)>()
+  for minute in world.minutes_of(slot) {
+    shares = world.route(slot.garden).flat_map(id => kept_out(world, real, slot, id, minute))
+    stories = shares.map(share => share.story)
+    if wrong.last()?.1 != stories { wrong.push((minute, stories)) }
+  }
+
+  for (start, stories) in wrong.reversed() {
+    saved = world.saved(world.play(favored: Slot { ..slot, start }), slot)
+    found.push(Lapse { stories, liters: saved - saved_later })
+    saved_later = saved
+  }
+
+  found
+}
+
 // What each gate should be charged for a turn. Where the program takes each minute down the route,
 // this takes the whole turn through each ditch, from two finished plays of the world.
 pub fn charges(world: World, real: Ending, slot: Slot) -> Map<Text, Int> {

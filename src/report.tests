@@ -170,6 +170,24 @@ test "each gate is charged the model's liters, for the model's changes and lines
   }
 }
 
+test "a gate is charged what it added to the loss, whatever the other gates did afterward" (
+  seed: u64,
+) {
+  steady = model.random_world(seed).seen_through()
+  world = each(steady, steady.with_droughts(seed))
+  real = world.play()
+  for turn in printout.of(world).turns {
+    if turn.short == 0 { continue }
+    lapses = model_blame.lapses(world, real, turn.slot)
+    charges = turn.charges()
+    for story in Set.of(lapses.flat_map(lapse => lapse.stories) + charges.keys()) {
+      alone = lapses.filter(lapse => lapse.stories == [story]).sum(lapse => lapse.liters)
+      in_all = lapses.filter(lapse => lapse.stories.has(story)).sum(lapse => lapse.liters)
+      expect alone <= (charges.get(story) else 0) <= in_all
+    }
+  }
+}
+
 // The next two tests would hold under any fair way of sharing a loss.
 test "no gate is charged more than it turned away" (seed: u64) {
   world = model.random_world(seed)
