@@ -34,10 +34,11 @@ SPEC.md doesn't settle these. Each says what the program does for now.
 - If a gate on the garden's own route was closed, that gate is cited, and not the one that the water
   then went through.
 - Gates that are wrong together share the loss in proportion to what each turned away. The shares
-  are rounded each minute, in each stretch, with the odd liters going to the gate that's further
-  down, or later in the layout.
+  are rounded each minute, in each stretch, with the odd liters usually going to the gate that's
+  further down, or later in the layout.
 - A gate that lets a channel dry out during a turn also answers for filling it again in that turn.
-  If several did, the latest answers first, for no more than it kept from that channel.
+- Of gates that are wrong one after another, each answers for what it added to the loss, given what
+  the earlier ones had done. So a gate's charge doesn't depend on what others did to later water.
 - High flow in one part of a turn makes up for low flow in another. Water that a garden gets from
   someone else's turn doesn't make up for its own.
 - Water that's still on its way when the log ends isn't counted as short, and a turn that's still

@@ -3,11 +3,13 @@
 // A gate isn't simply charged what it turned away, since some of that would have seeped or stayed
 // in a dry bed, and when the source is low that may be all of it. A loss can also come after its
 // cause, while a bed that was starved fills up again.
+import ./clock { Minute }
 import ./route { Spell }
 import ./shares { divide }
-import ./units { Amount, Liters, MinuteLiters }
+import ./units { Liters }
 
-pub data Diversion { spell: Spell, liters: MinuteLiters } where liters > 0
+// What a gate turned away of the water that was admitted in one minute.
+pub data Diversion { minute: Minute, spell: Spell, liters: Liters } where liters > 0
 
 pub spec fn liters_of(diversions: [Diversion]) -> Int { diversions.sum(each => each.liters) }
 
@@ -16,31 +18,76 @@ pub spec fn blames(diversions: [Diversion], spell: Spell) -> Bool {
 }
 
 // The water that gates have kept from one bed, and that hasn't been missed below it yet.
-pub type Debts { by_minute: List<List<Diversion>> }  // the latest last
-  claim every diversions in @by_minute { 0 < liters_of(diversions) <= units.most_in_a_minute }
+//
+// Each debt lowers the bed from where the earlier ones left it. So the earliest is the first to be
+// missed when the bed should run over, and the latest is the first to stop mattering when the bed
+// runs dry. That way, no gate's charge depends on what other gates did afterward.
+pub type Debts { by_minute: Deque<Debt> }  // the latest last
+  claim @total() <= Int.max_value()
 
-pub fn Debts.new() -> Debts { Debts { by_minute: [] } }
+data Debt { minute: Minute, diversions: List<Diversion> } where diversions.size > 0
 
-pub spec fn Debts.total(self) -> Int { @by_minute.sum(diversions => liters_of(diversions)) }
+pub fn Debts.new() -> Debts { Debts { by_minute: Deque() } }
+
+pub spec fn Debts.total(self) -> Int { @by_minute.items().sum(debt => liters_of(debt.diversions)) }
 
 pub spec fn Debts.has(self, spell: Spell) -> Bool {
-  any diversions in @by_minute { blames(diversions, spell) }
+  any debt in @by_minute.items() { blames(debt.diversions, spell) }
 }
 
-// Shares what one minute's diversions cost the bed among them, in proportion.
-pub fn Debts.add(edit self, diversions: [Diversion], cost: MinuteLiters) {
-  proved require cost <= liters_of(diversions) <= units.most_in_a_minute
-  claim @total() == (old self).total() + cost
+pub fn Debts.add(edit self, diversions: [Diversion]) {
+  proved require @total() + liters_of(diversions) <= Int.max_value()
+  claim @total() == (old self).total() + liters_of(diversions)
   claim every spell: Spell {
     if @has(spell) { (old self).has(spell) or blames(diversions, spell) }
   }
 
-  if cost > 0 { @by_minute.push(split(diversions, cost).0) }
+  for diversion in diversions { @insert(diversion) }
 }
 
-// Puts a loss below the bed down to the latest debts first, and in proportion among those of one
-// minute.
-pub fn Debts.collect(edit self, loss: MinuteLiters) -> List<Diversion> {
+fn Debts.insert(edit self, next: Diversion) {
+  proved require @total() + next.liters <= Int.max_value()
+  claim @total() == (old self).total() + next.liters
+  claim every spell: Spell {
+    if @has(spell) { (old self).has(spell) or spell == next.spell }
+  }
+
+  var at = @by_minute.size
+  while at > 0 and @by_minute[at - 1].minute > next.minute { at -= 1 }
+  if at > 0 and @by_minute[at - 1].minute == next.minute {
+    merge(edit @by_minute[at - 1].diversions, next)
+  } else {
+    @by_minute.insert(at, Debt { minute: next.minute, diversions: [next] })
+  }
+}
+
+// Drops the latest debts, in proportion among those of one minute.
+pub fn Debts.forgive(edit self, liters: Liters) {
+  proved require liters <= @total()
+  claim @total() == (old self).total() - liters
+  claim every spell: Spell {
+    if @has(spell) { (old self).has(spell) }
+  }
+
+  var left = liters
+  while left > 0 {
+    invariant left >= 0 and @total() - left == (old self).total() - liters
+    invariant every spell: Spell {
+      if @has(spell) { (old self).has(spell) }
+    }
+
+    Debt { minute, diversions } = @by_minute.pop_back() else panic("that much is owed")
+    owed = diversions.sum(diversion => diversion.liters)
+    if owed > left {
+      @by_minute.push_back(Debt { minute, diversions: split(diversions, owed - left).0 })
+    }
+
+    left -= min(left, owed)
+  }
+}
+
+// Puts a loss below the bed down to the earliest debts, in proportion among those of one minute.
+pub fn Debts.collect(edit self, loss: Liters) -> List<Diversion> {
   proved require loss <= @total()
   claim liters_of(result) == loss and @total() == (old self).total() - loss
   claim every spell: Spell {
@@ -55,11 +102,11 @@ pub fn Debts.collect(edit self, loss: MinuteLiters) -> List<Diversion> {
       if @has(spell) or blames(causes, spell) { (old self).has(spell) }
     }
 
-    latest = @by_minute.pop() else panic("gates can't cost a garden more than they turned away")
-    liters = min(left, latest.sum(diversion => diversion.liters))
-    (paid, rest) = split(latest, liters)
-    for diversion in paid { merge(edit causes, diversion) }
-    if not rest.is_empty() { @by_minute.push(rest) }
+    Debt { minute, diversions } = @by_minute.pop_front() else panic("that much is owed")
+    liters = min(left, diversions.sum(diversion => diversion.liters))
+    (paid, rest) = split(diversions, liters)
+    causes.append(paid)
+    if not rest.is_empty() { @by_minute.push_front(Debt { minute, diversions: rest }) }
     left -= liters
   }
 
@@ -67,20 +114,22 @@ pub fn Debts.collect(edit self, loss: MinuteLiters) -> List<Diversion> {
 }
 
 // Takes so many liters from the diversions in proportion, and returns those and the rest.
-fn split(diversions: [Diversion], liters: MinuteLiters) -> (List<Diversion>, List<Diversion>) {
-  proved require diversions.size > 0 and liters <= liters_of(diversions) <= units.most_in_a_minute
+fn split(diversions: [Diversion], liters: Liters) -> (List<Diversion>, List<Diversion>) {
+  proved require diversions.size > 0 and liters <= liters_of(diversions) <= Int.max_value()
   claim liters_of(result.0) == liters and liters_of(result.1) == liters_of(diversions) - liters
   claim every part in result.0 { blames(diversions, part.spell) }
   claim every part in result.1 { blames(diversions, part.spell) }
 
   var taken = List<Diversion>(), rest = List<Diversion>()
-  parts = divide(liters, diversions.map(diversion => Amount(diversion.liters)))
+  parts = divide(liters, diversions.map(diversion => diversion.liters))
   for at, part in parts {
     invariant liters_of(taken) + liters_of(rest) == liters_of(diversions[..at])
 
-    Diversion { spell, liters: diverted } = diversions[at]
-    if part > 0 { taken.push(Diversion { spell, liters: part }) }
-    if part < diverted { rest.push(Diversion { spell, liters: diverted - part }) }
+    whole = diversions[at]
+    if part > 0 { taken.push(Diversion { ..whole, liters: part }) }
+    if part < whole.liters {
+      rest.push(Diversion { ..whole, liters: whole.liters - part })
+    }
   }
 
   (taken, rest)

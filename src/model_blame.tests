@@ -45,8 +45,8 @@ fn cite(world: World, gate: Int, at: Int) -> Text {
   "{hours(at)} (line {number})"
 }
 
-// Liters of one minute's water, and the reason that would be printed for them.
-data Share { story: Text, liters: Int }
+// Liters of the water admitted in one minute, and the reason that would be printed for them.
+data Share { minute: Int, story: Text, liters: Int }
 
 // What was kept out of a ditch on the route, at its own fork, of the water admitted in `minute`.
 fn kept_out(world: World, real: Ending, slot: Slot, id: Int, minute: Int) -> List<Share> {
@@ -66,7 +66,7 @@ fn kept_out(world: World, real: Ending, slot: Slot, id: Int, minute: Int) -> Lis
 
   amounts
     .filter(amount => amount.1 > 0)
-    .map(((gate, liters)) => Share { story: story(world, slot, gate, at), liters })
+    .map(((gate, liters)) => Share { minute, story: story(world, slot, gate, at), liters })
 }
 
 // All that each gate turned away of a turn's water, whether or not it would have arrived.
@@ -109,27 +109,34 @@ pub fn charges(world: World, real: Ending, slot: Slot) -> Map<Text, Int> {
   best = world.play(favored: slot)
   var missing = Map.of(world.minutes_of(slot), minute => (minute, List<Share>()))
   for id in world.route(slot.garden) {
-    var debts = List<List<Share>>()
+    var debts = List<Share>()
     for minute in world.minutes_of(slot) {
       at = minute + world.delay_to_gate(id)
       if at >= world.end { break }
       (was, could) = (real.ticks[id][at], best.ticks[id][at])
-      var causes = missing[minute] + kept_out(world, real, slot, id, minute)
-      debts.insert(0, draw(edit causes, max(gain(could) - gain(was), 0)))
-
-      var paid = List<Share>()
-      for edit debt in debts {
-        paid += draw(edit debt, could.passed - was.passed - paid.sum(share => share.liters))
-      }
-
-      missing[minute] = totals(paid).map((text, liters) => Share { story: text, liters })
+      loss = could.passed - was.passed
+      debts += missing[minute] + kept_out(world, real, slot, id, minute)
+      debts = draw_earliest(edit debts, loss + could.stood_after - was.stood_after)
+      missing[minute] = draw_earliest(edit debts, loss)
     }
   }
 
   totals(missing.values().flat_map(shares => shares))
 }
 
-fn gain(tick: Tick) -> Int { tick.passed + tick.stood_after - tick.stood_before }
+// Removes up to `most` liters from the shares, a minute at a time, and returns what it removed.
+fn draw_earliest(edit shares: List<Share>, most: Int) -> List<Share> {
+  var drawn = List<Share>(), rest = List<Share>()
+  for minute in Set.of(shares.map(share => share.minute).sorted()) {
+    var together = totals(shares.filter(share => share.minute == minute))
+      .map((text, liters) => Share { minute, story: text, liters })
+    drawn += draw(edit together, most - drawn.sum(share => share.liters))
+    rest += together
+  }
+
+  shares = rest
+  drawn
+}
 
 // Removes up to `most` liters from the shares, in proportion, and returns what it removed.
 fn draw(edit shares: List<Share>, most: Int) -> List<Share> {

@@ -86,7 +86,7 @@ pub fn Route.follow(edit self, oasis: Layout, log: Logbook, minute: Minute) -> R
   claim @turn == old @turn and result.admitted == log.recorded_liters(minute)
   claim @is_fair(oasis, log.gates) and blames_fairly(result, oasis, log.gates, @turn)
 
-  var water = Runs.new(log.admitted_in(minute))
+  var water = Runs.new(minute, log.admitted_in(minute))
   for edit stretch in @stretches {
     invariant @is_fair(oasis, log.gates) and blames_fairly(water, oasis, log.gates, @turn)
 

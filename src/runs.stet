@@ -8,6 +8,7 @@ import ./route { Spell }
 import ./units { Liters, MinuteLiters }
 
 pub type Runs {
+  minute: Minute,  // when it was admitted
   pub readonly admitted: MinuteLiters,
   pub readonly actual: Liters,  // what has really come this far
   pub readonly clear: Liters,   // what would have on a clear route
@@ -24,8 +25,8 @@ pub type Runs {
 pub type Stretch { pub readonly id: ReachId, actual: Bed, clear: Bed, pub readonly debts: Debts }
   claim @actual.as_of == @clear.as_of
 
-  // The real bed is never the wetter one, and gates answer for all that it lacks.
-  claim 0 <= @clear.standing - @actual.standing <= @debts.total()
+  // The real bed is never the wetter one, and gates answer for just what it lacks.
+  claim 0 <= @clear.standing - @actual.standing == @debts.total()
 
 pub fn Stretch.new(id: ReachId, found: Bed) -> Stretch {
   Stretch { id, actual: found, clear: found, debts: Debts.new() }
@@ -33,15 +34,15 @@ pub fn Stretch.new(id: ReachId, found: Bed) -> Stretch {
 
 pub spec fn Stretch.is_ready(self, reach: Reach, at: Int) -> Bool { @clear.is_ready(reach, at) }
 
-pub fn Runs.new(admitted: MinuteLiters) -> Runs {
-  Runs { admitted, actual: admitted, clear: admitted }
+pub fn Runs.new(minute: Minute, admitted: MinuteLiters) -> Runs {
+  Runs { minute, admitted, actual: admitted, clear: admitted }
 }
 
 pub fn Runs.divert(edit self, spell: Spell, liters: Liters) {
   proved require liters <= @actual
 
   @actual -= liters
-  if liters > 0 { @missing.push(Diversion { spell, liters }) }
+  if liters > 0 { @missing.push(Diversion { minute: @minute, spell, liters }) }
 }
 
 // Takes both runs through a stretch that they enter in the minute `at`.
@@ -61,7 +62,8 @@ pub fn Runs.cross(edit self, edit stretch: Stretch, reach: Reach, at: Minute) {
 
   // The missing water counts only as far as it would have run on, or left the bed wetter.
   loss = clear.passed - actual.passed
-  stretch.debts.add(@missing, cost: max(loss + lacks - lacked, 0))
+  stretch.debts.add(@missing)
+  stretch.debts.forgive(lacked + (@clear - @actual) - (loss + lacks))
   @missing = stretch.debts.collect(loss)
   @actual = actual.passed
   @clear = clear.passed

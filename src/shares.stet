@@ -1,11 +1,11 @@
 // Divides whole liters in proportion, as among the open gates at a fork.
-import ./units { Amount, MinuteLiters }
+import ./units { Liters }
 
 // Each share in turn is its part of what's left, rounded down. Unlike giving the odd liters to the
 // largest remainders, this never makes a share larger when there's less to divide.
-pub fn divide(water: MinuteLiters, weights: [Amount]) -> List<MinuteLiters> {
+pub fn divide(water: Liters, weights: [Int]) -> List<Liters> {
   require weights.size > 0 and weights.all(weight => weight > 0)
-  proved require weights.size <= Int.max_value() / units.max_amount
+  proved require weights.sum() <= Int.max_value()
   claim never panics
   claim result.size == weights.size
   claim result.sum() == water
@@ -16,8 +16,7 @@ pub fn divide(water: MinuteLiters, weights: [Amount]) -> List<MinuteLiters> {
   // Each share is at least its exact part, rounded down, so none can swallow another.
   claim every at, share in result { (share + 1) * weights.sum() > water * weights[at] }
 
-  proof sum_bounds(weights, weight => weight, 0, units.max_amount)
-  var shares = List<MinuteLiters>(), water_left: MinuteLiters = water, weight_left = weights.sum()
+  var shares = List<Liters>(), water_left: Liters = water, weight_left = weights.sum()
   for at, weight in weights {
     invariant shares.sum() + water_left == water
     invariant weight_left == weights[at..].sum()
@@ -29,7 +28,7 @@ pub fn divide(water: MinuteLiters, weights: [Amount]) -> List<MinuteLiters> {
     }
 
     prove weight <= weight_left
-    share = water_left * weight / weight_left
+    share = Int(i128(water_left) * weight / weight_left)
     shares.push(share)
     water_left -= share
     weight_left -= weight
@@ -43,7 +42,7 @@ expect divide(11, [1, 1, 1]) == [3, 4, 4]
 expect divide(0, [5]) == [0]
 
 test "no share grows when there's less water" (water: u16, last: u32, others: List<u32>) {
-  weights = (others + [last]).map(weight => Amount(Int(weight) + 1))
+  weights = (others + [last]).map(weight => Int(weight) + 1)
   more = divide(Int(water) + 1, weights)
   for at, share in divide(water, weights) { expect share <= more[at] }
 }
