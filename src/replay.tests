@@ -134,6 +134,25 @@ test "a neighbor who takes a trickle doesn't answer for a channel that's shut of
   expect charged_gates(oasis, file) == [("east", 240)]
 }
 
+test "a neighbor isn't blamed for a trickle that would never have arrived, if the log ends first" {
+  oasis = layout_file.parse("""
+    source spring, usual 100 L/min, travel 10 min
+    channel east, from spring, travel 60 min
+    garden Brahim, from spring, travel 5 min
+    garden Aicha, from east, travel 5 min, {each("seep 20 L/min", "fill 1000 L")}
+    """)
+  file = """
+    1970-01-01
+    01:00 flow 16 L/min
+    01:00 turn Aicha, until 02:00
+    01:00 open east
+    01:00 open Aicha
+    01:00 open Brahim
+    {each("04:00", "02:10")} no change
+    """
+  expect charged_gates(oasis, file) == []
+}
+
 test "water that's still on its way isn't short" {
   turn = aicha_turn(100, "01:00 open Aicha\n01:30 no change")
   expect (turn.due, turn.received, turn.traveling, turn.shortfall()) == (3000, 1500, 1500, 0)
