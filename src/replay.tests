@@ -234,3 +234,12 @@ test "a blamed gate stood the wrong way while the turn's water was there" (seed:
     }
   }
 }
+
+test "a log that ends sooner never puts more on the gates" (seed: u64) {
+  steady = model.random_world(seed)
+  world = each(steady, steady.with_droughts(seed))
+  later = replayed(world.seen_through()).1.accounts
+  for index, tally in replayed(world).1.accounts {
+    expect tally.blame.charges.values().sum() <= later[index].blame.charges.values().sum()
+  }
+}
