@@ -43,5 +43,8 @@ SPEC.md doesn't settle these. Each says what the program does for now.
   someone else's turn doesn't make up for its own.
 - Water that's still on its way when the log ends isn't counted as short, and a turn that's still
   running is due only the minutes that have passed.
+- If the log ends before water that a gate turned away would have come to the garden's own stretch,
+  the gate is charged only for what's sure to have got through, taking the channels to be as dry as
+  they could be. The rest has a row that names no gate, until a longer log settles it.
 - A turn with no shortfall lists no reasons. Gardens that got some of its water are named under it
   only if a gate cost it something.

@@ -17,11 +17,13 @@ pub type Account {
   pub readonly traveling: Liters = 0,  // toward the garden, when the log ended
   pub readonly filled: Liters = 0,     // what dry beds would have kept even on a clear route
   pub readonly seeped: Liters = 0,     // what would have seeped even on a clear route
+  pub readonly doubtful: Liters = 0,   // turned away, but not sure to be missed when the log ended
   pub readonly blame: Blame,
   pub readonly elsewhere: Map<ReachId, Liters>,  // what other gardens got of it
 }
   // Every liter that a turn is short has exactly one reason.
-  claim @due - @received - @traveling == (@due - @admitted) + @filled + @seeped + @blame.total()
+  claim @due - @received - @traveling
+    == (@due - @admitted) + @filled + @seeped + @doubtful + @blame.total()
 
   // Gates are never blamed for water that the source didn't give, or that the garden got.
   claim @blame.total() <= @admitted - @received
@@ -49,7 +51,7 @@ pub fn Account.source_shortfall(self) -> Int { @due - @admitted }
 pub proof fn reasons_add_up(tally: Account) {
   claim tally.source_shortfall() + tally.admitted == tally.due
   claim tally.shortfall()
-    == tally.source_shortfall() + tally.filled + tally.seeped + tally.blame.total()
+    == tally.source_shortfall() + tally.filled + tally.seeped + tally.doubtful + tally.blame.total()
 }
 
 pub fn Account.add_minute(edit self, due: Liters, water: Runs, has_arrived: Bool) {
@@ -64,6 +66,7 @@ pub fn Account.add_minute(edit self, due: Liters, water: Runs, has_arrived: Bool
   if has_arrived { @received += water.actual } else { @traveling += water.actual }
   @filled += water.filled
   @seeped += water.seeped
+  @doubtful += water.doubtful
 }
 
 pub spec fn Account.strayed(self) -> Int { @elsewhere.values().sum() }

@@ -47,7 +47,7 @@ fn reasons(oasis: Layout, log: Logbook, tally: Account) -> List<Figure> {
   }
 
   if tally.shortfall() <= 0 { return [] }
-  largest_first(natural_reasons(log, tally) + gate_reasons(oasis, log, tally))
+  largest_first(blameless_reasons(log, tally) + gate_reasons(oasis, log, tally))
 }
 
 fn largest_first(rows: [Figure]) -> List<Figure> {
@@ -57,9 +57,9 @@ fn largest_first(rows: [Figure]) -> List<Figure> {
   rows.filter(row => row.liters != 0).sorted_by(row => -row.liters)
 }
 
-fn natural_reasons(log: Logbook, tally: Account) -> List<Figure> {
+fn blameless_reasons(log: Logbook, tally: Account) -> List<Figure> {
   require tally.turn.start >= log.start()
-  claim total(result) == tally.due - tally.admitted + tally.filled + tally.seeped
+  claim total(result) == tally.due - tally.admitted + tally.filled + tally.seeped + tally.doubtful
   claim put_down_to(result, "low flow at the source") == max(tally.due - tally.admitted, 0)
   claim put_down_to(result, "gate ") == 0
 
@@ -67,6 +67,10 @@ fn natural_reasons(log: Logbook, tally: Account) -> List<Figure> {
     Figure { liters: tally.source_shortfall(), words: source_reason(log, tally) },
     Figure { liters: tally.filled, words: "filling dry channels" },
     Figure { liters: tally.seeped, words: "seepage on the way" },
+    Figure {
+      liters: tally.doubtful,
+      words: "turned aside near the log's end, but might not have arrived",
+    },
   ]
 }
 

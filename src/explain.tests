@@ -64,6 +64,27 @@ test "high flow is set against the other reasons" {
   ]
 }
 
+test "water that's turned aside near the log's end is only charged if it's sure to be missed" {
+  oasis = layout_file.parse("""
+    source spring, usual 100 L/min, travel 0 min
+    channel east, from spring, travel 60 min
+    garden Aicha, from east, travel 5 min, seep 20 L/min
+    """)
+  date = each("2027-03-01", "9999-12-31")
+  entries = "23:00 flow 100 L/min\n23:00 turn Aicha, until 23:10\n23:10 no change"
+  log = log_file.parse("{date}\n{entries}", oasis)
+  rows = reasons(oasis, log, replay.run(oasis, log).accounts[0]).map(row => (row.liters, row.words))
+  doubt: Text = "turned aside near the log's end, but might not have arrived"
+
+  // No water can arrive after the calendar ends.
+  expect rows
+    == if date == "9999-12-31" {
+      [(1000, doubt)]
+    } else {
+      [(800, "gate east wasn't opened"), (200, doubt)]
+    }
+}
+
 test "a neighbor isn't named when low flow would have left the garden dry anyway" {
   expect explained("01:00 open Aicha\n01:00 open Brahim\n01:00 flow 10 L/min", ", seep 10 L/min")
     == [

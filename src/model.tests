@@ -159,6 +159,20 @@ pub fn World.seen_through(self) -> World {
   World { ..self, end: max(@end, @slots.last()?.end else 0) + @ditches.sum(ditch => ditch.travel) }
 }
 
+// The same world, in which a turn's water runs on past the end of the log, with the gates right for
+// it. No other water is counted on to wet the way.
+pub fn World.run_on(self, slot: Slot) -> World {
+  var moves = copy @moves
+  for gate in 1..@ditches.size {
+    moves.push(Move { at: @end, gate, open: false })
+    if @leads_to(gate, slot.garden) {
+      moves.push(Move { at: max(@end, slot.start + @delay_to_gate(gate)), gate, open: true })
+    }
+  }
+
+  World { ..@seen_through(), moves: moves.sorted_by(move => move.at) }
+}
+
 // The same world, with every gate set for each turn just as its water gets there.
 pub fn World.well_kept(self) -> World {
   var moves = List<Move>()

@@ -105,23 +105,27 @@ pub fn lapses(world: World, real: Ending, slot: Slot) -> List<Lapse> {
 
 // What each gate should be charged for a turn. Where the program takes each minute down the route,
 // this takes the whole turn through each ditch, from two finished plays of the world.
-pub fn charges(world: World, real: Ending, slot: Slot) -> Map<Text, Int> {
-  best = world.play(favored: slot)
+pub fn charges(world: World, slot: Slot) -> Map<Text, Int> {
+  longer = world.run_on(slot)
+  (real, best) = (longer.play(), longer.play(favored: slot))
+  var missing_in_log = Map<Int, Int>()
   var missing = Map.of(world.minutes_of(slot), minute => (minute, List<Share>()))
   for id in world.route(slot.garden) {
     var debts = List<Share>()
     for minute in world.minutes_of(slot) {
       at = minute + world.delay_to_gate(id)
-      if at >= world.end { break }
       (was, could) = (real.ticks[id][at], best.ticks[id][at])
       loss = could.passed - was.passed
       debts += missing[minute] + kept_out(world, real, slot, id, minute)
       debts = draw_earliest(edit debts, loss + could.stood_after - was.stood_after)
       missing[minute] = draw_earliest(edit debts, loss)
+      if at < world.end { missing_in_log[minute] = loss }
     }
   }
 
-  totals(missing.values().flat_map(shares => shares))
+  var sure = List<Share>()
+  for minute, most in missing_in_log { sure += draw_earliest(edit missing[minute], most) }
+  totals(sure)
 }
 
 // Removes up to `most` liters from the shares, a minute at a time, and returns what it removed.

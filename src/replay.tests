@@ -204,8 +204,9 @@ test "gates are blamed for just what a perfect keeper would have saved" (seed: u
     saved = world.saved(ending, slot)
     expect tally.received == ending.received(slot.garden, slot)
     expect tally.received + tally.traveling == saved
-    expect tally.blame.charges.values().sum()
+    expect tally.blame.charges.values().sum() + tally.doubtful
       == world.saved(world.play(favored: slot), slot) - saved
+    if slot.end + world.delay_to_gate(slot.garden) <= world.end { expect tally.doubtful == 0 }
 
     var missing = 0
     for at in slot.start..min(slot.end, world.end) {

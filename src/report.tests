@@ -112,7 +112,7 @@ test "a turn that a gate harmed names each garden that got its water, and how mu
     others = List
       .filled_by(world.ditches.size, id => (id, ending.received(id, slot)))
       .filter(((id, amount)) => id != slot.garden and amount > 0)
-    was_harmed = world.saved(world.play(favored: slot), slot) > world.saved(ending, slot)
+    was_harmed = not model_blame.charges(world, slot).is_empty()
     expect turn.arrived == ending.received(slot.garden, slot)
     expect turn.arrived + turn.traveling == world.saved(ending, slot)
     expect turn.elsewhere.sorted() == if was_harmed { others } else { [] }
@@ -162,10 +162,9 @@ test "low flow cites the turn's lowest reading, which is below the usual flow" (
 test "each gate is charged the model's liters, for the model's changes and lines" (seed: u64) {
   steady = model.random_world(seed)
   world = each(steady, steady.with_droughts(seed))
-  real = world.play()
   for turn in printout.of(world).turns {
     if turn.short > 0 {
-      expect turn.charges() == model_blame.charges(world, real, turn.slot)
+      expect turn.charges() == model_blame.charges(world, turn.slot)
     }
   }
 }

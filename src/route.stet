@@ -79,6 +79,10 @@ pub fn Route.new(oasis: Layout, channels: Network, turn: Turn) -> Route {
 }
 
 // Follows one minute's water to the garden, or until the log ends. Minutes have to come in order.
+//
+// If the log ends first, what gates have turned away might only have been lost further down. So the
+// runs go on, as if the other gates will be right, to see how much of it the garden is sure to
+// miss.
 pub fn Route.follow(edit self, oasis: Layout, log: Logbook, minute: Minute) -> Runs {
   proved require log.fits(oasis) and minute >= log.start() and @is_ready(oasis, minute)
   proved require @turn.start <= minute < @turn.end and @is_fair(oasis, log.gates)
@@ -86,18 +90,23 @@ pub fn Route.follow(edit self, oasis: Layout, log: Logbook, minute: Minute) -> R
   claim @turn == old @turn and result.admitted == log.recorded_liters(minute)
   claim @is_fair(oasis, log.gates) and blames_fairly(result, oasis, log.gates, @turn)
 
-  var water = Runs.new(minute, log.admitted_in(minute))
+  var water = Runs.new(minute, log.admitted_in(minute)), last_seen: Runs? = none
   for edit stretch in @stretches {
     invariant @is_fair(oasis, log.gates) and blames_fairly(water, oasis, log.gates, @turn)
 
     place = oasis.places[stretch.id]
     at = minute + place.minutes_to_head
-    if at >= log.end { break }
-    pass_gate(edit water, oasis, log.gates, proof_only(@turn), stretch.id, at)
+    if at >= clock.latest { return (last_seen else water).with_sure_losses([]) }
+    if at < log.end {
+      pass_gate(edit water, oasis, log.gates, proof_only(@turn), stretch.id, at)
+    } else if last_seen is none {
+      last_seen = water
+    }
+
     water.cross(edit stretch, place.reach, at)
   }
 
-  water
+  if last_seen is some(seen) { seen.with_sure_losses(water.missing) } else { water }
 }
 
 // Where the route's own gate was closed, that's the cause, whichever other gate the water then went

@@ -13,13 +13,14 @@ pub type Runs {
   pub readonly actual: Liters,  // what has really come this far
   pub readonly clear: Liters,   // what would have on a clear route
   pub readonly missing: List<Diversion> = [],
-  pub readonly seeped: Liters = 0,  // on the clear route
-  pub readonly filled: Liters = 0,  // on the clear route
+  pub readonly doubtful: Liters = 0,  // turned away, but not sure to be missed when the log ended
+  pub readonly seeped: Liters = 0,    // on the clear route
+  pub readonly filled: Liters = 0,    // on the clear route
 }
   claim @clear + @seeped + @filled == @admitted
 
   // Every liter of the difference is some gate's doing.
-  claim @actual + blame.liters_of(@missing) == @clear
+  claim @actual + blame.liters_of(@missing) + @doubtful == @clear
 
 // A reach on the route, with its bed as each run has left it.
 pub type Stretch { pub readonly id: ReachId, actual: Bed, clear: Bed, pub readonly debts: Debts }
@@ -47,7 +48,7 @@ pub fn Runs.divert(edit self, spell: Spell, liters: Liters) {
 
 // Takes both runs through a stretch that they enter in the minute `at`.
 pub fn Runs.cross(edit self, edit stretch: Stretch, reach: Reach, at: Minute) {
-  proved require stretch.is_ready(reach, at) and at < clock.latest
+  proved require stretch.is_ready(reach, at) and at < clock.latest and @doubtful == 0
   claim stretch.id == old stretch.id and stretch.is_ready(reach, at + 1)
   claim every spell: Spell {
     if stretch.debts.has(spell) or blames(@missing, spell) {
@@ -69,4 +70,16 @@ pub fn Runs.cross(edit self, edit stretch: Stretch, reach: Reach, at: Minute) {
   @clear = clear.passed
   @seeped += clear.seeped
   @filled += clear.filled
+}
+
+// For water that's still on its way, keeps only as much blame as the garden is sure to feel.
+pub fn Runs.with_sure_losses(self, losses: [Diversion]) -> Runs {
+  proved require blame.liters_of(losses) <= units.most_in_a_minute
+  claim result.admitted == @admitted
+  claim every lost in result.missing { blames(losses, lost.spell) }
+
+  var sure = Debts.new()
+  sure.add(losses)
+  liters = min(@clear - @actual, losses.sum(lost => lost.liters))
+  Runs { ..self, missing: sure.collect(liters), doubtful: @clear - @actual - liters }
 }
