@@ -60,3 +60,10 @@ test "a bad entry is refused with its line" {
     reason,
   }
 }
+
+test "a mistyped year is refused, and not replayed for millennia" {
+  expect first_day("05:00 flow 1 L/s\n9070-01-02\n05:00 no change") fails BadLine {
+    number: 4,
+    reason: "this is over 10 years after the entry on line 2, so check both dates",
+  }
+}
