@@ -67,3 +67,19 @@ test "a mistyped year is refused, and not replayed for millennia" {
     reason: "this is over 10 years after the entry on line 2, so check both dates",
   }
 }
+
+test "whichever date has the wrong year, the log is refused or lasts a few years" (year: u16) {
+  days = ["05:00 flow 1 L/s", "05:00 open a", "05:00 flow 2 L/s", "05:00 no change"]
+  wrong = each(0..days.size)
+  var file = ""
+  for day, entry in days {
+    file += "{(if day == wrong { Int(year) % 10_000 } else { 2027 }).zero_pad(4)}-03-0{day + 1}\n{entry}\n"
+  }
+
+  log = parse(file, small_oasis()) catch BadLine(_) {
+    expect not (2018 <= year % 10_000 <= 2036)
+    return
+  }
+
+  expect log.end - log.start() < 11 * 365 * 24 * 60
+}
