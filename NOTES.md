@@ -26,6 +26,7 @@ SPEC.md doesn't settle these. Each says what the program does for now.
 - Of entries in the same minute, the last in the file holds. Opening an open gate, or closing a
   closed one, changes nothing and is never cited. Nor is a change that's undone in the same minute.
 - A log needs a flow reading, and a turn can't start before the first one.
+- A log with no entry for over 10 years (3,653 days) is refused, as having a mistyped year.
 - Names match whatever their case.
 - An amount must come to whole liters, minutes or liters an hour, and at most 10,000,000,000 of them.
   A width is from 1 to 1,000,000, and a layout has at most 100,000,000 stretches.

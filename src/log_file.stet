@@ -26,6 +26,7 @@ pub fn parse(file: Str, oasis: Layout) -> Logbook {
   claim if succeeds { result.fits(oasis) }
 
   entries = parse_entries(file, oasis).sorted_by(entry => entry.at)
+  check_gaps(entries)
   var turns = List<Turn>(), readings = List<Reading>()
   var gates = List.filled(oasis.places.size, Gate.new())
   for index, entry in entries {
@@ -59,6 +60,19 @@ pub fn parse(file: Str, oasis: Layout) -> Logbook {
   last = entries.last_where(entry => entry.event is not :turn(_)) else panic("there's a reading")
   prove first.at <= last.at
   Logbook { turns, readings, gates, end: last.at }
+}
+
+// Ten years, in minutes. Every minute of a log is replayed, so a mistyped year could take hours.
+const max_gap = 3653 * 24 * 60
+
+fn check_gaps(entries: [Entry]) {
+  for index in 1..entries.size {
+    (earlier, later) = (entries[index - 1], entries[index])
+    if later.at - earlier.at > max_gap {
+      reason = "this is over 10 years after the entry on line {earlier.line}, so check both dates"
+      fail BadLine { number: later.line, reason }
+    }
+  }
 }
 
 fn add_turn(edit turns: List<Turn>, turn: Turn) {

@@ -83,3 +83,8 @@ test "whichever date has the wrong year, the log is refused or lasts a few years
 
   expect log.end - log.start() < 11 * 365 * 24 * 60
 }
+
+test "entries may be ten years apart, and no more" {
+  expect first_day("05:00 flow 1 L/s\n1980-01-02\n05:00 no change").end == 3653 * 1440 + 300
+  expect first_day("05:00 flow 1 L/s\n1980-01-02\n05:01 no change") fails BadLine { number: 4, .. }
+}
