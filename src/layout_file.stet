@@ -8,11 +8,17 @@ import ./units { Rate }
 
 data Entry { reach: Reach, from: Text? = none, usual_flow: Rate? = none }
 
-pub fn parse(file: Str) -> Layout {
+pub fn parse(file: Str, max_reaches: Size = layout.max_reaches) -> Layout {
+  require max_reaches <= layout.max_reaches
+
   entries = lines.entries(file)
   first = entries.first() else fail BadLine { number: 1, reason: "the layout is empty" }
   var oasis = parse_source(first)
-  for line in entries[1..] { add_branch(edit oasis, line) }
+  for line in entries[1..] {
+    if oasis.places.size >= max_reaches { fail line.bad("the layout has too many lines") }
+    add_branch(edit oasis, line)
+  }
+
   oasis
 }
 
@@ -25,6 +31,8 @@ fn parse_source(line: Line) -> Layout {
 }
 
 fn add_branch(edit oasis: Layout, line: Line) {
+  require oasis.places.size < layout.max_reaches
+
   Entry { reach, from, usual_flow } = parse_entry(line)
   if reach.kind == :source { fail line.bad("there can be only one source") }
   if usual_flow is not none { fail line.bad("only the source has a usual flow") }
@@ -37,7 +45,6 @@ fn add_branch(edit oasis: Layout, line: Line) {
     fail line.bad("'{parent_name}' is a garden, so it has no branches")
   }
 
-  if oasis.places.size == layout.max_reaches { fail line.bad("the layout has too many lines") }
   oasis.add(parent, reach)
 }
 

@@ -51,3 +51,12 @@ test "a bad reach is refused with its line" {
   file = "source s, usual 100 L/min, travel 1 min\ngarden a, from s, travel 1 min\n{line}"
   expect parse(file) fails BadLine { number: 3, reason }
 }
+
+test "a layout may have as many reaches as the limit, and no more" {
+  file = "source s, usual 100 L/min, travel 1 min\ngarden a, from s, travel 1 min"
+  expect parse(file, max_reaches: 2).places.size == 2
+  expect parse(file, max_reaches: 1) fails BadLine {
+    number: 2,
+    reason: "the layout has too many lines",
+  }
+}

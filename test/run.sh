@@ -11,3 +11,9 @@ grep -qF '2027-03-01 06:15 to 07:00  2,700 L' out
 example=$(dirname "$0")/../example
 "$PROGRAM" "$example/oasis.txt" "$example/log.txt" > out
 diff "$example/report.txt" out
+
+# Output that can't be written exits with 3.
+status=0
+"$PROGRAM" layout log >&- 2> err || status=$?
+test "$status" = 3
+grep -qF 'the output is incomplete' err
