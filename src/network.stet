@@ -76,10 +76,11 @@ pub spec fn can_enter(oasis: Layout, gates: [Gate], minute: Int, reach: Int, at:
   at == minute + place.minutes_to_head and way_is_open(oasis, gates, minute, reach)
 }
 
-// Nothing is delivered after the log ends.
-pub spec fn is_in_time(oasis: Layout, portion: Portion, end: Int) -> Bool {
+// Nothing is delivered but to a garden, or after the log ends.
+pub spec fn is_deliverable(oasis: Layout, portion: Portion, end: Int) -> Bool {
   place = oasis.places.get(portion.reach) else return false
-  portion.fate != :delivered or portion.at + place.reach.travel < end
+  portion.fate != :delivered
+    or (place.reach.kind == :garden and portion.at + place.reach.travel < end)
 }
 
 // Whether these are the layout's beds, and no water admitted from `minute` on has been through
@@ -112,7 +113,7 @@ pub fn Network.admit(
   proved require @fits(oasis) and gates.size == oasis.places.size
   claim @fits(oasis) and @now == minute + 1 and @end == old @end
   claim every portion in result { can_enter(oasis, gates, minute, portion.reach, portion.at) }
-  claim every portion in result { is_in_time(oasis, portion, @end) }
+  claim every portion in result { is_deliverable(oasis, portion, @end) }
   claim liters_of(result) == liters
   claim @admitted == old @admitted + liters
   claim @totals.delivered == old @totals.delivered + liters_with(result, :delivered)
@@ -200,7 +201,7 @@ fn follow(
   proved require are_ready(oasis, beds, minute, end)
   claim are_ready(oasis, beds, minute + 1, end)
   claim every portion in result { can_enter(oasis, gates, minute, portion.reach, portion.at) }
-  claim every portion in result { is_in_time(oasis, portion, end) }
+  claim every portion in result { is_deliverable(oasis, portion, end) }
   claim liters_of(result) == liters
   claim kept(beds) == kept(old beds) + liters_with(result, :filled)
 

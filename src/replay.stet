@@ -8,7 +8,7 @@ import ./route { Route }
 import ./units { Liters }
 
 // An unbroken run of water into a garden, all of it admitted in one turn or all outside any.
-pub data Episode { turn: Turn?, start: Minute, end: Minute, liters: Liters }
+pub data Episode { turn: Turn?, start: Minute, end: Minute, liters: Liters } where start < end
 
 pub data Outcome {
   episodes: List<List<Episode>>,  // by reach
@@ -72,9 +72,10 @@ pub spec fn Outcome.fits(self, oasis: Layout, log: Logbook) -> Bool {
   belong_to(oasis, @episodes) and every tally in @accounts { tally.fits(oasis, log) }
 }
 
+// Only gardens have episodes, so the report leaves none out.
 pub spec fn belong_to(oasis: Layout, episodes: [List<Episode>]) -> Bool {
-  episodes.size == oasis.places.size and every garden in episodes {
-    every episode in garden { episode.fits(oasis) }
+  episodes.size == oasis.places.size and every garden, its_episodes in episodes {
+    every episode in its_episodes { oasis.is_garden(garden) and episode.fits(oasis) }
   }
 }
 
@@ -188,7 +189,7 @@ fn record_deliveries(
   proved require belong_to(oasis, episodes)
   proved require if turn is some(agreed) { agreed.garden < oasis.places.size }
   proved require watered(episodes) + network.liters_with(portions, :delivered) <= Int.max_value()
-  proved require every portion in portions { network.is_in_time(oasis, portion, log.end) }
+  proved require every portion in portions { network.is_deliverable(oasis, portion, log.end) }
   proved require every portion in portions {
     portion.reach < oasis.places.size
       and could_arrive(

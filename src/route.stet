@@ -23,9 +23,12 @@ pub spec fn is_met(oasis: Layout, gates: [Gate], turn: Turn, spell: Spell) -> Bo
   }
 }
 
-// Whether a turn met the gate closed on the way to its garden, or open off that way.
+// Whether a turn met the gate closed on the way to its garden, or open at a fork on that way.
 pub spec fn stood_wrong(oasis: Layout, gates: [Gate], turn: Turn, spell: Spell) -> Bool {
+  place = oasis.places.get(spell.gate) else return false
+  fork = place.parent else return false
   is_met(oasis, gates, turn, spell)
+    and oasis.leads_to(fork, turn.garden)
     and (spell.changes % 2 == 1) != oasis.leads_to(spell.gate, turn.garden)
 }
 
