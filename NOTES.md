@@ -12,6 +12,17 @@ SPEC.md doesn't settle these. Each says what the program does for now.
   taken at the source.
 - **Can two gardens hold a turn at once?** No. Turns that overlap are refused, since the water would
   have two owners.
+- **Should high flow cancel low flow within a turn?** It does. If the source is dry for half a turn
+  and doubles for the other half, while a neighbor takes half, the report names only the neighbor.
+  It could print the low flow and the high flow as two rows.
+- **Who answers when gates are wrong at the same time?** They share the loss in proportion. So a
+  neighbor upstream is charged even while the garden's own gate is closed, and it would have got
+  nothing anyway. The closed gate could answer for all of it.
+- **Do flows of a few liters a minute matter?** They're taken not to, and each minute is rounded to
+  whole liters. Two equal gates split 3 L/min as 1 and 2, for as long as it lasts. The odd liters
+  could be carried over from minute to minute.
+- **How long can a log go with no entry?** Ten years, or 3,653 days. A longer gap is refused as a
+  mistyped year. A lower limit would also catch 2028 for 2027, but could refuse a real log.
 
 ## Rules that must always hold
 1. Water delivered, lost and still in the channels equals water admitted, in whole liters.
@@ -26,10 +37,11 @@ SPEC.md doesn't settle these. Each says what the program does for now.
 - Of entries in the same minute, the last in the file holds. Opening an open gate, or closing a
   closed one, changes nothing and is never cited. Nor is a change that's undone in the same minute.
 - A log needs a flow reading, and a turn can't start before the first one.
-- A log with no entry for over 10 years (3,653 days) is refused, as having a mistyped year.
 - Names match whatever their case.
 - An amount must come to whole liters, minutes or liters an hour, and at most 10,000,000,000 of them.
   A width is from 1 to 1,000,000, and a layout has at most 100,000,000 stretches.
+- Liters of an hour's flow or seepage that don't divide by 60 go to the first minutes of the hour. So
+  a steady 30 L/h is shown as running for half of each hour.
 - Water that reaches the end of a channel and finds no gate open spills, and is lost.
 - Liters that don't divide evenly at a fork go to the gates that are later in the layout.
 - If a gate on the garden's own route was closed, that gate is cited, and not the one that the water
