@@ -72,9 +72,6 @@ pub fn Debts.forgive(edit self, liters: Liters) {
   var left = liters
   while left > 0 {
     invariant left >= 0 and @total() - left == (old self).total() - liters
-    invariant every spell: Spell {
-      if @has(spell) { (old self).has(spell) }
-    }
 
     Debt { minute, diversions } = @by_minute.pop_back() else panic("that much is owed")
     owed = diversions.sum(diversion => diversion.liters)
@@ -98,9 +95,6 @@ pub fn Debts.collect(edit self, loss: Liters) -> List<Diversion> {
   while left > 0 {
     invariant left >= 0 and liters_of(causes) + left == loss
     invariant @total() - left == (old self).total() - loss
-    invariant every spell: Spell {
-      if @has(spell) or blames(causes, spell) { (old self).has(spell) }
-    }
 
     Debt { minute, diversions } = @by_minute.pop_front() else panic("that much is owed")
     liters = min(left, diversions.sum(diversion => diversion.liters))

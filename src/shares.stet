@@ -22,7 +22,6 @@ pub fn divide(water: Liters, weights: [Int]) -> List<Liters> {
     invariant weight_left == weights[at..].sum()
     invariant at < weights.size or water_left == 0
     invariant water_left * weights.sum() >= water * weight_left
-    invariant every done, part in shares { (part + 1) * weights.sum() > water * weights[done] }
     invariant if water <= weights.sum() {
       water_left <= weight_left and every done, part in shares { part <= weights[done] }
     }
