@@ -40,8 +40,8 @@ SPEC.md doesn't settle these. Each says what the program does for now.
 - Names match whatever their case.
 - An amount must come to whole liters, minutes or liters an hour, and at most 10,000,000,000 of them.
   A width is from 1 to 1,000,000, and a layout has at most 100,000,000 stretches.
-- Liters of an hour's flow or seepage that don't divide by 60 go to the first minutes of the hour. So
-  a steady 30 L/h is shown as running for half of each hour.
+- Liters of an hour's flow or seepage that don't divide by 60 go to the first minutes of the hour.
+  So a steady 30 L/h is shown as running for half of each hour.
 - Water that reaches the end of a channel and finds no gate open spills, and is lost.
 - Liters that don't divide evenly at a fork go to the gates that are later in the layout.
 - If a gate on the garden's own route was closed, that gate is cited, and not the one that the water
