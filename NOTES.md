@@ -1,28 +1,7 @@
 # Notes
 
 ## Open questions
-SPEC.md doesn't settle these. Each says what the program does for now.
-
-- **Is a turn timed at the source or at the garden?** At the source: a turn owns the water that's
-  admitted during it, however late that arrives. So a gate that's switched on the hour, far down the
-  channel, gives the tail of one turn to the next grower, and the report says so.
-- **How much is a turn owed?** The source's usual flow, which the layout states, for the length of
-  the turn. Seepage and the filling of dry channels count as shortfall, but as nobody's fault.
-- **What's the flow between two readings?** The earlier one holds until the next. All readings are
-  taken at the source.
-- **Can two gardens hold a turn at once?** No. Turns that overlap are refused, since the water would
-  have two owners.
-- **Should high flow cancel low flow within a turn?** It does. If the source is dry for half a turn
-  and doubles for the other half, while a neighbor takes half, the report names only the neighbor.
-  It could print the low flow and the high flow as two rows.
-- **Who answers when gates are wrong at the same time?** They share the loss in proportion. So a
-  neighbor upstream is charged even while the garden's own gate is closed, and it would have got
-  nothing anyway. The closed gate could answer for all of it.
-- **Do flows of a few liters a minute matter?** They're taken not to, and each minute is rounded to
-  whole liters. Two equal gates split 3 L/min as 1 and 2, for as long as it lasts. The odd liters
-  could be carried over from minute to minute.
-- **How long can a log go with no entry?** Ten years, or 3,653 days. A longer gap is refused as a
-  mistyped year. A lower limit would also catch 2028 for 2027, but could refuse a real log.
+None.
 
 ## Rules that must always hold
 1. Water delivered, lost and still in the channels equals water admitted, in whole liters.
@@ -30,8 +9,16 @@ SPEC.md doesn't settle these. Each says what the program does for now.
 3. A shortage caused by low flow at the source is never blamed on a neighbor.
 4. Every liter that a turn is short is explained, and only once.
 5. A gate is only blamed if it stood the wrong way when the turn's water reached it.
+6. In a settlement, the nets add up to zero, and the paybacks bring every one to zero, in whole
+   liters.
+7. No garden owes more of a turn than it received of it.
+8. A turn is never owed more than gates cost it, or than it's short. So nobody pays for low flow.
 
 ## Other rules
+- All readings are taken at the source, and each holds until the next.
+- Turns that overlap are refused, since the water would have two owners.
+- A gap of over ten years, or 3,653 days, between entries is refused as a mistyped year. Turns and
+  gifts count as entries, at their starts.
 - Times are read from one unbroken clock. If the clocks change during a log, as for Ramadan, the
   keeper has to stay on the old time.
 - Of entries in the same minute, the last in the file holds. Opening an open gate, or closing a
@@ -44,11 +31,13 @@ SPEC.md doesn't settle these. Each says what the program does for now.
   So a steady 30 L/h is shown as running for half of each hour.
 - Water that reaches the end of a channel and finds no gate open spills, and is lost.
 - Liters that don't divide evenly at a fork go to the gates that are later in the layout.
+  They aren't carried over, so two equal gates split 3 L/min as 1 and 2 for as long as it lasts.
 - If a gate on the garden's own route was closed, that gate is cited, and not the one that the water
   then went through.
 - Gates that are wrong together share the loss in proportion to what each turned away. The shares
   are rounded each minute, in each stretch, with the odd liters usually going to the gate that's
-  further down, or later in the layout.
+  further down, or later in the layout. So a neighbor upstream is charged even while the garden's
+  own gate is closed.
 - A gate that lets a channel dry out during a turn also answers for filling it again in that turn.
 - Of gates that are wrong one after another, each answers for what it added to the loss, given what
   the earlier ones had done. So a gate's charge doesn't depend on what others did to later water.
@@ -61,3 +50,25 @@ SPEC.md doesn't settle these. Each says what the program does for now.
   they could be. The rest has a row that names no gate, until a longer log settles it.
 - A turn with no shortfall lists no reasons. Gardens that got some of its water are named under it
   only if a gate cost it something.
+
+### Giving time
+- The time that's given is a turn of the garden that gets it. What's left before it, and after it,
+  is each a turn of the giver's. Gifts that touch stay separate turns.
+- A gift must lie wholly within one `turn` entry of another garden, and mustn't overlap another
+  gift. Of two that overlap, the one that starts later is named, or else the later line.
+- If several gifts are wrong, the earliest is named. Mistakes in the turns come before those.
+- A gift is worth the liters admitted during it, up to the log's end, whatever became of them.
+
+### Settling up
+- A garden owes a turn's holder what it received of the water turned away in each gate's row. Water
+  that left the route where the route's own gate was closed belongs to that gate's row.
+- If the gardens received more than the row's liters, they share the row in proportion. If the
+  turn's debts then come to more than it's short, they share the shortfall in proportion to each
+  garden's total. Each share is rounded down, and nobody owes the odd liters.
+- Nobody owes for water that spilled, seeped, is still on its way, or belonged to no turn.
+- Pairs are listed with the largest debt first, then in the layout's order of the taker, then of the
+  holder. A pair whose debts round down to nothing isn't listed.
+- The lowest net pays the highest, as much as brings one of them to zero, and so on with what's
+  left. Ties go to the earlier in the layout.
+- A payback's minutes are at the usual flow, rounded down, and are left out if there isn't a whole
+  one or the usual flow is 0. Like the report's other minutes, they have no commas.
