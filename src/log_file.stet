@@ -4,20 +4,22 @@
 //   05:00 flow 20 L/s
 //   06:00 turn Aicha, until 09:00
 //   06:20 open Aicha
+//   08:00 give Brahim, until 08:30
 import time
 import ./clock { Minute }
+import ./gifts
 import ./layout { Layout, ReachId }
 import ./lines { BadLine, Line }
 import ./logbook { Gate, GateChange, Logbook, Reading, Turn }
 import ./units { Rate }
 
-type Event = flow(Rate) | open(ReachId) | close(ReachId) | no_change | turn(Turn)
+type Event = flow(Rate) | open(ReachId) | close(ReachId) | no_change | turn(Turn) | give(Turn)
 data Entry { at: Minute, line: Int, event: Event }
 
 spec fn Event.fits(self, oasis: Layout) -> Bool {
   match self {
     :open(gate) | :close(gate) => gate < oasis.places.size
-    :turn(turn) => turn.garden < oasis.places.size
+    :turn(turn) | :give(turn) => turn.fits(oasis)
     :flow(_) | :no_change => true
   }
 }
@@ -27,7 +29,7 @@ pub fn parse(file: Str, oasis: Layout) -> Logbook {
 
   entries = parse_entries(file, oasis).sorted_by(entry => entry.at)
   check_gaps(entries)
-  var turns = List<Turn>(), readings = List<Reading>()
+  var turns = List<Turn>(), given = List<Turn>(), readings = List<Reading>()
   var gates = List.filled(oasis.places.size, Gate.new())
   for index, entry in entries {
     invariant every gate in gates {
@@ -38,8 +40,7 @@ pub fn parse(file: Str, oasis: Layout) -> Logbook {
       entries.any(each => each.event is :flow(_) and each.at == reading.at)
     }
 
-    invariant logbook.are_in_order(turns)
-      and every turn in turns { turn.garden < oasis.places.size }
+    invariant logbook.are_in_order(turns) and every turn in turns { turn.fits(oasis) }
 
     Entry { at, line, event } = entry
     match event {
@@ -48,6 +49,7 @@ pub fn parse(file: Str, oasis: Layout) -> Logbook {
       :close(gate) => gates[gate].set(false, GateChange { at, line })
       :no_change => {}
       :turn(turn) => add_turn(edit turns, turn)
+      :give(gift) => given.push(gift)
     }
   }
 
@@ -56,17 +58,20 @@ pub fn parse(file: Str, oasis: Layout) -> Logbook {
     fail BadLine { number: turn.line, reason: "this turn starts before the first flow reading" }
   }
 
-  // Turns are agreed in advance, so they don't show how far the keeper's record goes.
-  last = entries.last_where(entry => entry.event is not :turn(_)) else panic("there's a reading")
+  // Turns and gifts are agreed in advance, so they don't show how far the keeper's record goes.
+  last = entries.last_where(entry => not (entry.event is :turn(_) | :give(_)))
+    else panic("there's a reading")
   prove first.at <= last.at
-  Logbook { turns, readings, gates, end: last.at }
+  Logbook { turns: gifts.hand_over(turns, given), readings, gates, end: last.at }
 }
 
 // Ten years, in minutes. Every minute of a log is replayed, so a mistyped year could take hours.
 const max_gap = 3653 * 24 * 60
 
 fn check_gaps(entries: [Entry]) {
-  for index in 1..entries.size {
+  // A gift that comes before everything else is in no turn, and is refused on its own line.
+  first = entries.find_where(entry => entry.event is not :give(_)) else return
+  for index in first + 1..entries.size {
     (earlier, later) = (entries[index - 1], entries[index])
     if later.at - earlier.at > max_gap {
       reason = "this is over 10 years after the entry on line {earlier.line}, so check both dates"
@@ -112,9 +117,10 @@ fn parse_entry(line: Line, date: time.Date, oasis: Layout) -> Entry {
     "flow" => :flow(line.rate(rest))
     "open" => :open(find_gate(line, rest, oasis))
     "close" => :close(find_gate(line, rest, oasis))
-    "turn" => :turn(parse_turn(line, rest, date, at, oasis))
+    "turn" => :turn(parse_turn(line, :turn, rest, date, at, oasis))
+    "give" => :give(parse_turn(line, :gift, rest, date, at, oasis))
     "no" if rest.equals_no_case_ascii("change") => :no_change
-    else => fail line.bad("expected flow, open, close, turn or 'no change' after the time")
+    else => fail line.bad("expected flow, open, close, turn, give or 'no change' after the time")
   }
 
   Entry { at, line: line.number, event }
@@ -133,16 +139,31 @@ fn find_gate(line: Line, name: Str, oasis: Layout) -> ReachId {
   gate
 }
 
-fn parse_turn(line: Line, text: Str, date: time.Date, start: Minute, oasis: Layout) -> Turn {
+// A gift is written like a turn.
+table TurnKind | verb: Str {
+  turn         | "turn"
+  gift         | "give"
+}
+
+fn parse_turn(
+  line: Line,
+  kind: TurnKind,
+  text: Str,
+  date: time.Date,
+  start: Minute,
+  oasis: Layout,
+) -> Turn {
   (name, clause) = text.cut(',')
   ("until", end_text) = lines.keyword(clause else "")
-    else fail line.bad("expected a turn such as '06:00 turn Aicha, until 09:00'")
+    else fail line.bad("expected a {kind.name} such as '06:00 {kind.verb} Aicha, until 09:00'")
   garden = find_reach(line, name, oasis)
   if not oasis.is_garden(garden) { fail line.bad("'{name}' isn't a garden") }
   end = parse_end(end_text, date)
     else fail line.bad("expected an end such as 09:00 or 2027-03-02 01:30")
   if end <= start {
-    fail line.bad("a turn must end after it starts, so give the end a date if it's on a later day")
+    fail line.bad(
+      "a {kind.name} must end after it starts, so give the end a date if it's on a later day"
+    )
   }
 
   Turn { garden, start, end, line: line.number }

@@ -42,7 +42,7 @@ test "a log needs a date and a reading" {
 test "a bad entry is refused with its line" {
   (line, reason) = each(
     ("1970-02-30", "expected a time such as 06:30, or just a date such as 2027-03-01"),
-    ("06:00 dig a", "expected flow, open, close, turn or 'no change' after the time"),
+    ("06:00 dig a", "expected flow, open, close, turn, give or 'no change' after the time"),
     ("06:00 open b", "the layout has no 'b'"),
     ("06:00 close s", "the source has no gate, so record its flow instead"),
     ("09:00 turn a", "expected a turn such as '06:00 turn Aicha, until 09:00'"),
@@ -51,6 +51,12 @@ test "a bad entry is refused with its line" {
     (
       "09:00 turn a, until 09:00",
       "a turn must end after it starts, so give the end a date if it's on a later day",
+    ),
+    ("07:00 give a", "expected a gift such as '06:00 give Aicha, until 09:00'"),
+    ("07:00 give s, until 08:00", "'s' isn't a garden"),
+    (
+      "07:00 give a, until 07:00",
+      "a gift must end after it starts, so give the end a date if it's on a later day",
     ),
     ("08:59 turn a, until 10:00", "this turn overlaps the one on line 3"),
     ("04:59 turn a, until 06:00", "this turn starts before the first flow reading"),

@@ -4,7 +4,17 @@ import ./layout { Layout, ReachId }
 import ./units { MinuteLiters, Rate }
 
 // A turn owns the water that's admitted at the source in `start..end`.
-pub data Turn { garden: ReachId, start: Minute, end: Minute, line: Int } where start < end
+pub data Turn {
+  garden: ReachId,
+  start: Minute,
+  end: Minute,
+  line: Int,
+  giver: ReachId? = none,  // whose time this was, if it's a gift
+} where start < end
+
+pub spec fn Turn.fits(self, oasis: Layout) -> Bool {
+  @garden < oasis.places.size and if @giver is some(giver) { giver < oasis.places.size }
+}
 
 pub data Reading { at: Minute, flow: Rate, line: Int }
 pub data GateChange { at: Minute, line: Int }
@@ -86,7 +96,7 @@ pub spec fn Logbook.fits(self, oasis: Layout) -> Bool {
   @gates.size == oasis.places.size
     and @start() <= @end
     and are_in_order(@turns)
-    and every turn in @turns { turn.garden < oasis.places.size and turn.start >= @start() }
+    and every turn in @turns { turn.fits(oasis) and turn.start >= @start() }
 }
 
 pub spec fn are_in_order(turns: [Turn]) -> Bool {

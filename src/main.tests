@@ -131,3 +131,77 @@ test "a damaged file is read or refused, without a crash" (
   oasis = layout_file.parse(if in_layout { file } else { two_gardens }) catch BadLine(_) { return }
   _ = log_file.parse(if in_layout { one_night } else { file }, oasis) catch BadLine(_) { return }
 }
+
+const three_gardens = """
+  source seguia, usual 100 L/min, travel 10 min
+  garden Aicha, from seguia, travel 0 min
+  garden Brahim, from seguia, travel 0 min
+  garden Driss, from seguia, travel 0 min
+  """
+
+// Runs the command on the files `oasis.txt` and `log.txt`, and expects this of it.
+fn check_run(options: Str, oasis: Str, log: Str, expected: CommandResult) {
+  scenarios.run(main, autostart: false, files: [("oasis.txt", oasis), ("log.txt", log)], () => {
+    expect run_command("{options} oasis.txt log.txt") == expected
+  })
+}
+
+test "time that's given is reported as a turn" with scenarios {
+  log = """
+    2027-03-01
+    06:00 flow 100 L/min
+    06:10 open Brahim
+    06:40 close Brahim
+    06:45 open Aicha
+    07:00 close Aicha
+    07:00 open Brahim
+    08:10 no change
+    06:00 turn Brahim, until 08:00
+    06:30 give Aicha, until 06:50
+    """
+  stdout = """
+    Replay of 2027-03-01 06:00 to 08:10
+
+    Aicha: 10 min from the source, 1,500 L in all
+      Agreed turn                Watered                     Amount  Whose turn
+      2027-03-01 06:30 to 06:50  2027-03-01 06:45 to 07:00  1,500 L  own
+
+      Turn of 2027-03-01 06:30: 1,500 L arrived of 2,000 L due, 500 L short
+        500 L  gate Aicha opened at 06:45 (line 5), 5 min late
+
+    Brahim: 10 min from the source, 10,000 L in all
+      Agreed turn                Watered                     Amount  Whose turn
+      2027-03-01 06:00 to 06:30  2027-03-01 06:10 to 06:40  3,000 L  own
+      2027-03-01 06:50 to 08:00  2027-03-01 07:00 to 08:10  7,000 L  own
+
+      Turn of 2027-03-01 06:00: 3,000 L arrived of 3,000 L due, no shortfall
+
+      Turn of 2027-03-01 06:50: 7,000 L arrived of 7,000 L due, no shortfall
+
+    Driss: 10 min from the source, 0 L in all
+      No turns, and no water.
+
+    All the water
+      Delivered to gardens    11,500 L
+      Lost by seepage              0 L
+      Lost by spilling           500 L
+      Still in the channels    1,000 L
+      Admitted at the source  13,000 L
+
+    """
+  check_run("", three_gardens, log, CommandResult { stdout })
+}
+
+test "of two gifts that overlap, the later one is a mistake in the log" with scenarios {
+  log = """
+    2027-03-01
+    06:00 flow 100 L/min
+    06:00 turn Brahim, until 08:00
+    08:00 turn Driss, until 09:00
+    06:30 give Aicha, until 07:00
+    06:45 give Driss, until 06:55
+    10:00 no change
+    """
+  stderr = "whose-turn: log.txt:6: this gift overlaps the one on line 5\n"
+  check_run("", three_gardens, log, CommandResult { exit_code: 1, stderr })
+}
