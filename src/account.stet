@@ -3,11 +3,18 @@
 // Each minute of a turn is run twice at the flow that was really recorded: with the gates as they
 // stood, and with a clear route to the garden. Gates are blamed only for the difference.
 import ./blame { Blame }
+import ./clock { Minute }
 import ./layout { Layout, ReachId }
-import ./logbook { Logbook, Turn }
+import ./logbook { Gate, Logbook, Turn }
 import ./network { Portion }
+import ./route { Detour }
 import ./runs { Runs }
 import ./units { Liters }
+
+// What another garden received of the turn's water while one detour lasted.
+pub data Stray { detour: Detour, liters: Liters }
+
+pub fn liters_of(strays: [Stray]) -> Liters { strays.sum(stray => stray.liters) }
 
 pub type Account {
   pub readonly turn: Turn,
@@ -19,7 +26,7 @@ pub type Account {
   pub readonly seeped: Liters = 0,     // what would have seeped even on a clear route
   pub readonly doubtful: Liters = 0,   // turned away, but not sure to be missed when the log ended
   pub readonly blame: Blame,
-  pub readonly elsewhere: Map<ReachId, Liters>,  // what other gardens got of it
+  pub readonly elsewhere: Map<ReachId, List<Stray>>,  // what other gardens got of it
 }
   // Every liter that a turn is short has exactly one reason.
   claim @due - @received - @traveling
@@ -69,16 +76,31 @@ pub fn Account.add_minute(edit self, due: Liters, water: Runs, has_arrived: Bool
   @doubtful += water.doubtful
 }
 
-pub spec fn Account.strayed(self) -> Int { @elsewhere.values().sum() }
+pub spec fn Account.strayed(self) -> Int {
+  @elsewhere.values().sum(strays => strays.sum(stray => stray.liters))
+}
 
-// Notes what other gardens got of one minute's water.
-pub fn Account.add_strays(edit self, portions: [Portion]) {
+// Notes what other gardens got of one minute's water. Minutes have to come in order.
+pub fn Account.add_strays(
+  edit self,
+  oasis: Layout,
+  gates: [Gate],
+  minute: Minute,
+  portions: [Portion],
+) {
   proved require @strayed() + network.liters_of(portions) <= Int.max_value()
   claim @strayed() <= (old self).strayed() + network.liters_of(portions)
 
   for portion in portions {
-    if portion.fate == :delivered and portion.reach != @turn.garden {
-      @elsewhere.get_or_insert(portion.reach, 0) += portion.liters
+    if portion.fate != :delivered or portion.reach == @turn.garden { continue }
+    edit strays = @elsewhere.get_or_insert(portion.reach, [])
+
+    // Finding the detour afresh each minute would slow down a replay with many gates open.
+    if edit strays.last() is some(last) and minute < last.detour.until {
+      last.liters += portion.liters
+    } else {
+      detour = route.detour(oasis, gates, @turn, minute, portion.reach)
+      strays.push(Stray { detour, liters: portion.liters })
     }
   }
 }

@@ -100,6 +100,21 @@ pub fn Layout.minutes_to_end(self, id: ReachId) -> Delay {
   @places[id].minutes_to_head + @places[id].reach.travel
 }
 
+// The reaches in which the ways to two gardens leave the last fork that they share.
+pub fn Layout.parting(self, first: ReachId, second: ReachId) -> (ReachId, ReachId) {
+  require first < @places.size and second < @places.size
+
+  var one = first, other = second
+  while @places[one].parent is some(fork)
+      and @places[other].parent is some(other_fork)
+      and fork != other_fork {
+    // A parent comes before its branches, so the later fork can't be the shared one.
+    if fork > other_fork { one = fork } else { other = other_fork }
+  }
+
+  (one, other)
+}
+
 // Whether a reach is on the way from the source to `goal`.
 pub spec fn Layout.leads_to(self, id: Int, goal: Int) -> Bool {
   decreases goal

@@ -1,6 +1,6 @@
 // What the report should say about the gates of one of the model's worlds. Like the model, this
 // calls none of the program's code.
-import ./model { Ending, Slot, Tick, World, hours }
+import ./model { Ending, Slot, Slug, Tick, World, hours }
 
 pub fn changes_at(world: World, gate: Int, at: Int) -> Bool {
   world.is_open(gate, at) != world.is_open(gate, at - 1)
@@ -77,6 +77,24 @@ pub fn turned_away(world: World, real: Ending, slot: Slot) -> Map<Text, Int> {
   }
 
   totals(shares)
+}
+
+// A minute of a turn's water that another garden got, and where and when it was turned away.
+pub data Stray { garden: Int, gate: Int, at: Int, liters: Int }
+
+pub fn strays(world: World, real: Ending, slot: Slot) -> List<Stray> {
+  var found = List<Stray>()
+  for arrival in real.arrivals {
+    Slug { admitted_at, liters } = arrival.slug
+    if arrival.garden == slot.garden or not (slot.start <= admitted_at < slot.end) { continue }
+    (meant, went) = (world.route(slot.garden), world.route(arrival.garden))
+    shared = meant.count(id => went.has(id))
+    at = admitted_at + world.delay_to_gate(meant[shared])
+    gate = if world.is_open(meant[shared], at) { went[shared] } else { meant[shared] }
+    found.push(Stray { garden: arrival.garden, gate, at, liters })
+  }
+
+  found
 }
 
 // A part of a turn in which the same gates turned its water away, and what that added to its loss.

@@ -1,6 +1,7 @@
 import ./layout_file
 import ./log_file
 import ./model { World }
+import ./model_blame
 
 // Aicha's turn is from 01:00 to 02:00, so its water is at the gates from 01:10 to 02:10.
 fn aicha_turn(flow: Int, entries: Str, ditch: Str = "") -> Account {
@@ -46,14 +47,14 @@ test "in a drought, a neighbor answers only for what they took" {
 test "a neighbor isn't blamed for a trickle that would never have arrived" {
   turn = aicha_turn(16, "{honest}\n01:00 open Brahim", ", seep 20 L/min")
   expect (turn.received, turn.source_shortfall(), turn.seeped) == (0, 5040, 960)
-  expect turn.elsewhere.get(2) == 480
+  expect account.liters_of(turn.elsewhere[2]) == 480
   expect turn.charged().is_empty()
 }
 
 test "a handover on the hour gives away the tail of the turn" {
   turn = aicha_turn(100, "01:00 open Aicha\n02:00 close Aicha\n02:00 open Brahim\n03:00 no change")
   expect turn.charged() == [("Aicha closed", 1000)]
-  expect turn.elsewhere.get(2) == 1000
+  expect account.liters_of(turn.elsewhere[2]) == 1000
 }
 
 test "a gate that lets a ditch dry out answers for filling it again" {
@@ -242,5 +243,29 @@ test "a log that ends sooner never puts more on the gates" (seed: u64) {
   later = replayed(world.seen_through()).1.accounts
   for index, tally in replayed(world).1.accounts {
     expect tally.blame.charges.values().sum() <= later[index].blame.charges.values().sum()
+  }
+}
+
+test "what another garden got is traced to the gate that turned it away" (seed: u64) {
+  world = model.random_world(seed)
+  ending = world.play()
+  for index, tally in replayed(world).1.accounts {
+    slot = world.slots[index]
+    var traced = Map<(Int, Int, Int), Int>(), expected = Map<(Int, Int, Int), Int>()
+    for garden, strays in tally.elsewhere {
+      for stray in strays {
+        spell = stray.detour.spell
+        traced.get_or_insert((garden, spell.gate, spell.changes), 0) += stray.liters
+      }
+    }
+
+    for stray in model_blame.strays(world, ending, slot) {
+      changes = List
+        .filled_by(stray.at + 1, at => at)
+        .count(at => model_blame.changes_at(world, stray.gate, at))
+      expected.get_or_insert((stray.garden, stray.gate, changes), 0) += stray.liters
+    }
+
+    expect traced == expected
   }
 }

@@ -147,6 +147,24 @@ fn pass_gate(
   }
 }
 
+// What turns a turn's water aside toward another garden, until the water admitted in `until`.
+pub data Detour { spell: Spell, until: Int }
+
+// Finds the spell that `pass_gate` named for the water of this minute that reached `garden`.
+pub fn detour(oasis: Layout, gates: [Gate], turn: Turn, minute: Minute, garden: ReachId) -> Detour {
+  (own_gate, other_gate) = oasis.parting(turn.garden, garden)
+  delay = oasis.places[own_gate].minutes_to_head
+  own = spell_at(gates, own_gate, minute + delay)
+  other = spell_at(gates, other_gate, minute + delay)
+
+  var until = turn.end + delay
+  for spell in [own, other] {
+    if gates[spell.gate].changes.get(spell.changes) is some(next) { until = min(until, next.at) }
+  }
+
+  Detour { spell: if own.is_open() { other } else { own }, until: until - delay }
+}
+
 fn spell_at(gates: [Gate], gate: ReachId, at: Minute) -> Spell {
   require gate < gates.size
 
