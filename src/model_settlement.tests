@@ -26,3 +26,22 @@ pub fn debts(world: World, real: Ending, turn: TurnSection) -> List<Int> {
 fn at_most(amounts: [Int], most: Int) -> List<Int> {
   amounts.map(amount => if amounts.sum() > most { amount * most / amounts.sum() } else { amount })
 }
+
+// Who pays, who is paid, and how much.
+pub fn paybacks(nets: [Int]) -> List<(Int, Int, Int)> {
+  var left = copy nets, found = List<(Int, Int, Int)>()
+  while left.any(net => net != 0) {
+    var lowest = 0, highest = 0
+    for id, net in left {
+      if net < left[lowest] { lowest = id }
+      if net > left[highest] { highest = id }
+    }
+
+    liters = min(-left[lowest], left[highest])
+    found.push((lowest, highest, liters))
+    left[lowest] += liters
+    left[highest] -= liters
+  }
+
+  found
+}
