@@ -1,4 +1,4 @@
-// whose-turn LAYOUT LOG
+// whose-turn [--settle] LAYOUT LOG
 must not panic
 
 import cli
@@ -9,11 +9,14 @@ import ./lines { BadLine }
 import ./log_file
 import ./replay
 import ./report
+import ./settlement
+import ./settlement_report
 
 // Works out how much of each irrigation turn reached its garden.
 data Options {
   layout: cli.File,  // the channels and gardens, with their travel times
   log: cli.File,     // the agreed turns, flow readings and gate changes
+  settle: Bool,      // print who owes whom, in place of the usual report
 }
 
 Options is cli.Cli { layout as "LAYOUT", log as "LOG" }
@@ -31,7 +34,12 @@ fn make_report(options: Options) -> Text {
     fail BadFile { name: options.log.text(), line }
   }
 
-  report.text(oasis, log, replay.run(oasis, log))
+  outcome = replay.run(oasis, log)
+  if options.settle {
+    settlement_report.text(oasis, log, settlement.of(oasis, outcome.accounts))
+  } else {
+    report.text(oasis, log, outcome)
+  }
 }
 
 fn complain(exit_code: u8, message: Str) -> u8 {

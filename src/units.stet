@@ -45,6 +45,12 @@ fn Rate.liters_before(self, minute: Minute) -> Int {
     + min(minute.floor_mod(60), odd_liters)
 }
 
+// How many whole minutes this flow takes to give so much, or none if it never would.
+pub fn Rate.minutes_for(self, liters: Liters) -> i128? {
+  if @liters_per_hour == 0 { return none }
+  i128(liters) * 60 / @liters_per_hour
+}
+
 pub table Measure | example: Str                             | smallest_unit: Str {
   volume          | "1500 L or 1.5 m3"                       | "liters"
   duration        | "20 min or 1.5 h"                        | "minutes"
