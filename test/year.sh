@@ -37,3 +37,19 @@ test "$(grep -c 'Turn of' report)" = 4380
 tail -n 5 report | tr -d , | awk '
   NR < 5 { parts += $(NF - 1) }
   END { exit !(parts == 788400000 && $(NF - 1) == 788400000) }'
+
+# Settle the same year, with a quarter of an hour of each turn given away.
+awk '
+  { print }
+  $2 == "turn" { printf "%d:30 give g%d, until %d:45\n", $1, (substr($3, 2) + 7) % 400, $1 }
+' log > gifts
+"$PROGRAM" --settle layout gifts > settlement
+
+# Each gift is 15 minutes at an average of 25 L/s, and the paybacks leave every garden even.
+tr -d , < settlement | awk '
+  NF == 15 { gardens++; gave += $10; net[$1] = $14 }
+  $2 == "owes" { net[$1] += $4; net[$3] -= $4; paybacks++ }
+  END {
+    for (garden in net) if (net[garden] != 0) exit 1
+    exit !(gardens == 400 && gave == 4380 * 15 * 1500 && paybacks > 0)
+  }'
