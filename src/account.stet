@@ -14,7 +14,14 @@ import ./units { Liters }
 // What another garden received of the turn's water while one detour lasted.
 pub data Stray { detour: Detour, liters: Liters }
 
-pub fn liters_of(strays: [Stray]) -> Liters { strays.sum(stray => stray.liters) }
+pub spec fn total(strays: [Stray]) -> Int { strays.sum(stray => stray.liters) }
+
+pub fn liters_of(strays: [Stray]) -> Liters {
+  proved require total(strays) <= Int.max_value()
+  claim result == total(strays)
+
+  strays.sum(stray => stray.liters)
+}
 
 pub type Account {
   pub readonly turn: Turn,
@@ -41,7 +48,11 @@ pub fn Account.new(turn: Turn) -> Account { Account { turn, blame: Blame.new(), 
 pub spec fn Account.fits(self, oasis: Layout, log: Logbook) -> Bool {
   @turn.start >= log.start()
     and every spell, _ in @blame.charges { spell.fits(oasis, log) }
-    and @names_others(oasis)
+    and @fits_layout(oasis)
+}
+
+pub spec fn Account.fits_layout(self, oasis: Layout) -> Bool {
+  @turn.fits(oasis) and @names_others(oasis) and @strayed() <= @admitted
 }
 
 pub spec fn Account.names_others(self, oasis: Layout) -> Bool {
@@ -76,8 +87,10 @@ pub fn Account.add_minute(edit self, due: Liters, water: Runs, has_arrived: Bool
   @doubtful += water.doubtful
 }
 
-pub spec fn Account.strayed(self) -> Int {
-  @elsewhere.values().sum(strays => strays.sum(stray => stray.liters))
+pub spec fn Account.strayed(self) -> Int { @elsewhere.values().sum(strays => total(strays)) }
+
+pub spec fn Account.strayed_to(self, garden: ReachId) -> Int {
+  if @elsewhere.get(garden) is some(strays) { total(strays) } else { 0 }
 }
 
 // Notes what other gardens got of one minute's water. Minutes have to come in order.
@@ -89,9 +102,25 @@ pub fn Account.add_strays(
   portions: [Portion],
 ) {
   proved require @strayed() + network.liters_of(portions) <= Int.max_value()
-  claim @strayed() <= (old self).strayed() + network.liters_of(portions)
+  proved require gates.size == oasis.places.size and @turn.garden < oasis.places.size
+  proved require every portion in portions {
+    network.can_enter(oasis, gates, minute, portion.reach, portion.at)
+  }
 
-  for portion in portions {
+  claim @strayed() <= (old self).strayed() + network.liters_of(portions)
+  claim every garden: ReachId {
+    @strayed_to(garden) <= (old self).strayed_to(garden) + network.delivered_to(portions, garden)
+  }
+
+  claim if (old self).names_others(oasis) { @names_others(oasis) }
+
+  for index, portion in portions {
+    invariant @strayed() <= (old self).strayed() + network.liters_of(portions[..index])
+    invariant every garden: ReachId {
+      @strayed_to(garden)
+        <= (old self).strayed_to(garden) + network.delivered_to(portions[..index], garden)
+    }
+
     if portion.fate != :delivered or portion.reach == @turn.garden { continue }
     edit strays = @elsewhere.get_or_insert(portion.reach, [])
 

@@ -155,7 +155,7 @@ fn cite(turn: Turn, at: Minute, line: Int) -> Text {
 }
 
 fn other_gardens(oasis: Layout, tally: Account) -> Text {
-  proved require tally.names_others(oasis)
+  proved require tally.names_others(oasis) and tally.strayed() <= tally.admitted
 
   // Naming a neighbor when no gate cost the garden anything would read as blame.
   if tally.elsewhere.is_empty() or tally.blame.charges.is_empty() { return "" }

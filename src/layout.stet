@@ -103,6 +103,8 @@ pub fn Layout.minutes_to_end(self, id: ReachId) -> Delay {
 // The reaches in which the ways to two gardens leave the last fork that they share.
 pub fn Layout.parting(self, first: ReachId, second: ReachId) -> (ReachId, ReachId) {
   require first < @places.size and second < @places.size
+  claim result.0 < @places.size and result.1 < @places.size
+  claim @places[result.1].minutes_to_head <= @places[second].minutes_to_head
 
   var one = first, other = second
   while @places[one].parent is some(fork)

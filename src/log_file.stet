@@ -41,6 +41,7 @@ pub fn parse(file: Str, oasis: Layout) -> Logbook {
     }
 
     invariant logbook.are_in_order(turns) and every turn in turns { turn.fits(oasis) }
+    invariant every gift in given { gift.fits(oasis) }
 
     Entry { at, line, event } = entry
     match event {

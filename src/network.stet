@@ -60,6 +60,14 @@ pub spec fn liters_with(portions: [Portion], fate: Fate) -> Int {
 
 pub spec fn liters_of(portions: [Portion]) -> Int { portions.sum(portion => portion.liters) }
 
+pub spec fn delivered_to(portions: [Portion], garden: Int) -> Int {
+  portions.sum(each => if each.fate == :delivered and each.reach == garden {
+    each.liters
+  } else {
+    0
+  })
+}
+
 // Whether water admitted in `minute` finds every gate open, down to the head of this reach.
 pub spec fn way_is_open(oasis: Layout, gates: [Gate], minute: Int, reach: Int) -> Bool {
   decreases reach

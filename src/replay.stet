@@ -72,6 +72,12 @@ pub spec fn Outcome.fits(self, oasis: Layout, log: Logbook) -> Bool {
   belong_to(oasis, @episodes) and every tally in @accounts { tally.fits(oasis, log) }
 }
 
+// Turns don't overlap, so their totals are within what one replay could admit by that minute.
+pub spec fn can_add_up(accounts: [Account], until: Minute) -> Bool {
+  accounts.sum(tally => tally.due) <= units.most_before(until)
+    and accounts.sum(tally => tally.admitted) <= units.most_before(until)
+}
+
 // Only gardens have episodes, so the report leaves none out.
 pub spec fn belong_to(oasis: Layout, episodes: [List<Episode>]) -> Bool {
   episodes.size == oasis.places.size and every garden, its_episodes in episodes {
@@ -85,7 +91,7 @@ pub spec fn Episode.fits(self, oasis: Layout) -> Bool {
 
 pub fn run(oasis: Layout, log: Logbook) -> Outcome {
   proved require log.fits(oasis)
-  claim result.fits(oasis, log)
+  claim result.fits(oasis, log) and can_add_up(result.accounts, clock.latest)
 
   // The water admitted is the recorded flow of every minute, counted once.
   claim result.balance.admitted == recorded_until(log, log.end)
@@ -115,6 +121,7 @@ pub fn run(oasis: Layout, log: Logbook) -> Outcome {
   for index, turn in log.turns {
     invariant replay.is_at(oasis, log, now)
     invariant now == if index == 0 { log.start() } else { log.turns[index - 1].end }
+    invariant can_add_up(accounts, now)
 
     replay.run_gap(oasis, log, now, turn.start)
     accounts.push(replay.run_turn(oasis, log, turn))
@@ -135,10 +142,12 @@ fn Replay.run_gap(edit self, oasis: Layout, log: Logbook, start: Minute, end: Mi
 }
 
 fn Replay.run_turn(edit self, oasis: Layout, log: Logbook, turn: Turn) -> Account {
-  proved require @is_at(oasis, log, turn.start) and turn.garden < oasis.places.size
+  proved require @is_at(oasis, log, turn.start) and turn.fits(oasis)
   claim @is_at(oasis, log, turn.end)
   claim result.turn == turn and follows_readings(oasis, log, result, min(turn.end, log.end))
   claim is_fair(oasis, log, result) and result.fits(oasis, log)
+  claim max(result.due, result.admitted)
+    <= units.most_before(turn.end) - units.most_before(turn.start)
   claim if are_possible(oasis, log, old @episodes) { are_possible(oasis, log, @episodes) }
 
   var way = Route.new(oasis, @network, turn), tally = Account.new(turn)
@@ -146,7 +155,8 @@ fn Replay.run_turn(edit self, oasis: Layout, log: Logbook, turn: Turn) -> Accoun
     invariant @is_at(oasis, log, minute)
     invariant tally.turn == turn and follows_readings(oasis, log, tally, minute)
     invariant tally.strayed() <= tally.admitted
-      and max(tally.due, tally.admitted) <= units.most_before(minute)
+      and max(tally.due, tally.admitted)
+        <= units.most_before(minute) - units.most_before(turn.start)
     invariant way.is_ready(oasis, minute) and tally.names_others(oasis)
     invariant is_fair(oasis, log, tally) and way.is_fair(oasis, log.gates) and way.turn == turn
 
@@ -172,6 +182,10 @@ fn Replay.run_minute(
 
   proved require @is_at(oasis, log, minute) and minute < log.end
   claim @is_at(oasis, log, minute + 1) and network.liters_of(result) == log.recorded_liters(minute)
+  claim every portion in result {
+    network.can_enter(oasis, log.gates, minute, portion.reach, portion.at)
+  }
+
   claim if are_possible(oasis, log, old @episodes) { are_possible(oasis, log, @episodes) }
 
   portions = @network.admit(oasis, log.gates, minute, log.admitted_in(minute))

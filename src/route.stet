@@ -152,8 +152,11 @@ pub data Detour { spell: Spell, until: Int }
 
 // Finds the spell that `pass_gate` named for the water of this minute that reached `garden`.
 pub fn detour(oasis: Layout, gates: [Gate], turn: Turn, minute: Minute, garden: ReachId) -> Detour {
+  proved require gates.size == oasis.places.size and max(turn.garden, garden) < oasis.places.size
+  proved require minute + oasis.places[garden].minutes_to_head <= clock.latest
+
   (own_gate, other_gate) = oasis.parting(turn.garden, garden)
-  delay = oasis.places[own_gate].minutes_to_head
+  delay = oasis.places[other_gate].minutes_to_head
   own = spell_at(gates, own_gate, minute + delay)
   other = spell_at(gates, other_gate, minute + delay)
 

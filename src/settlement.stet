@@ -1,17 +1,19 @@
 // Adds up every turn's debts and gifts, by garden and by pair of gardens.
 import ./account { Account }
+import ./clock
 import ./layout { Layout, ReachId }
 import ./paybacks { Payback }
-import ./takings
-import ./units { Liters }
+import ./replay
+import ./takings { Takings }
+import ./units { Liters, TotalLiters, most_in_all }
 
 pub data Position {
-  due: Liters = 0,
-  arrived: Liters = 0,
-  taken_from: Liters = 0,
-  took: Liters = 0,
-  gave: Liters = 0,
-  was_given: Liters = 0,
+  due: TotalLiters = 0,
+  arrived: TotalLiters = 0,
+  taken_from: TotalLiters = 0,
+  took: TotalLiters = 0,
+  gave: TotalLiters = 0,
+  was_given: TotalLiters = 0,
 }
 
 // This is positive if the garden is owed water.
@@ -26,31 +28,127 @@ pub data Settlement {
   paybacks: List<Payback>,
 }
 
+pub spec fn Settlement.fits(self, oasis: Layout) -> Bool {
+  @positions.size == oasis.places.size
+    and every debt in @debts { max(debt.taker, debt.holder) < oasis.places.size }
+    and every payback in @paybacks { max(payback.payer, payback.payee) < oasis.places.size }
+}
+
+// A total over the garden's own turns.
+spec fn held(accounts: [Account], garden: Int, liters: fn(Account) -> Int) -> Int {
+  accounts.sum(tally => if tally.turn.garden == garden { liters(tally) } else { 0 })
+}
+
+spec fn most_owed(tally: Account) -> Int {
+  min(tally.blame.total(), max(tally.due - tally.received - tally.traveling, 0))
+}
+
+// Whether a garden's position has the totals of its turns and gifts, and debts that they allow.
+spec fn Position.follows(self, accounts: [Account], garden: ReachId) -> Bool {
+  @due == held(accounts, garden, tally => tally.due)
+    and @arrived == held(accounts, garden, tally => tally.received)
+    and @gave == accounts.sum(tally => if tally.turn.giver == garden { tally.admitted } else { 0 })
+    and @was_given
+      == held(accounts, garden, tally => if tally.turn.giver is none { 0 } else { tally.admitted })
+    and @taken_from <= held(accounts, garden, most_owed)
+    and @took <= accounts.sum(tally => tally.strayed_to(garden))
+}
+
 pub fn of(oasis: Layout, accounts: [Account]) -> Settlement {
-  var positions = List.filled(oasis.places.size, Position {})
-  var pairs = Map<(ReachId, ReachId), Liters>()
-  for tally in accounts {
-    holder = tally.turn.garden
-    positions[holder].due += tally.due
-    positions[holder].arrived += tally.received
-    if tally.turn.giver is some(giver) {
-      positions[giver].gave += tally.admitted
-      positions[holder].was_given += tally.admitted
+  proved require replay.can_add_up(accounts, clock.latest)
+  proved require every tally in accounts { tally.fits_layout(oasis) }
+  claim result.fits(oasis)
+  claim every garden, position in result.positions { position.follows(accounts, garden) }
+
+  // The nets add up to zero, and the paybacks bring every one to zero.
+  claim result.positions.sum(position => position.net()) == 0
+  claim paybacks.settle(result.paybacks, result.positions.map(position => position.net()))
+
+  var ledger = Ledger { positions: List.filled(oasis.places.size, Position {}), pairs: Map() }
+  for index, tally in accounts {
+    invariant ledger.positions.size == oasis.places.size and ledger.is_within(accounts[..index])
+    invariant every garden, position in ledger.positions {
+      position.follows(accounts[..index], garden)
     }
 
-    for taker, liters in takings.owed_for(tally) {
-      positions[holder].taken_from += liters
-      positions[taker].took += liters
-      if liters > 0 { pairs.get_or_insert((taker, holder), 0) += liters }
-    }
+    ledger.add_turn(tally)
+    ledger.add_debts(tally.turn.garden, takings.owed_for(tally))
   }
 
+  Ledger { positions, pairs } = take ledger
   debts = pairs
     .map(((taker, holder), liters) => Debt { taker, holder, liters })
     .sorted_by(debt => (-debt.liters, debt.taker, debt.holder))
-  Settlement {
-    positions,
-    debts,
-    paybacks: paybacks.plan(positions.map(position => position.net())),
+  planned = paybacks.plan(positions.map(position => position.net()))
+  Settlement { positions, debts, paybacks: planned }
+}
+
+// The totals so far.
+type Ledger {
+  positions: List<Position>,
+  pairs: Map<(ReachId, ReachId), Liters>,  // by taker and holder
+}
+  claim @positions.sum(position => position.net()) == 0
+  claim every pair, _ in @pairs { max(pair.0, pair.1) < @positions.size }
+
+spec fn Ledger.owed(self) -> Int { @pairs.values().sum() }
+
+// Whether the totals are within those of these accounts, which shows that they can't overflow.
+spec fn Ledger.is_within(self, accounts: [Account]) -> Bool {
+  admitted = accounts.sum(tally => tally.admitted)
+  @owed() <= admitted and every position in @positions {
+    position.due <= accounts.sum(tally => tally.due)
+      and max(position.arrived, max(position.gave, position.was_given)) <= admitted
+      and max(position.taken_from, position.took) <= @owed()
+  }
+}
+
+fn Ledger.add_turn(edit self, tally: Account) {
+  proved require max(tally.turn.garden, tally.turn.giver else 0) < @positions.size
+  proved require every position in @positions {
+    position.due + tally.due <= most_in_all
+      and max(position.arrived, max(position.gave, position.was_given)) + tally.admitted
+        <= most_in_all
+  }
+
+  holder = tally.turn.garden
+  @positions[holder].due += tally.due
+  @positions[holder].arrived += tally.received
+  if tally.turn.giver is some(giver) {
+    @positions[giver].gave += tally.admitted
+    @positions[holder].was_given += tally.admitted
+  }
+}
+
+fn Ledger.add_debts(edit self, holder: ReachId, owed: Takings) {
+  proved require holder < @positions.size
+    and every taker, liters in owed { liters == 0 or taker < @positions.size }
+  proved require @owed() + takings.total(owed) <= most_in_all
+  proved require every position in @positions { max(position.taken_from, position.took) <= @owed() }
+  claim @owed() == (old self).owed() + takings.total(owed)
+  claim @positions.size == (old @positions).size and every garden, position in @positions {
+    before = (old @positions)[garden]
+    position == Position { ..before, taken_from: position.taken_from, took: position.took }
+      and position.taken_from
+        == before.taken_from + (if garden == holder { takings.total(owed) } else { 0 })
+      and position.took == before.took + takings.part(owed, garden)
+  }
+
+  for taker, liters in owed {
+    spec done = takings.total(owed) - _rest.entry_list().sum(entry => entry.value)
+
+    invariant @owed() == (old self).owed() + done
+    invariant @positions.size == (old @positions).size and every garden, position in @positions {
+      before = (old @positions)[garden]
+      position == Position { ..before, taken_from: position.taken_from, took: position.took }
+        and position.taken_from == before.taken_from + (if garden == holder { done } else { 0 })
+        and position.took
+          == before.took + (if _rest.has(garden) { 0 } else { takings.part(owed, garden) })
+    }
+
+    if liters == 0 { continue }
+    @positions[holder].taken_from += liters
+    @positions[taker].took += liters
+    @pairs.get_or_insert((taker, holder), 0) += liters
   }
 }

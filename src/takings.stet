@@ -1,5 +1,5 @@
 // What other gardens owe for one turn: the water that gates cost it, as far as they received it.
-import ./account { Account }
+import ./account { Account, Stray }
 import ./layout { ReachId }
 import ./route { Spell }
 import ./units { Liters }
@@ -7,34 +7,117 @@ import ./units { Liters }
 // Liters by garden.
 pub type Takings = Map<ReachId, Liters>
 
+pub spec fn total(takings: Takings) -> Int { takings.values().sum() }
+pub spec fn part(takings: Takings, garden: ReachId) -> Int { takings.get(garden) else 0 }
+
+spec fn total_in(rows: Map<Spell, Takings>) -> Int { rows.values().sum(row => total(row)) }
+
+spec fn part_in(rows: Map<Spell, Takings>, garden: ReachId) -> Int {
+  rows.values().sum(row => part(row, garden))
+}
+
 pub fn owed_for(tally: Account) -> Takings {
+  proved require tally.strayed() <= Int.max_value()
+
+  // No garden owes more of a turn than it received of it.
+  claim every garden: ReachId { part(result, garden) <= tally.strayed_to(garden) }
+
+  // A turn is never owed more than gates cost it, or than it's short.
+  claim total(result) <= tally.blame.total()
+  claim total(result) <= max(tally.due - tally.received - tally.traveling, 0)
+
   var rows = received_by_row(tally), totals = Takings()
   for spell, charge in tally.blame.charges {
+    invariant total(totals) + _rest.entry_list().sum(entry => entry.value) <= tally.blame.total()
+    invariant total_in(rows) <= Int.max_value()
+    invariant every garden: ReachId {
+      part(totals, garden) + part_in(rows, garden) <= tally.strayed_to(garden)
+    }
+
     received = rows.swap_remove(spell) else continue
-    for garden, liters in limited_to(received, charge) { totals.get_or_insert(garden, 0) += liters }
+    add(edit totals, limited_to(received, charge))
   }
 
   // High flow can leave a turn less short than its gates' rows, or not short at all.
   limited_to(totals, max(tally.shortfall(), 0))
 }
 
+fn add(edit totals: Takings, more: Takings) {
+  proved require total(totals) + total(more) <= Int.max_value()
+  claim total(totals) == total(old totals) + total(more)
+  claim every garden: ReachId {
+    part(totals, garden) == part(old totals, garden) + part(more, garden)
+  }
+
+  for garden, liters in more { totals.get_or_insert(garden, 0) += liters }
+}
+
 fn received_by_row(tally: Account) -> Map<Spell, Takings> {
+  proved require tally.strayed() <= Int.max_value()
+  claim total_in(result) == tally.strayed()
+  claim every garden: ReachId { part_in(result, garden) == tally.strayed_to(garden) }
+
   var rows = Map<Spell, Takings>()
   for garden, strays in tally.elsewhere {
-    for stray in strays {
-      rows.get_or_insert(stray.detour.spell, Takings()).get_or_insert(garden, 0) += stray.liters
+    invariant total_in(rows) + _rest.entry_list().sum(entry => account.total(entry.value))
+      == tally.strayed()
+    invariant every id: ReachId {
+      part_in(rows, id) == if _rest.has(id) { 0 } else { tally.strayed_to(id) }
     }
+
+    add_to_rows(edit rows, garden, strays)
   }
 
   rows
 }
 
+fn add_to_rows(edit rows: Map<Spell, Takings>, garden: ReachId, strays: [Stray]) {
+  proved require total_in(rows) + account.total(strays) <= Int.max_value()
+  claim total_in(rows) == total_in(old rows) + account.total(strays)
+  claim every id: ReachId {
+    part_in(rows, id)
+      == part_in(old rows, id) + if id == garden { account.total(strays) } else { 0 }
+  }
+
+  for index, stray in strays {
+    invariant total_in(rows) == total_in(old rows) + account.total(strays[..index])
+    invariant every id: ReachId {
+      part_in(rows, id)
+        == part_in(old rows, id) + if id == garden { account.total(strays[..index]) } else { 0 }
+    }
+
+    rows.get_or_insert(stray.detour.spell, Takings()).get_or_insert(garden, 0) += stray.liters
+  }
+}
+
 // If the takings come to more than the limit, they share it in proportion. Unlike in
 // `shares.divide`, each is rounded down, and nobody gets the odd liters.
 fn limited_to(takings: Takings, limit: Liters) -> Takings {
-  total = takings.values().sum()
-  if total <= limit { return takings }
+  proved require total(takings) <= Int.max_value()
+  claim total(result) <= limit and total(result) <= total(takings)
+  claim every garden: ReachId { part(result, garden) <= part(takings, garden) }
+  claim every garden: ReachId {
+    part(result, garden)
+      == if total(takings) <= limit {
+        part(takings, garden)
+      } else {
+        part(takings, garden) * limit / total(takings)
+      }
+  }
+
+  var whole = 0
+  for _, liters in takings { whole += liters }
+  if whole <= limit { return takings }
   var shares = Takings()
-  for garden, liters in takings { shares[garden] = Int(i128(liters) * limit / total) }
+  for garden, liters in takings {
+    invariant total(shares) * whole
+      <= (whole - _rest.entry_list().sum(entry => entry.value)) * limit
+    invariant every id: ReachId {
+      part(shares, id) == if _rest.has(id) { 0 } else { part(takings, id) * limit / whole }
+    }
+
+    shares[garden] = Int(i128(liters) * limit / whole)
+  }
+
   shares
 }

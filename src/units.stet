@@ -17,6 +17,11 @@ pub const most_in_a_minute = max_amount / 60 + 1
 // No replay can have admitted more than this, which shows that its totals fit in an Int.
 pub fn most_before(at: Minute) -> Liters { most_in_a_minute * (at - clock.earliest) }
 
+// A part of all the water in one replay.
+pub type TotalLiters = Int where 0 <= it <= most_in_all
+
+pub const most_in_all = most_in_a_minute * (clock.latest - clock.earliest)
+
 pub data Rate { liters_per_hour: Amount }
 
 // The whole liters that flow in one minute. Liters that don't divide evenly go to the first minutes
