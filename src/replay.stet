@@ -1,7 +1,7 @@
 // Runs the whole log through the channels, and records what each garden got.
 import ./account { Account }
 import ./clock { Minute }
-import ./layout { Layout }
+import ./layout { Layout, ReachId }
 import ./logbook { Logbook, Turn }
 import ./network { Balance, Network, Portion }
 import ./route { Route }
@@ -21,6 +21,26 @@ type Replay { network: Network, episodes: List<List<Episode>> }
 
 pub spec fn watered(episodes: [List<Episode>]) -> Int {
   episodes.sum(garden => garden.sum(episode => episode.liters))
+}
+
+// What a garden's episodes hold of one turn's water.
+pub spec fn watered_by(episodes: [List<Episode>], garden: Int, turn: Turn) -> Int {
+  its_episodes = episodes.get(garden) else return 0
+  its_episodes.sum(episode => if episode.turn == turn { episode.liters } else { 0 })
+}
+
+spec fn have_grown(before: [List<Episode>], after: [List<Episode>]) -> Bool {
+  every garden: ReachId {
+    every turn: Turn {
+      watered_by(before, garden, turn) <= watered_by(after, garden, turn)
+    }
+  }
+}
+
+pub spec fn strays_were_received(episodes: [List<Episode>], tally: Account) -> Bool {
+  every garden: ReachId {
+    tally.strayed_to(garden) <= watered_by(episodes, garden, tally.turn)
+  }
 }
 
 // Whether water that reaches a garden in the minute `at` had time to travel there, since the replay
@@ -112,6 +132,9 @@ pub fn run(oasis: Layout, log: Logbook) -> Outcome {
   // A gate is only blamed if it stood the wrong way when the turn's water reached it.
   claim every tally in result.accounts { is_fair(oasis, log, tally) }
 
+  // No garden is said to have got more of another's turn than its own episodes show.
+  claim every tally in result.accounts { strays_were_received(result.episodes, tally) }
+
   var replay = Replay {
     network: Network.new(oasis, log.start(), log.end),
     episodes: List.filled(oasis.places.size, List<Episode>()),
@@ -122,6 +145,7 @@ pub fn run(oasis: Layout, log: Logbook) -> Outcome {
     invariant replay.is_at(oasis, log, now)
     invariant now == if index == 0 { log.start() } else { log.turns[index - 1].end }
     invariant can_add_up(accounts, now)
+    invariant every tally in accounts { strays_were_received(replay.episodes, tally) }
 
     replay.run_gap(oasis, log, now, turn.start)
     accounts.push(replay.run_turn(oasis, log, turn))
@@ -135,7 +159,7 @@ pub fn run(oasis: Layout, log: Logbook) -> Outcome {
 // Admits water that's nobody's turn.
 fn Replay.run_gap(edit self, oasis: Layout, log: Logbook, start: Minute, end: Minute) {
   proved require @is_at(oasis, log, start) and min(start, log.end) <= end
-  claim @is_at(oasis, log, end)
+  claim @is_at(oasis, log, end) and have_grown(old @episodes, @episodes)
   claim if are_possible(oasis, log, old @episodes) { are_possible(oasis, log, @episodes) }
 
   for minute in start..min(end, log.end) { _ = @run_minute(oasis, log, minute, none) }
@@ -143,7 +167,8 @@ fn Replay.run_gap(edit self, oasis: Layout, log: Logbook, start: Minute, end: Mi
 
 fn Replay.run_turn(edit self, oasis: Layout, log: Logbook, turn: Turn) -> Account {
   proved require @is_at(oasis, log, turn.start) and turn.fits(oasis)
-  claim @is_at(oasis, log, turn.end)
+  claim @is_at(oasis, log, turn.end) and have_grown(old @episodes, @episodes)
+  claim strays_were_received(@episodes, result)
   claim result.turn == turn and follows_readings(oasis, log, result, min(turn.end, log.end))
   claim is_fair(oasis, log, result) and result.fits(oasis, log)
   claim max(result.due, result.admitted)
@@ -159,6 +184,7 @@ fn Replay.run_turn(edit self, oasis: Layout, log: Logbook, turn: Turn) -> Accoun
         <= units.most_before(minute) - units.most_before(turn.start)
     invariant way.is_ready(oasis, minute) and tally.names_others(oasis)
     invariant is_fair(oasis, log, tally) and way.is_fair(oasis, log.gates) and way.turn == turn
+    invariant have_grown(old @episodes, @episodes) and strays_were_received(@episodes, tally)
 
     due = oasis.usual_flow.liters_in(minute)
     has_arrived = minute + oasis.minutes_to_end(turn.garden) < log.end
@@ -187,10 +213,25 @@ fn Replay.run_minute(
   }
 
   claim if are_possible(oasis, log, old @episodes) { are_possible(oasis, log, @episodes) }
+  claim were_recorded(result, turn, old @episodes, @episodes)
 
   portions = @network.admit(oasis, log.gates, minute, log.admitted_in(minute))
   record_deliveries(edit @episodes, oasis, proof_only(log), turn, portions)
   portions
+}
+
+spec fn were_recorded(
+  portions: [Portion],
+  turn: Turn?,
+  before: [List<Episode>],
+  after: [List<Episode>],
+) -> Bool {
+  every garden: ReachId {
+    every agreed: Turn {
+      watered_by(after, garden, agreed) - watered_by(before, garden, agreed)
+        == if turn == agreed { network.delivered_to(portions, garden) } else { 0 }
+    }
+  }
 }
 
 fn record_deliveries(
@@ -216,10 +257,12 @@ fn record_deliveries(
   }
 
   claim if are_possible(oasis, log, old episodes) { are_possible(oasis, log, episodes) }
-  claim belong_to(oasis, episodes)
+  claim belong_to(oasis, episodes) and were_recorded(portions, turn, old episodes, episodes)
   claim watered(episodes) == watered(old episodes) + network.liters_with(portions, :delivered)
 
-  for portion in portions {
+  for index, portion in portions {
+    invariant were_recorded(portions[..index], turn, old episodes, episodes)
+
     if portion.fate != :delivered { continue }
     start = portion.at + oasis.places[portion.reach].reach.travel
     episode = Episode { turn, start, end: start + 1, liters: portion.liters }
