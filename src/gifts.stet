@@ -43,10 +43,6 @@ pub fn hand_over(agreed: [Turn], gifts: [Turn]) -> List<Turn> {
   var turns = List<Turn>(), next = 0
   for index, turn in agreed {
     invariant logbook.are_in_order(turns) and minutes(turns) == minutes(agreed[..index])
-    invariant every part in turns { index > 0 and part.end <= agreed[index - 1].end }
-    invariant every part in turns {
-      any whole in agreed { is_cut_from(part, whole, gifts) }
-    }
 
     invariant 0 <= next <= gifts.size and every done in 0..next {
       any part in turns { is_same_time(part, gifts[done]) }

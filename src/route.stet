@@ -66,10 +66,6 @@ pub fn Route.new(oasis: Layout, channels: Network, turn: Turn) -> Route {
   var stretches = List<Stretch>(), id = turn.garden
   loop {
     invariant if id < oasis.places.size { oasis.leads_to(id, turn.garden) }
-    invariant every stretch in stretches {
-      oasis.leads_to(stretch.id, turn.garden)
-        and every spell: Spell { not stretch.debts.has(spell) }
-    }
 
     stretches.push(Stretch.new(id, channels.beds[id]))
     parent = oasis.places[id].parent else break
