@@ -1,7 +1,11 @@
 # Notes
 
 ## Open questions
-None.
+1. How should the balance show a stretch that starts `full`, and is lower or dry when the log ends?
+   The ticket has it seep as usual, but its fill isn't admitted. Counting all of that seepage would
+   make the rows come to more than `Admitted at the source`, against rule 1. So `Lost by seepage`
+   leaves out what such a stretch lacks of its fill at the end. To show those liters, the balance
+   would need a row for water from before the log, and rule 1 would have to change.
 
 ## Rules that must always hold
 1. Water delivered, lost and still in the channels equals water admitted, in whole liters.
@@ -50,6 +54,15 @@ None.
   they could be. The rest has a row that names no gate, until a longer log settles it.
 - A turn with no shortfall lists no reasons. Gardens that got some of its water are named under it
   only if a gate cost it something.
+
+### Starting full
+- `Lost by seepage` counts what seeped from a `full` stretch's fill only as far as the log's water
+  has replaced it. See question 1.
+- A `full` stretch begins to seep at the first reading's time plus the travel time to its head,
+  even if that reading is 0, or a gate on the way is closed. If the log ends sooner, it's still
+  taken to be full until then, in working out what a gate is sure to have cost.
+- A `full` entry with a mistyped year is refused on its own line. If several are at the wrong time,
+  the earliest is named. Mistakes in the turns come before those, and mistakes in the gifts after.
 
 ### Giving time
 - The time that's given is a turn of the garden that gets it. What's left before it, and after it,
