@@ -6,8 +6,17 @@ import ./units { Amount, Liters, MinuteLiters }
 pub data Bed {
   standing: Amount = 0,
   drained: Liters = 0,  // all the water that has stood here and then seeped away
+  prefill: Amount = 0,  // what stood here when the log began
   as_of: Minute,        // the first minute that isn't counted yet
-} where drained <= units.most_before(as_of) - standing
+} where prefill - standing <= drained <= units.most_before(as_of) + prefill - standing
+
+// A bed that was filled before the log, and loses nothing before the minute `until`.
+pub fn Bed.full(reach: Reach, until: Minute) -> Bed {
+  Bed { standing: reach.fill, prefill: reach.fill, as_of: until }
+}
+
+// How much of the log's own water has gone to fill this bed.
+pub fn Bed.kept(self) -> Liters { @standing + @drained - @prefill }
 
 // What became of one minute's inflow.
 pub data Passage { seeped: MinuteLiters, filled: MinuteLiters, passed: MinuteLiters }

@@ -27,3 +27,10 @@ test "a trickle doesn't keep a bed full" {
   expect bed.carry(ditch, 0, 4) == Passage { seeped: 4, filled: 0, passed: 0 }
   expect bed.standing == 94
 }
+
+test "a bed that starts full keeps only what has seeped since water could first come" {
+  var bed = Bed.full(ditch, 20)
+  (at, filled) = each((20, 0), (21, 10), (500, 100))
+  expect bed.carry(ditch, at, 200) == Passage { seeped: 10, filled, passed: 190 - filled }
+  expect bed.kept() == filled
+}

@@ -117,6 +117,21 @@ pub fn Layout.parting(self, first: ReachId, second: ReachId) -> (ReachId, ReachI
   (one, other)
 }
 
+// For each reach, whether it's on the way from the source to one of the goals.
+pub fn Layout.ways_to(self, goals: [ReachId]) -> List<Bool> {
+  proved require every goal in goals { goal < @places.size }
+
+  var on_way = List.filled(@places.size, false)
+  for goal in goals { on_way[goal] = true }
+
+  // A parent comes before its branches, so one pass backward reaches the source.
+  for id in reverse 0..@places.size {
+    if on_way[id] and @places[id].parent is some(parent) { on_way[parent] = true }
+  }
+
+  on_way
+}
+
 // Whether a reach is on the way from the source to `goal`.
 pub spec fn Layout.leads_to(self, id: Int, goal: Int) -> Bool {
   decreases goal

@@ -52,7 +52,7 @@ pub type Network {
   claim @admitted <= units.most_before(@now)
 
 spec fn Totals.sum(self) -> Int { @delivered + @seeped + @spilled + @traveling }
-spec fn kept(beds: [Bed]) -> Int { beds.sum(each => each.standing + each.drained) }
+spec fn kept(beds: [Bed]) -> Int { beds.sum(each => each.kept()) }
 
 pub spec fn liters_with(portions: [Portion], fate: Fate) -> Int {
   portions.sum(portion => if portion.fate == fate { portion.liters } else { 0 })
@@ -92,21 +92,32 @@ pub spec fn is_deliverable(oasis: Layout, portion: Portion, end: Int) -> Bool {
 }
 
 // Whether these are the layout's beds, and no water admitted from `minute` on has been through
-// them.
+// them. Only one that started full can be counted past the log's end.
 pub spec fn are_ready(oasis: Layout, beds: [Bed], minute: Int, end: Int) -> Bool {
   beds.size == oasis.places.size and every id, place in oasis.places {
     beds[id].standing <= place.reach.fill
-      and beds[id].as_of <= min(minute + place.minutes_to_head, end)
+      and beds[id].as_of <= minute + place.minutes_to_head
+      and (beds[id].as_of <= end or beds[id].prefill == place.reach.fill)
   }
 }
 
 pub spec fn Network.fits(self, oasis: Layout) -> Bool { are_ready(oasis, @beds, @now, @end) }
 
-// Every channel starts dry, and time stops at `end`.
-pub fn Network.new(oasis: Layout, start: Minute, end: Minute) -> Network {
+// The reaches on the way to those in `full` start full, and the others dry. Time stops at `end`.
+pub fn Network.new(oasis: Layout, full: [ReachId], start: Minute, end: Minute) -> Network {
+  proved require every id in full { id < oasis.places.size }
   claim if start <= end { result.fits(oasis) }
 
-  Network { beds: List.filled(oasis.places.size, Bed { as_of: start }), now: start, end }
+  starts_full = oasis.ways_to(full)
+  beds = List.filled_by(oasis.places.size, id => {
+    place = oasis.places[id]
+
+    // This may be after `end`, since a route follows its water on until the calendar ends.
+    first_water = min(start + place.minutes_to_head, clock.latest)
+    if starts_full[id] { Bed.full(place.reach, first_water) } else { Bed { as_of: start } }
+  })
+
+  Network { beds, now: start, end }
 }
 
 // Admits one minute's water. Minutes have to come in order.
@@ -133,7 +144,7 @@ pub fn Network.admit(
   portions
 }
 
-// Where all the water is when time stops.
+// Where all the admitted water is when time stops.
 pub fn Network.balance(self, oasis: Layout) -> Balance {
   proved require @fits(oasis)
   claim result.admitted == @admitted and result.delivered == @totals.delivered
@@ -143,8 +154,16 @@ pub fn Network.balance(self, oasis: Layout) -> Balance {
   for id, last_seen in @beds {
     invariant standing + drained == kept(@beds[..id])
 
+    // A bed that started full only keeps water to replace what has seeped. Its first fill was never
+    // admitted, so that isn't counted, whether it still stands or has seeped away.
+    reach = oasis.places[id].reach
+    if last_seen.prefill == reach.fill {
+      drained += last_seen.kept()
+      continue
+    }
+
     var current = last_seen
-    current.drain_until(oasis.places[id].reach, @end)
+    current.drain_until(reach, @end)
     standing += current.standing
     drained += current.drained
   }

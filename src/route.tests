@@ -12,7 +12,7 @@ fn causes(entries: Str) -> List<Text> {
     """)
   log = log_file.parse("1970-01-01\n00:00 flow 1 L/s\n01:00 no change\n{entries}", oasis)
   turn = Turn { garden: 3, start: 0, end: 1, line: 0 }
-  var way = Route.new(oasis, Network.new(oasis, 0, log.end), turn)
+  var way = Route.new(oasis, Network.new(oasis, [], 0, log.end), turn)
   way.follow(oasis, log, 0).missing
     .map(lost => "{oasis.name(lost.spell.gate)} after {lost.spell.changes}: {lost.liters}")
 }
