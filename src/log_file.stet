@@ -2,6 +2,7 @@
 //
 //   2027-03-01
 //   05:00 flow 20 L/s
+//   05:00 full Aicha
 //   06:00 turn Aicha, until 09:00
 //   06:20 open Aicha
 //   08:00 give Brahim, until 08:30
@@ -13,12 +14,20 @@ import ./lines { BadLine, Line }
 import ./logbook { Gate, GateChange, Logbook, Reading, Turn }
 import ./units { Rate }
 
-type Event = flow(Rate) | open(ReachId) | close(ReachId) | no_change | turn(Turn) | give(Turn)
+type Event =
+  | flow(Rate)
+  | full(ReachId)
+  | open(ReachId)
+  | close(ReachId)
+  | no_change
+  | turn(Turn)
+  | give(Turn)
+
 data Entry { at: Minute, line: Int, event: Event }
 
 spec fn Event.fits(self, oasis: Layout) -> Bool {
   match self {
-    :open(gate) | :close(gate) => gate < oasis.places.size
+    :full(reach) | :open(reach) | :close(reach) => reach < oasis.places.size
     :turn(turn) | :give(turn) => turn.fits(oasis)
     :flow(_) | :no_change => true
   }
@@ -48,7 +57,7 @@ pub fn parse(file: Str, oasis: Layout) -> Logbook {
       :flow(flow) => readings.push(Reading { at, flow, line })
       :open(gate) => gates[gate].set(true, GateChange { at, line })
       :close(gate) => gates[gate].set(false, GateChange { at, line })
-      :no_change => {}
+      :full(_) | :no_change => {}
       :turn(turn) => add_turn(edit turns, turn)
       :give(gift) => given.push(gift)
     }
@@ -59,19 +68,36 @@ pub fn parse(file: Str, oasis: Layout) -> Logbook {
     fail BadLine { number: turn.line, reason: "this turn starts before the first flow reading" }
   }
 
+  full = named_full(entries, first.at)
+
   // Turns and gifts are agreed in advance, so they don't show how far the keeper's record goes.
   last = entries.last_where(entry => not (entry.event is :turn(_) | :give(_)))
     else panic("there's a reading")
   prove first.at <= last.at
-  Logbook { turns: gifts.hand_over(turns, given), readings, gates, end: last.at }
+  Logbook { turns: gifts.hand_over(turns, given), readings, gates, full, end: last.at }
+}
+
+fn named_full(entries: [Entry], start: Minute) -> List<ReachId> {
+  var named = List<ReachId>()
+  for entry in entries {
+    :full(reach) = entry.event else continue
+    if entry.at != start {
+      reason = "'full' must be in the same minute as the first flow reading, {clock.text(start)}"
+      fail BadLine { number: entry.line, reason }
+    }
+
+    named.push(reach)
+  }
+
+  named
 }
 
 // Ten years, in minutes. Every minute of a log is replayed, so a mistyped year could take hours.
 const max_gap = 3653 * 24 * 60
 
 fn check_gaps(entries: [Entry]) {
-  // A gift that comes before everything else is in no turn, and is refused on its own line.
-  first = entries.find_where(entry => entry.event is not :give(_)) else return
+  // A gift or a `full` that comes before everything else is refused later, on its own line.
+  first = entries.find_where(entry => not (entry.event is :give(_) | :full(_))) else return
   for index in first + 1..entries.size {
     (earlier, later) = (entries[index - 1], entries[index])
     if later.at - earlier.at > max_gap {
@@ -116,12 +142,14 @@ fn parse_entry(line: Line, date: time.Date, oasis: Layout) -> Entry {
   (verb, rest) = lines.keyword(action)
   event: Event = match verb {
     "flow" => :flow(line.rate(rest))
+    "full" => :full(find_reach(line, rest, oasis))
     "open" => :open(find_gate(line, rest, oasis))
     "close" => :close(find_gate(line, rest, oasis))
     "turn" => :turn(parse_turn(line, :turn, rest, date, at, oasis))
     "give" => :give(parse_turn(line, :gift, rest, date, at, oasis))
     "no" if rest.equals_no_case_ascii("change") => :no_change
-    else => fail line.bad("expected flow, open, close, turn, give or 'no change' after the time")
+    else =>
+      fail line.bad("expected flow, full, open, close, turn, give or 'no change' after the time")
   }
 
   Entry { at, line: line.number, event }

@@ -42,8 +42,9 @@ test "a log needs a date and a reading" {
 test "a bad entry is refused with its line" {
   (line, reason) = each(
     ("1970-02-30", "expected a time such as 06:30, or just a date such as 2027-03-01"),
-    ("06:00 dig a", "expected flow, open, close, turn, give or 'no change' after the time"),
+    ("06:00 dig a", "expected flow, full, open, close, turn, give or 'no change' after the time"),
     ("06:00 open b", "the layout has no 'b'"),
+    ("05:00 full b", "the layout has no 'b'"),
     ("06:00 close s", "the source has no gate, so record its flow instead"),
     ("09:00 turn a", "expected a turn such as '06:00 turn Aicha, until 09:00'"),
     ("09:00 turn s, until 10:00", "'s' isn't a garden"),
@@ -93,4 +94,26 @@ test "whichever date has the wrong year, the log is refused or lasts a few years
 test "entries may be ten years apart, and no more" {
   expect first_day("05:00 flow 1 L/s\n1980-01-02\n05:00 no change").end == 3653 * 1440 + 300
   expect first_day("05:00 flow 1 L/s\n1980-01-02\n05:01 no change") fails BadLine { number: 4, .. }
+}
+
+test "any stretch may be named full, on a line before or after the first reading" {
+  log = first_day("04:00 open a\n05:00 full A\n05:00 flow 1 L/s\n05:00 FULL s")
+  expect log.full == [1, 0]
+  expect (log.start(), log.end) == (300, 300)
+}
+
+test "a full at any other time is refused on its own line, even with a mistyped year" {
+  (date, at) = each(
+    ("1970-01-01", "04:59"),
+    ("1970-01-01", "05:01"),
+    ("1970-01-01", "06:00"),
+    ("1970-01-02", "05:00"),
+    ("1907-01-01", "05:00"),
+  )
+  expect first_day("05:00 flow 1 L/s\n06:00 flow 2 L/s\n{date}\n{at} full a") fails BadLine {
+    number: 5,
+    reason: "'full' must be in the same minute as the first flow reading, 1970-01-01 05:00",
+  }
+
+  expect first_day("05:00 flow 1 L/s\n9170-01-01\n05:00 full a") fails BadLine { number: 4, .. }
 }

@@ -1,4 +1,4 @@
-// What the water keeper wrote down: agreed turns, flow readings and gate changes.
+// What the water keeper wrote down: agreed turns, flow readings, gate changes and what was full.
 import ./clock { Minute }
 import ./layout { Layout, ReachId }
 import ./units { MinuteLiters, Rate }
@@ -25,12 +25,13 @@ pub type Gate { pub readonly changes: List<GateChange> }
     every earlier in 0..later { @changes[earlier].at < @changes[later].at }
   }
 
-// Each list is in order of time.
+// The turns and the readings are in order of time.
 pub data Logbook {
   turns: List<Turn>,
   readings: List<Reading>,
-  gates: List<Gate>,  // by reach
-  end: Minute,        // of the last observation, after which nothing is known
+  gates: List<Gate>,    // by reach
+  full: List<ReachId>,  // those that were named as full at the start
+  end: Minute,          // of the last observation, after which nothing is known
 } where readings.size > 0 and every i in 1..readings.size { readings[i - 1].at <= readings[i].at }
 
 pub fn Gate.new() -> Gate { Gate { changes: [] } }
@@ -96,6 +97,7 @@ pub spec fn Logbook.fits(self, oasis: Layout) -> Bool {
   @gates.size == oasis.places.size
     and @start() <= @end
     and are_in_order(@turns)
+    and every id in @full { id < oasis.places.size }
     and every turn in @turns { turn.fits(oasis) and turn.start >= @start() }
 }
 

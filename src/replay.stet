@@ -136,7 +136,7 @@ pub fn run(oasis: Layout, log: Logbook) -> Outcome {
   claim every tally in result.accounts { strays_were_received(result.episodes, tally) }
 
   var replay = Replay {
-    network: Network.new(oasis, [], log.start(), log.end),
+    network: Network.new(oasis, log.full, log.start(), log.end),
     episodes: List.filled(oasis.places.size, List<Episode>()),
   }
 

@@ -154,6 +154,23 @@ test "a neighbor isn't blamed for a trickle that would never have arrived, if th
   expect charged_gates(oasis, file) == []
 }
 
+test "a ditch that starts full stays full until water could come, even if the log ends first" {
+  oasis = layout_file.parse("""
+    source spring, usual 100 L/min, travel 0 min
+    channel east, from spring, travel 60 min
+    garden Aicha, from east, travel 5 min, fill 500 L, seep 20 L/min
+    """)
+  file = """
+    1970-01-01
+    01:00 flow 100 L/min
+    01:00 full Aicha
+    01:00 turn Aicha, until 01:10
+    01:00 open Aicha
+    {each("04:00", "01:10")} no change
+    """
+  expect charged_gates(oasis, file) == [("east", 800)]
+}
+
 test "water that's still on its way isn't short" {
   turn = aicha_turn(100, "01:00 open Aicha\n01:30 no change")
   expect (turn.due, turn.received, turn.traveling, turn.shortfall()) == (3000, 1500, 1500, 0)
