@@ -14,6 +14,7 @@ pub data World {
   flows: List<(Int, Int)>,  // when, and the rate
   moves: List<Move>,
   slots: List<Slot>,
+  full: List<Int>,  // the ditches that the log names
   end: Int,
 }
 
@@ -45,7 +46,10 @@ pub fn random_world(seed: u64) -> World {
 
   flows.sort_by(flow => flow.0)
   moves.sort_by(move => move.at)
-  World { usual: rng.below(9000), ditches, flows, moves, slots, end }
+  usual = rng.below(9000)
+  var full = List<Int>()
+  while rng.chance(0.5) { full.push(rng.below(ditches.size)) }
+  World { usual, ditches, flows, moves, slots, full, end }
 }
 
 fn random_ditches(edit rng: random.Rng) -> List<Ditch> {
@@ -87,6 +91,7 @@ pub fn World.layout_text(self) -> Text {
 
 pub fn World.log_text(self) -> Text {
   var file = "1970-01-01\n{hours(@end)} no change\n"
+  for id in @full { file += "00:00 full d{id}\n" }
   for (at, rate) in @flows { file += "{hours(at)} flow {rate} L/h\n" }
   for slot in @slots {
     file += "{hours(slot.start)} turn d{slot.garden}, until {hours(slot.end)}\n"
@@ -128,6 +133,8 @@ pub fn World.delay_to_gate(self, id: Int) -> Int {
 pub fn World.leads_to(self, id: Int, garden: Int) -> Bool {
   id == garden or (garden != 0 and @leads_to(id, @ditches[garden].parent))
 }
+
+pub fn World.starts_full(self, id: Int) -> Bool { @full.any(named => @leads_to(id, named)) }
 
 // The ditches from the source to a garden.
 pub fn World.route(self, garden: Int) -> List<Int> {
@@ -208,7 +215,11 @@ const dry = Slug { admitted_at: -1, liters: 0 }
 pub fn World.play(self, favored: Slot? = none) -> Ending {
   var state = Ending {
     moving: @ditches.map(ditch => List.filled(ditch.travel, dry)),
-    standing: List.filled(@ditches.size, 0),
+    standing: List.filled_by(@ditches.size, id => if @starts_full(id) {
+      @ditches[id].fill
+    } else {
+      0
+    }),
     ticks: List.filled(@ditches.size, List<Tick>()),
   }
 
@@ -216,7 +227,8 @@ pub fn World.play(self, favored: Slot? = none) -> Ending {
     var inflows = List.filled(@ditches.size, dry)
     inflows[0] = Slug { admitted_at: now, liters: @admitted(now) }
     for id, ditch in @ditches {
-      slug = state.advance(id, ditch, now, inflows[id])
+      seep = if @starts_full(id) and now < @delay_to_gate(id) { 0 } else { ditch.seep }
+      slug = state.advance(id, Ditch { ..ditch, seep }, now, inflows[id])
       if slug.liters == 0 { continue }
       if ditch.is_garden {
         state.arrivals.push(Arrival { garden: id, at: now, slug })
@@ -253,6 +265,17 @@ fn Ending.advance(edit self, id: Int, ditch: Ditch, now: Int, inflow: Slug) -> S
   @ticks[id].push(Tick { inflow: inflow.liters, passed, stood_before, stood_after: @standing[id] })
   @moving[id].push(Slug { ..inflow, liters: passed })
   @moving[id].remove(0)
+}
+
+// What stands in the ditches that started dry.
+pub fn World.counted_standing(self, ending: Ending) -> Int {
+  List.filled_by(@ditches.size, id => if @starts_full(id) { 0 } else { ending.standing[id] }).sum()
+}
+
+// All that seeped, less the water from before the log that was never replaced.
+pub fn World.counted_seepage(self, ending: Ending) -> Int {
+  full = List.filled_by(@ditches.size, id => id).filter(id => @starts_full(id))
+  ending.seeped - full.sum(id => @ditches[id].fill - ending.standing[id])
 }
 
 // How much of a turn's water a garden got.

@@ -188,8 +188,8 @@ test "the balance is the model's" (seed: u64) {
   balance = replayed(world).1.balance
   expect balance.admitted == List.filled_by(world.end, at => world.admitted(at)).sum()
   expect balance.delivered == ending.arrivals.sum(arrival => arrival.slug.liters)
-  expect balance.seeped == ending.seeped and balance.spilled == ending.spilled
-  expect balance.standing == ending.standing.sum()
+  expect balance.seeped == world.counted_seepage(ending) and balance.spilled == ending.spilled
+  expect balance.standing == world.counted_standing(ending)
   expect balance.traveling == ending.moving.sum(slugs => slugs.sum(slug => slug.liters))
 }
 
