@@ -120,16 +120,58 @@ pub fn Layout.parting(self, first: ReachId, second: ReachId) -> (ReachId, ReachI
 // For each reach, whether it's on the way from the source to one of the goals.
 pub fn Layout.ways_to(self, goals: [ReachId]) -> List<Bool> {
   proved require every goal in goals { goal < @places.size }
+  claim result.size == @places.size
+  claim every id, is_on_way in result { is_on_way == goals.any(goal => @leads_to(id, goal)) }
 
   var on_way = List.filled(@places.size, false)
-  for goal in goals { on_way[goal] = true }
+  for index, goal in goals {
+    invariant every id, is_on_way in on_way { is_on_way == goals[..index].has(id) }
+
+    on_way[goal] = true
+  }
 
   // A parent comes before its branches, so one pass backward reaches the source.
   for id in reverse 0..@places.size {
-    if on_way[id] and @places[id].parent is some(parent) { on_way[parent] = true }
+    invariant on_way.size == @places.size and every goal in goals { on_way[goal] }
+    invariant every other, is_on_way in on_way {
+      if is_on_way { goals.any(goal => @leads_to(other, goal)) }
+    }
+
+    invariant has_parents(self, on_way, id)
+
+    if on_way[id] and @places[id].parent is some(parent) {
+      prove every goal in goals {
+        if @leads_to(id, goal) { @leads_to(parent, goal) }
+      } by {
+        if @leads_to(id, goal) { one_way(self, parent, id, goal) }
+      }
+
+      on_way[parent] = true
+    }
+  }
+
+  prove every goal in goals {
+    every id, is_on_way in on_way { is_on_way or not @leads_to(id, goal) }
+  } by {
+    has_whole_way(self, on_way, goal)
   }
 
   on_way
+}
+
+// Whether each marked reach, from `first` on, has its parent marked too.
+spec fn has_parents(oasis: Layout, marked: [Bool], first: Int) -> Bool {
+  marked.size == oasis.places.size and every id, place in oasis.places {
+    if id >= first and marked[id] and place.parent is some(parent) { marked[parent] }
+  }
+}
+
+proof fn has_whole_way(oasis: Layout, marked: [Bool], goal: ReachId) {
+  require has_parents(oasis, marked, source) and goal < marked.size and marked[goal]
+  decreases goal
+  claim every id, is_marked in marked { is_marked or not oasis.leads_to(id, goal) }
+
+  if oasis.places[goal].parent is some(parent) { has_whole_way(oasis, marked, parent) }
 }
 
 // Whether a reach is on the way from the source to `goal`.

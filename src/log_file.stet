@@ -78,6 +78,13 @@ pub fn parse(file: Str, oasis: Layout) -> Logbook {
 }
 
 fn named_full(entries: [Entry], start: Minute) -> List<ReachId> {
+  claim fails == entries.any(entry => entry.event is :full(_) and entry.at != start)
+  claim if succeeds {
+    every id: ReachId {
+      result.has(id) == entries.any(entry => entry.event == :full(id))
+    }
+  }
+
   var named = List<ReachId>()
   for entry in entries {
     :full(reach) = entry.event else continue

@@ -97,7 +97,8 @@ pub spec fn are_ready(oasis: Layout, beds: [Bed], minute: Int, end: Int) -> Bool
   beds.size == oasis.places.size and every id, place in oasis.places {
     beds[id].standing <= place.reach.fill
       and beds[id].as_of <= minute + place.minutes_to_head
-      and (beds[id].as_of <= end or beds[id].prefill == place.reach.fill)
+      and (beds[id].prefill == place.reach.fill
+        or (beds[id].prefill == 0 and beds[id].as_of <= end))
   }
 }
 
@@ -107,6 +108,15 @@ pub spec fn Network.fits(self, oasis: Layout) -> Bool { are_ready(oasis, @beds, 
 pub fn Network.new(oasis: Layout, full: [ReachId], start: Minute, end: Minute) -> Network {
   proved require every id in full { id < oasis.places.size }
   claim if start <= end { result.fits(oasis) }
+  claim result.admitted == 0 and result.beds.size == oasis.places.size
+  claim every id, place in oasis.places {
+    if full.any(named => oasis.leads_to(id, named)) {
+      result.beds[id].standing == place.reach.fill
+        and result.beds[id].as_of == min(start + place.minutes_to_head, clock.latest)
+    } else {
+      result.beds[id].standing == 0
+    }
+  }
 
   starts_full = oasis.ways_to(full)
   beds = List.filled_by(oasis.places.size, id => {
