@@ -137,6 +137,7 @@ pub fn Layout.ways_to(self, goals: [ReachId]) -> List<Bool> {
       if is_on_way { goals.any(goal => @leads_to(other, goal)) }
     }
 
+    // This is what lets `has_whole_way` show that no reach was missed.
     invariant has_parents(self, on_way, id)
 
     if on_way[id] and @places[id].parent is some(parent) {
