@@ -34,9 +34,20 @@ awk 'BEGIN {
 test "$(grep -c 'Turn of' report)" = 4380
 
 # The last five lines are the balance. A year at an average of 25 L/s is 788,400,000 L.
-tail -n 5 report | tr -d , | awk '
-  NR < 5 { parts += $(NF - 1) }
-  END { exit !(parts == 788400000 && $(NF - 1) == 788400000) }'
+check_balance() {
+  tail -n 5 report | tr -d , | awk '
+    NR < 5 { parts += $(NF - 1) }
+    END { exit !(parts == 788400000 && $(NF - 1) == 788400000) }'
+}
+check_balance
+
+# With every stretch full at the start, the first turn fills nothing, and no more water is admitted.
+awk '{ print } END { print "2027-01-01"; for (g = 0; g < 400; g++) print "00:00 full g" g }' log > full
+"$PROGRAM" layout full > report
+sed -n '/Turn of 2027-01-01 00:00/,/^$/p' report > first
+grep -q 'seepage on the way' first
+test "$(grep -c 'filling dry channels' first)" = 0
+check_balance
 
 # Settle the same year, with a quarter of an hour of each turn given away.
 awk '
