@@ -161,6 +161,12 @@ pub fn World.with_droughts(self, seed: u64) -> World {
   World { ..self, flows }
 }
 
+// The same world, as its log stood at an earlier minute. The turns were agreed in advance.
+pub fn World.cut_at(self, end: Int) -> World {
+  flows = @flows.filter(flow => flow.0 <= end)
+  World { ..self, flows, moves: @moves.filter(move => move.at <= end), end }
+}
+
 // The same world, with a log that goes on until every turn's water has had time to arrive.
 pub fn World.seen_through(self) -> World {
   World { ..self, end: max(@end, @slots.last()?.end else 0) + @ditches.sum(ditch => ditch.travel) }

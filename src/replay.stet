@@ -72,6 +72,20 @@ pub spec fn is_fair(oasis: Layout, log: Logbook, tally: Account) -> Bool {
   every spell, _ in tally.blame.charges { route.stood_wrong(oasis, log.gates, tally.turn, spell) }
 }
 
+// Whether gates are charged only out of the water that was due at the garden's own gate before the
+// log's last minute, and only later water is in doubt.
+pub spec fn waits_for_water(oasis: Layout, log: Logbook, tally: Account, until: Int) -> Bool {
+  place = oasis.places.get(tally.turn.garden) else return false
+  in_time = range_list(tally.turn.start, until)
+    .sum(minute => if minute + place.minutes_to_head < log.end {
+      log.recorded_liters(minute)
+    } else {
+      0
+    })
+
+  tally.blame.total() <= in_time - tally.received and tally.doubtful <= tally.admitted - in_time
+}
+
 pub spec fn recorded_until(log: Logbook, end: Int) -> Int {
   range_list(log.start(), end).sum(minute => log.recorded_liters(minute))
 }
@@ -132,6 +146,11 @@ pub fn run(oasis: Layout, log: Logbook) -> Outcome {
   // A gate is only blamed if it stood the wrong way when the turn's water reached it.
   claim every tally in result.accounts { is_fair(oasis, log, tally) }
 
+  // No gate is charged for water that the log doesn't follow as far as the garden's own gate.
+  claim every tally in result.accounts {
+    waits_for_water(oasis, log, tally, min(tally.turn.end, log.end))
+  }
+
   // No garden is said to have got more of another's turn than its own episodes show.
   claim every tally in result.accounts { strays_were_received(result.episodes, tally) }
 
@@ -171,6 +190,7 @@ fn Replay.run_turn(edit self, oasis: Layout, log: Logbook, turn: Turn) -> Accoun
   claim strays_were_received(@episodes, result)
   claim result.turn == turn and follows_readings(oasis, log, result, min(turn.end, log.end))
   claim is_fair(oasis, log, result) and result.fits(oasis, log)
+  claim waits_for_water(oasis, log, result, min(turn.end, log.end))
   claim max(result.due, result.admitted)
     <= units.most_before(turn.end) - units.most_before(turn.start)
   claim if are_possible(oasis, log, old @episodes) { are_possible(oasis, log, @episodes) }
@@ -179,6 +199,7 @@ fn Replay.run_turn(edit self, oasis: Layout, log: Logbook, turn: Turn) -> Accoun
   for minute in turn.start..min(turn.end, log.end) {
     invariant @is_at(oasis, log, minute)
     invariant tally.turn == turn and follows_readings(oasis, log, tally, minute)
+    invariant waits_for_water(oasis, log, tally, minute)
     invariant tally.strayed() <= tally.admitted
       and max(tally.due, tally.admitted)
         <= units.most_before(minute) - units.most_before(turn.start)

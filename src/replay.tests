@@ -263,6 +263,22 @@ test "a log that ends sooner never puts more on the gates" (seed: u64) {
   }
 }
 
+test "carrying a log further never lowers what any gate is charged" (seed: u64) {
+  steady = model.random_world(seed)
+  world = each(steady, steady.with_droughts(seed))
+  var earlier = List<Account>()
+  for end in 0..=world.end {
+    later = replayed(world.cut_at(end)).1.accounts
+    for index, tally in earlier {
+      for spell, liters in tally.blame.charges {
+        expect liters <= (later[index].blame.charges.get(spell) else 0)
+      }
+    }
+
+    earlier = later
+  }
+}
+
 test "what another garden got is traced to the gate that turned it away" (seed: u64) {
   world = model.random_world(seed)
   ending = world.play()

@@ -84,10 +84,19 @@ pub fn Route.new(oasis: Layout, channels: Network, turn: Turn) -> Route {
 // miss.
 pub fn Route.follow(edit self, oasis: Layout, log: Logbook, minute: Minute) -> Runs {
   proved require log.fits(oasis) and minute >= log.start() and @is_ready(oasis, minute)
-  proved require @turn.start <= minute < @turn.end and @is_fair(oasis, log.gates)
+  proved require @turn.fits(oasis) and @turn.start <= minute < @turn.end
+  proved require @is_fair(oasis, log.gates)
   claim @is_ready(oasis, minute + 1)
   claim @turn == old @turn and result.admitted == log.recorded_liters(minute)
   claim @is_fair(oasis, log.gates) and blames_fairly(result, oasis, log.gates, @turn)
+
+  // Gates answer for the whole loss if the water was due at the garden's own gate before the log's
+  // last minute, and otherwise for none of it.
+  claim if minute + oasis.places[@turn.garden].minutes_to_head < log.end {
+    result.doubtful == 0
+  } else {
+    result.missing.is_empty()
+  }
 
   var water = Runs.new(minute, log.admitted_in(minute)), last_seen: Runs? = none
   for edit stretch in @stretches {
