@@ -17,6 +17,10 @@
    liters.
 7. No garden owes more of a turn than it received of it.
 8. A turn is never owed more than gates cost it, or than it's short. So nobody pays for low flow.
+9. No gate is charged for a minute's water, and nobody owes it, unless it was due at the garden's own
+   gate before the log's last minute.
+10. Carrying a log further never lowers what any gate is charged for a turn, so long as the turn is
+    still short.
 
 ## Other rules
 - All readings are taken at the source, and each holds until the next.
@@ -49,18 +53,14 @@
   someone else's turn doesn't make up for its own.
 - Water that's still on its way when the log ends isn't counted as short, and a turn that's still
   running is due only the minutes that have passed.
-- If the log ends before water that a gate turned away would have come to the garden's own stretch,
-  the gate is charged only for what's sure to have got through, taking the channels to be as dry as
-  they could be. The rest has a row that names no gate, until a longer log settles it.
 - A turn with no shortfall lists no reasons. Gardens that got some of its water are named under it
-  only if a gate cost it something.
+  only if a gate is charged for it, and then with all that they got, even near the log's end.
 
 ### Starting full
 - `Lost by seepage` counts what seeped from a `full` stretch's fill only as far as the log's water
   has replaced it. See question 1.
 - A `full` stretch begins to seep at the first reading's time plus the travel time to its head,
-  even if that reading is 0, or a gate on the way is closed. If the log ends sooner, it's still
-  taken to be full until then, in working out what a gate is sure to have cost.
+  even if that reading is 0, or a gate on the way is closed.
 - A `full` entry with a mistyped year is refused on its own line. If several are at the wrong time,
   the earliest is named. Mistakes in the turns come before those, and mistakes in the gifts after.
 

@@ -5,7 +5,7 @@
 import ./blame { Blame }
 import ./clock { Minute }
 import ./layout { Layout, ReachId }
-import ./logbook { Gate, Logbook, Turn }
+import ./logbook { Logbook, Turn }
 import ./network { Portion }
 import ./route { Detour }
 import ./runs { Runs }
@@ -31,7 +31,7 @@ pub type Account {
   pub readonly traveling: Liters = 0,  // toward the garden, when the log ended
   pub readonly filled: Liters = 0,     // what dry beds would have kept even on a clear route
   pub readonly seeped: Liters = 0,     // what would have seeped even on a clear route
-  pub readonly doubtful: Liters = 0,   // turned away, but not sure to be missed when the log ended
+  pub readonly doubtful: Liters = 0,   // turned away too near the log's end to be charged
   pub readonly blame: Blame,
   pub readonly elsewhere: Map<ReachId, List<Stray>>,  // what other gardens got of it
 }
@@ -97,14 +97,14 @@ pub spec fn Account.strayed_to(self, garden: ReachId) -> Int {
 pub fn Account.add_strays(
   edit self,
   oasis: Layout,
-  gates: [Gate],
+  log: Logbook,
   minute: Minute,
   portions: [Portion],
 ) {
   proved require @strayed() + network.liters_of(portions) <= Int.max_value()
-  proved require gates.size == oasis.places.size and @turn.garden < oasis.places.size
+  proved require log.gates.size == oasis.places.size and @turn.garden < oasis.places.size
   proved require every portion in portions {
-    network.can_enter(oasis, gates, minute, portion.reach, portion.at)
+    network.can_enter(oasis, log.gates, minute, portion.reach, portion.at)
   }
 
   claim @strayed() <= (old self).strayed() + network.liters_of(portions)
@@ -128,7 +128,7 @@ pub fn Account.add_strays(
     if edit strays.last() is some(last) and minute < last.detour.until {
       last.liters += portion.liters
     } else {
-      detour = route.detour(oasis, gates, @turn, minute, portion.reach)
+      detour = route.detour(oasis, log, @turn, minute, portion.reach)
       strays.push(Stray { detour, liters: portion.liters })
     }
   }

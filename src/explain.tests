@@ -64,7 +64,7 @@ test "high flow is set against the other reasons" {
   ]
 }
 
-test "water that's turned aside near the log's end is only charged if it's sure to be missed" {
+test "water that's turned aside near the log's end names no gate" {
   oasis = layout_file.parse("""
     source spring, usual 100 L/min, travel 0 min
     channel east, from spring, travel 60 min
@@ -75,14 +75,7 @@ test "water that's turned aside near the log's end is only charged if it's sure 
   log = log_file.parse("{date}\n{entries}", oasis)
   rows = reasons(oasis, log, replay.run(oasis, log).accounts[0]).map(row => (row.liters, row.words))
   doubt: Text = "turned aside near the log's end, but might not have arrived"
-
-  // No water can arrive after the calendar ends.
-  expect rows
-    == if date == "9999-12-31" {
-      [(1000, doubt)]
-    } else {
-      [(800, "gate east wasn't opened"), (200, doubt)]
-    }
+  expect rows == [(1000, doubt)]
 }
 
 test "a neighbor isn't named when low flow would have left the garden dry anyway" {

@@ -121,6 +121,15 @@ pub fn World.minutes_of(self, slot: Slot) -> List<Int> {
   List.filled_by(@end, at => at).filter(at => slot.start <= at < slot.end)
 }
 
+// Whether a minute's water was due at the garden's own gate before the log's last minute.
+pub fn World.is_in_time(self, slot: Slot, minute: Int) -> Bool {
+  minute + @delay_to_gate(slot.garden) < @end
+}
+
+pub fn World.minutes_in_time(self, slot: Slot) -> List<Int> {
+  @minutes_of(slot).filter(minute => @is_in_time(slot, minute))
+}
+
 pub fn World.is_open(self, gate: Int, at: Int) -> Bool {
   @moves.last_where(move => move.gate == gate and move.at <= at)?.open else false
 }
@@ -170,20 +179,6 @@ pub fn World.cut_at(self, end: Int) -> World {
 // The same world, with a log that goes on until every turn's water has had time to arrive.
 pub fn World.seen_through(self) -> World {
   World { ..self, end: max(@end, @slots.last()?.end else 0) + @ditches.sum(ditch => ditch.travel) }
-}
-
-// The same world, in which a turn's water runs on past the end of the log, with the gates right for
-// it. No other water is counted on to wet the way.
-pub fn World.run_on(self, slot: Slot) -> World {
-  var moves = copy @moves
-  for gate in 1..@ditches.size {
-    moves.push(Move { at: @end, gate, open: false })
-    if @leads_to(gate, slot.garden) {
-      moves.push(Move { at: max(@end, slot.start + @delay_to_gate(gate)), gate, open: true })
-    }
-  }
-
-  World { ..@seen_through(), moves: moves.sorted_by(move => move.at) }
 }
 
 // The same world, with every gate set for each turn just as its water gets there.

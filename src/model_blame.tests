@@ -69,18 +69,19 @@ fn kept_out(world: World, real: Ending, slot: Slot, id: Int, minute: Int) -> Lis
     .map(((gate, liters)) => Share { minute, story: story(world, slot, gate, at), liters })
 }
 
-// All that each gate turned away of a turn's water, whether or not it would have arrived.
+// All that each gate turned away of the water that was in time, whether or not it would have
+// arrived.
 pub fn turned_away(world: World, real: Ending, slot: Slot) -> Map<Text, Int> {
   var shares = List<Share>()
   for id in world.route(slot.garden) {
-    for minute in world.minutes_of(slot) { shares += kept_out(world, real, slot, id, minute) }
+    for minute in world.minutes_in_time(slot) { shares += kept_out(world, real, slot, id, minute) }
   }
 
   totals(shares)
 }
 
 // A minute of a turn's water that another garden got, and where and when it was turned away.
-pub data Stray { garden: Int, gate: Int, at: Int, liters: Int }
+pub data Stray { garden: Int, gate: Int, at: Int, liters: Int, is_in_time: Bool }
 
 pub fn strays(world: World, real: Ending, slot: Slot) -> List<Stray> {
   var found = List<Stray>()
@@ -91,7 +92,8 @@ pub fn strays(world: World, real: Ending, slot: Slot) -> List<Stray> {
     shared = meant.count(id => went.has(id))
     at = admitted_at + world.delay_to_gate(meant[shared])
     gate = if world.is_open(meant[shared], at) { went[shared] } else { meant[shared] }
-    found.push(Stray { garden: arrival.garden, gate, at, liters })
+    is_in_time = world.is_in_time(slot, admitted_at)
+    found.push(Stray { garden: arrival.garden, gate, at, liters, is_in_time })
   }
 
   found
@@ -124,26 +126,22 @@ pub fn lapses(world: World, real: Ending, slot: Slot) -> List<Lapse> {
 // What each gate should be charged for a turn. Where the program takes each minute down the route,
 // this takes the whole turn through each ditch, from two finished plays of the world.
 pub fn charges(world: World, slot: Slot) -> Map<Text, Int> {
-  longer = world.run_on(slot)
-  (real, best) = (longer.play(), longer.play(favored: slot))
-  var missing_in_log = Map<Int, Int>()
-  var missing = Map.of(world.minutes_of(slot), minute => (minute, List<Share>()))
+  (real, best) = (world.play(), world.play(favored: slot))
+  minutes = world.minutes_in_time(slot)
+  var missing = Map.of(minutes, minute => (minute, List<Share>()))
   for id in world.route(slot.garden) {
     var debts = List<Share>()
-    for minute in world.minutes_of(slot) {
+    for minute in minutes {
       at = minute + world.delay_to_gate(id)
       (was, could) = (real.ticks[id][at], best.ticks[id][at])
       loss = could.passed - was.passed
       debts += missing[minute] + kept_out(world, real, slot, id, minute)
       debts = draw_earliest(edit debts, loss + could.stood_after - was.stood_after)
       missing[minute] = draw_earliest(edit debts, loss)
-      if at < world.end { missing_in_log[minute] = loss }
     }
   }
 
-  var sure = List<Share>()
-  for minute, most in missing_in_log { sure += draw_earliest(edit missing[minute], most) }
-  totals(sure)
+  totals(minutes.flat_map(minute => missing[minute]))
 }
 
 // Removes up to `most` liters from the shares, a minute at a time, and returns what it removed.

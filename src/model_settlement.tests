@@ -7,7 +7,7 @@ import ./printout { TurnSection }
 
 // What each ditch owes for a turn.
 pub fn debts(world: World, real: Ending, turn: TurnSection) -> List<Int> {
-  strays = model_blame.strays(world, real, turn.slot)
+  strays = model_blame.strays(world, real, turn.slot).filter(stray => stray.is_in_time)
   var owed = List.filled(world.ditches.size, 0)
   for row in turn.rows {
     var received = List.filled(world.ditches.size, 0)

@@ -121,8 +121,6 @@ pub fn Network.new(oasis: Layout, full: [ReachId], start: Minute, end: Minute) -
   starts_full = oasis.ways_to(full)
   beds = List.filled_by(oasis.places.size, id => {
     place = oasis.places[id]
-
-    // This may be after `end`, since a route follows its water on until the calendar ends.
     first_water = min(start + place.minutes_to_head, clock.latest)
     if starts_full[id] { Bed.full(place.reach, first_water) } else { Bed { as_of: start } }
   })

@@ -210,7 +210,7 @@ fn Replay.run_turn(edit self, oasis: Layout, log: Logbook, turn: Turn) -> Accoun
     due = oasis.usual_flow.liters_in(minute)
     has_arrived = minute + oasis.minutes_to_end(turn.garden) < log.end
     tally.add_minute(due, way.follow(oasis, log, minute), has_arrived)
-    tally.add_strays(oasis, log.gates, minute, @run_minute(oasis, log, minute, turn))
+    tally.add_strays(oasis, log, minute, @run_minute(oasis, log, minute, turn))
   }
 
   tally

@@ -154,7 +154,8 @@ test "a neighbor isn't blamed for a trickle that would never have arrived, if th
   expect charged_gates(oasis, file) == []
 }
 
-test "a ditch that starts full stays full until water could come, even if the log ends first" {
+test "a ditch that starts full stays full until water could come, and no gate is charged sooner" {
+  (end, charged) = each(("04:00", 800), ("02:01", 80), ("02:00", 0), ("01:10", 0))
   oasis = layout_file.parse("""
     source spring, usual 100 L/min, travel 0 min
     channel east, from spring, travel 60 min
@@ -166,9 +167,9 @@ test "a ditch that starts full stays full until water could come, even if the lo
     01:00 full Aicha
     01:00 turn Aicha, until 01:10
     01:00 open Aicha
-    {each("04:00", "01:10")} no change
+    {end} no change
     """
-  expect charged_gates(oasis, file) == [("east", 800)]
+  expect charged_gates(oasis, file) == if charged == 0 { [] } else { [("east", charged)] }
 }
 
 test "water that's still on its way isn't short" {
@@ -284,11 +285,10 @@ test "what another garden got is traced to the gate that turned it away" (seed: 
   ending = world.play()
   for index, tally in replayed(world).1.accounts {
     slot = world.slots[index]
-    var traced = Map<(Int, Int, Int), Int>(), expected = Map<(Int, Int, Int), Int>()
+    var traced = Map<(Int, route.Spell?), Int>(), expected = Map<(Int, route.Spell?), Int>()
     for garden, strays in tally.elsewhere {
       for stray in strays {
-        spell = stray.detour.spell
-        traced.get_or_insert((garden, spell.gate, spell.changes), 0) += stray.liters
+        traced.get_or_insert((garden, stray.detour.spell), 0) += stray.liters
       }
     }
 
@@ -296,7 +296,13 @@ test "what another garden got is traced to the gate that turned it away" (seed: 
       changes = List
         .filled_by(stray.at + 1, at => at)
         .count(at => model_blame.changes_at(world, stray.gate, at))
-      expected.get_or_insert((stray.garden, stray.gate, changes), 0) += stray.liters
+      spell: route.Spell? = if stray.is_in_time {
+        route.Spell { gate: stray.gate, changes }
+      } else {
+        none
+      }
+
+      expected.get_or_insert((stray.garden, spell), 0) += stray.liters
     }
 
     expect traced == expected

@@ -218,7 +218,9 @@ test "no gate is charged more than it turned away" (seed: u64) {
   }
 }
 
-test "where the channels keep nothing, a gate is charged all that it turned away" (seed: u64) {
+test "where the channels keep nothing, a gate is charged all that it turned away in time" (
+  seed: u64,
+) {
   var world = model.random_world(seed)
   world.ditches = world.ditches.map(ditch => model.Ditch { ..ditch, fill: 0, seep: 0 })
   real = world.play()

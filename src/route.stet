@@ -77,11 +77,15 @@ pub fn Route.new(oasis: Layout, channels: Network, turn: Turn) -> Route {
   Route { turn, stretches }
 }
 
+// The first minute whose water wasn't due at the garden's own gate before the log's last minute.
+// The log can't tell whether that water, or any later, would have arrived.
+fn doubtful_from(oasis: Layout, log: Logbook, turn: Turn) -> Int {
+  proved require turn.garden < oasis.places.size
+
+  log.end - oasis.places[turn.garden].minutes_to_head
+}
+
 // Follows one minute's water to the garden, or until the log ends. Minutes have to come in order.
-//
-// If the log ends first, what gates have turned away might only have been lost further down. So the
-// runs go on, as if the other gates will be right, to see how much of it the garden is sure to
-// miss.
 pub fn Route.follow(edit self, oasis: Layout, log: Logbook, minute: Minute) -> Runs {
   proved require log.fits(oasis) and minute >= log.start() and @is_ready(oasis, minute)
   proved require @turn.fits(oasis) and @turn.start <= minute < @turn.end
@@ -98,23 +102,19 @@ pub fn Route.follow(edit self, oasis: Layout, log: Logbook, minute: Minute) -> R
     result.missing.is_empty()
   }
 
-  var water = Runs.new(minute, log.admitted_in(minute)), last_seen: Runs? = none
+  var water = Runs.new(minute, log.admitted_in(minute))
   for edit stretch in @stretches {
     invariant @is_fair(oasis, log.gates) and blames_fairly(water, oasis, log.gates, @turn)
 
     place = oasis.places[stretch.id]
     at = minute + place.minutes_to_head
-    if at >= clock.latest { return (last_seen else water).with_sure_losses([]) }
-    if at < log.end {
-      pass_gate(edit water, oasis, log.gates, proof_only(@turn), stretch.id, at)
-    } else if last_seen is none {
-      last_seen = water
-    }
-
+    if at >= log.end { break }
+    pass_gate(edit water, oasis, log.gates, proof_only(@turn), stretch.id, at)
     water.cross(edit stretch, place.reach, at)
   }
 
-  if last_seen is some(seen) { seen.with_sure_losses(water.missing) } else { water }
+  if minute >= doubtful_from(oasis, log, @turn) { water.put_in_doubt() }
+  water
 }
 
 // Where the route's own gate was closed, that's the cause, whichever other gate the water then went
@@ -153,24 +153,31 @@ fn pass_gate(
 }
 
 // What turns a turn's water aside toward another garden, until the water admitted in `until`.
-pub data Detour { spell: Spell, until: Int }
+// There's no spell for water that's in doubt, since no gate answers for it.
+pub data Detour { spell: Spell?, until: Int }
 
 // Finds the spell that `pass_gate` named for the water of this minute that reached `garden`.
-pub fn detour(oasis: Layout, gates: [Gate], turn: Turn, minute: Minute, garden: ReachId) -> Detour {
-  proved require gates.size == oasis.places.size and max(turn.garden, garden) < oasis.places.size
+pub fn detour(oasis: Layout, log: Logbook, turn: Turn, minute: Minute, garden: ReachId) -> Detour {
+  proved require log.gates.size == oasis.places.size
+    and max(turn.garden, garden) < oasis.places.size
   proved require minute + oasis.places[garden].minutes_to_head <= clock.latest
+
+  first_in_doubt = doubtful_from(oasis, log, turn)
+  if minute >= first_in_doubt { return Detour { spell: none, until: turn.end } }
 
   (own_gate, other_gate) = oasis.parting(turn.garden, garden)
   delay = oasis.places[other_gate].minutes_to_head
-  own = spell_at(gates, own_gate, minute + delay)
-  other = spell_at(gates, other_gate, minute + delay)
+  own = spell_at(log.gates, own_gate, minute + delay)
+  other = spell_at(log.gates, other_gate, minute + delay)
 
-  var until = turn.end + delay
+  var until = min(turn.end, first_in_doubt)
   for spell in [own, other] {
-    if gates[spell.gate].changes.get(spell.changes) is some(next) { until = min(until, next.at) }
+    if log.gates[spell.gate].changes.get(spell.changes) is some(next) {
+      until = min(until, next.at - delay)
+    }
   }
 
-  Detour { spell: if own.is_open() { other } else { own }, until: until - delay }
+  Detour { spell: if own.is_open() { other } else { own }, until }
 }
 
 fn spell_at(gates: [Gate], gate: ReachId, at: Minute) -> Spell {

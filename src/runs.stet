@@ -13,7 +13,7 @@ pub type Runs {
   pub readonly actual: Liters,  // what has really come this far
   pub readonly clear: Liters,   // what would have on a clear route
   pub readonly missing: List<Diversion> = [],
-  pub readonly doubtful: Liters = 0,  // turned away, but not sure to be missed when the log ended
+  pub readonly doubtful: Liters = 0,  // turned away too near the log's end to be charged
   pub readonly seeped: Liters = 0,    // on the clear route
   pub readonly filled: Liters = 0,    // on the clear route
 }
@@ -72,14 +72,8 @@ pub fn Runs.cross(edit self, edit stretch: Stretch, reach: Reach, at: Minute) {
   @filled += clear.filled
 }
 
-// For water that's still on its way, keeps only as much blame as the garden is sure to feel.
-pub fn Runs.with_sure_losses(self, losses: [Diversion]) -> Runs {
-  proved require blame.liters_of(losses) <= units.most_in_a_minute
-  claim result.admitted == @admitted
-  claim every lost in result.missing { blames(losses, lost.spell) }
-
-  var sure = Debts.new()
-  sure.add(losses)
-  liters = min(@clear - @actual, losses.sum(lost => lost.liters))
-  Runs { ..self, missing: sure.collect(liters), doubtful: @clear - @actual - liters }
+// Takes the blame off the gates, for water that might only have been lost further down.
+pub fn Runs.put_in_doubt(edit self) {
+  @doubtful = @clear - @actual
+  @missing.clear()
 }

@@ -7,14 +7,15 @@ import ./units { Liters }
 // Liters by garden.
 pub type Takings = Map<ReachId, Liters>
 
+// What gardens received of each gate's row. Water that's in doubt is under none, and isn't owed.
+type Rows = Map<Spell?, Takings>
+
 pub spec fn total(takings: Takings) -> Int { takings.values().sum() }
 pub spec fn part(takings: Takings, garden: ReachId) -> Int { takings.get(garden) else 0 }
 
-spec fn total_in(rows: Map<Spell, Takings>) -> Int { rows.values().sum(row => total(row)) }
+spec fn total_in(rows: Rows) -> Int { rows.values().sum(row => total(row)) }
 
-spec fn part_in(rows: Map<Spell, Takings>, garden: ReachId) -> Int {
-  rows.values().sum(row => part(row, garden))
-}
+spec fn part_in(rows: Rows, garden: ReachId) -> Int { rows.values().sum(row => part(row, garden)) }
 
 pub fn owed_for(tally: Account) -> Takings {
   proved require tally.strayed() <= Int.max_value()
@@ -52,12 +53,12 @@ fn add(edit totals: Takings, more: Takings) {
   for garden, liters in more { totals.get_or_insert(garden, 0) += liters }
 }
 
-fn received_by_row(tally: Account) -> Map<Spell, Takings> {
+fn received_by_row(tally: Account) -> Rows {
   proved require tally.strayed() <= Int.max_value()
   claim total_in(result) == tally.strayed()
   claim every garden: ReachId { part_in(result, garden) == tally.strayed_to(garden) }
 
-  var rows = Map<Spell, Takings>()
+  var rows = Rows()
   for garden, strays in tally.elsewhere {
     invariant total_in(rows) + _rest.entry_list().sum(entry => account.total(entry.value))
       == tally.strayed()
@@ -71,7 +72,7 @@ fn received_by_row(tally: Account) -> Map<Spell, Takings> {
   rows
 }
 
-fn add_to_rows(edit rows: Map<Spell, Takings>, garden: ReachId, strays: [Stray]) {
+fn add_to_rows(edit rows: Rows, garden: ReachId, strays: [Stray]) {
   proved require total_in(rows) + account.total(strays) <= Int.max_value()
   claim total_in(rows) == total_in(old rows) + account.total(strays)
   claim every id: ReachId {
