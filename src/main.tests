@@ -366,16 +366,17 @@ test "a mistake in the log stops a settlement too" with scenarios {
   check_run("--settle", three_gardens, log, CommandResult { exit_code: 1, stderr })
 }
 
+const example_oasis = """
+  source seguia, usual 20 L/s, travel 20 min, fill 3000 L, seep 20 L/min
+
+  channel east, from seguia, travel 15 min, fill 1500 L, seep 10 L/min
+  garden Aicha, from east, travel 5 min, fill 300 L, seep 2 L/min, width 2
+  garden Brahim, from east, travel 8 min, fill 400 L, seep 3 L/min
+
+  garden Driss, from seguia, travel 30 min, fill 2500 L, seep 15 L/min
+  """
+
 test "the first turn loses nothing to filling channels that start full" with scenarios {
-  oasis = """
-    source seguia, usual 20 L/s, travel 20 min, fill 3000 L, seep 20 L/min
-
-    channel east, from seguia, travel 15 min, fill 1500 L, seep 10 L/min
-    garden Aicha, from east, travel 5 min, fill 300 L, seep 2 L/min, width 2
-    garden Brahim, from east, travel 8 min, fill 400 L, seep 3 L/min
-
-    garden Driss, from seguia, travel 30 min, fill 2500 L, seep 15 L/min
-    """
   log = """
     2027-03-01
     06:00 flow 20 L/s
@@ -410,7 +411,7 @@ test "the first turn loses nothing to filling channels that start full" with sce
       Admitted at the source  288,000 L
 
     """
-  check_run("", oasis, log, CommandResult { stdout })
+  check_run("", example_oasis, log, CommandResult { stdout })
 }
 
 const forked_oasis = """
@@ -654,4 +655,49 @@ test "nobody owes for later water, even with no fill or seepage" with scenarios 
 
     """
   check_run("--settle", long_channel, half_seen, CommandResult { stdout })
+}
+
+test "a turn that repays an earlier log's debt makes no new one" with scenarios {
+  log = """
+    2027-03-08
+    06:00 flow 20 L/s
+    06:00 turn Aicha, until 09:00
+    09:00 turn Aicha, until 09:46   # Brahim repays last week
+    09:46 turn Brahim, until 11:00
+    06:00 open east
+    06:00 open Aicha
+    10:21 close Aicha
+    10:21 open Brahim
+    12:00 no change
+    """
+  stdout = """
+    Settling up for 2027-03-08 06:00 to 12:00
+
+    Garden        Due    Arrived  Taken from it  It took  It gave  Given to it  Net
+    Aicha   271,200 L  259,194 L            0 L      0 L      0 L          0 L  0 L
+    Brahim   88,800 L   85,958 L            0 L      0 L      0 L          0 L  0 L
+    Driss         0 L        0 L            0 L      0 L      0 L          0 L  0 L
+
+    Nobody owes anything.
+
+    """
+  check_run("--settle", example_oasis, log, CommandResult { stdout })
+}
+
+test "each log is settled alone" with scenarios {
+  night = "03:00 flow 20 L/s\n03:00 turn Aicha, until 06:00\n03:00 open east\n03:00 open Aicha"
+  morning =
+    "06:00 flow 20 L/s\n06:00 open east\n06:00 close Aicha\n06:00 open Brahim\n12:00 no change"
+  gift = "06:00 flow 20 L/s\n09:00 turn Brahim, until 11:00\n09:00 give Aicha, until 09:46"
+  (entries, ending) = each(
+    ("{night}\n{morning}", "Brahim owes Aicha 40,445 L, or 33 min"),
+    ("{night}\n06:00 no change", "Nobody owes anything."),
+    ("{morning}\n06:00 full Aicha", "Nobody owes anything."),
+    ("{gift}\n12:00 no change", "Aicha owes Brahim 55,200 L, or 46 min"),
+  )
+  with_tool(() => {
+    write_file("layout", example_oasis)
+    write_file("log", "2027-03-08\n{entries}")
+    expect run_command("--settle layout log").stdout.lines().last() == ending
+  })
 }
