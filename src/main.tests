@@ -701,3 +701,35 @@ test "each log is settled alone" with scenarios {
     expect run_command("--settle layout log").stdout.lines().last() == ending
   })
 }
+
+const example_log = """
+  2027-03-01
+  06:00 turn Aicha, until 09:00
+  09:00 turn Brahim, until 11:00
+  11:00 turn Driss, until 14:00
+
+  06:00 flow 20 L/s
+  06:00 open east
+  06:00 open Aicha
+  07:30 open Brahim    # found open, and nobody owns up
+  08:10 close Brahim
+  09:00 close Aicha    # on the hour, with her water still in the channel
+  09:00 open Brahim
+  11:20 close east
+  11:20 open Driss
+  12:00 flow 14.5 L/s
+  15:00 no change
+  """
+
+test "a point that may be between thousands is a mistake, in either file" with scenarios {
+  (usual, written, place, thousands, decimal) = each(
+    ("flow 20 L/s", "flow 1.200 L/min", "log.txt:6", "1200 L/min", "1.2000 L/min"),
+    ("fill 1500 L", "fill 1.500 m3", "oasis.txt:3", "1500 m3", "1.5000 m3"),
+    ("fill 3000 L", "fill 3.000 L", "oasis.txt:1", "3000 L", "3.0000 L"),
+  )
+  advice =
+    "write '{thousands}' if the point marks thousands, or '{decimal}' if it's a decimal point"
+  stderr = "whose-turn: {place}: '{written[5..]}' can be read two ways, so {advice}\n"
+  (oasis, log) = (example_oasis.replace(usual, written), example_log.replace(usual, written))
+  check_run(each("", "--settle"), oasis, log, CommandResult { exit_code: 1, stderr })
+}
