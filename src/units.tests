@@ -1,3 +1,5 @@
+import random
+
 expect Measure.flow.parse("12.5 L/s") == 45_000
 expect Measure.flow.parse("750l/min") == 45_000
 expect Measure.flow.parse("45 m3/h") == 45_000
@@ -5,6 +7,9 @@ expect Measure.flow.parse("0 L/h") == 0
 expect Measure.volume.parse("1.5 m3") == 1500
 expect Measure.volume.parse("10000000000 L") == 10_000_000_000
 expect Measure.duration.parse("1.5 h") == 90
+expect Measure.volume.parse("0.500 m3") == 500
+expect Measure.volume.parse("1.5000 m3") == 1500
+expect Measure.volume.parse("1200.000 L") == 1200
 
 expect Measure.duration.parse("1.5 min") fails :not_whole
 expect Measure.volume.parse("10000000001 L") fails :too_large
@@ -13,6 +18,51 @@ expect Measure.flow.parse("99999999999999999999 L/s") fails :too_large
 
 test "an amount is a plain number and a unit of the right kind" {
   expect Measure.volume.parse(each("", "5", "L", "-5 L", "5 min", "1.2.3 L", "5é")) fails :malformed
+}
+
+// Each unit, and how many of its measure's smallest unit it holds.
+const every_unit: List<(Measure, Text, Int)> = [
+  (:volume, "L", 1),
+  (:volume, "m3", 1000),
+  (:duration, "min", 1),
+  (:duration, "h", 60),
+  (:flow, "L/h", 1),
+  (:flow, "L/min", 60),
+  (:flow, "L/s", 3600),
+  (:flow, "m3/h", 1000),
+]
+
+type Group = Int where 0 <= it <= 999
+
+test "a number with points between its thousands is never read as another" (
+  high: Group,
+  low: Group,
+) {
+  (measure, unit, size) = each(every_unit)
+  number = high * each(1, 1000, 1_000_000) + each(0, 500, low)
+  amount = measure.parse("{number.with_commas().replace(",", ".")} {unit}") catch _ {
+    expect number >= 1000
+    return
+  }
+
+  expect amount == number * size
+}
+
+test "a decimal that doesn't look like thousands is read exactly, if it's whole" (seed: u64) {
+  var rng = random.new(seed)
+  (measure, unit, size) = each(every_unit)
+  (before, after) = (each(1..=4), each(1..=4))
+  scale = 10.pow(after)
+  (whole, fraction) = (rng.below(10.pow(rng.below(before + 1))), rng.below(10) * scale / 10)
+  number = "{whole.zero_pad(before)}.{fraction.zero_pad(after)}"
+  digits = whole * scale + fraction
+  if number == digits.with_commas().replace(",", ".") {
+    expect measure.parse("{number} {unit}") fails
+  } else if digits * size % scale == 0 {
+    expect measure.parse("{number} {unit}") == digits * size / scale
+  } else {
+    expect measure.parse("{number} {unit}") fails :not_whole
+  }
 }
 
 test "a span's liters are those of its minutes" (rate: Rate, start: i16, length: u8) {
