@@ -33,6 +33,9 @@ pub fn Line.amount(self, measure: Measure, text: Str) -> Amount {
       :malformed => "expected a {measure.name} such as {measure.example}, but found '{text}'"
       :not_whole => "'{text}' isn't a whole number of {measure.smallest_unit}"
       :too_large => "'{text}' is too large"
+      :ambiguous(thousands, decimal) =>
+        "'{text}' can be read two ways, so write '{thousands}' if the point marks thousands"
+          + ", or '{decimal}' if it's a decimal point"
     })
   }
 }

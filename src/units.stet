@@ -75,7 +75,11 @@ table unit_size(measure: Measure, unit: Str) -> Int? {
   _         | _       => none
 }
 
-pub type BadAmount = malformed | not_whole | too_large
+pub type BadAmount =
+  | malformed
+  | not_whole
+  | too_large
+  | ambiguous(thousands: Text, decimal: Text)  // how to write each of its meanings
 
 // Reads a number and its unit, such as "12.5 L/s", into the measure's smallest unit.
 pub fn Measure.parse(self, text: Str) -> Amount {
@@ -84,6 +88,10 @@ pub fn Measure.parse(self, text: Str) -> Amount {
   (whole, after_point) = text[..unit_start].cut('.')
   fraction = after_point else ""
   if whole.is_empty() or fraction.has('.') { fail BadAmount.malformed }
+  if fraction.size == 3 and whole.size <= 3 and not whole.starts_with("0") {
+    unit = text[unit_start..]
+    fail BadAmount.ambiguous("{whole}{fraction}{unit}", "{whole}.{fraction}0{unit}")
+  }
 
   scale = 10.checked_pow(fraction.size) else fail BadAmount.not_whole
   digits = "{whole}{fraction}".to_int() else fail BadAmount.too_large

@@ -57,7 +57,7 @@ test "a decimal that doesn't look like thousands is read exactly, if it's whole"
   number = "{whole.zero_pad(before)}.{fraction.zero_pad(after)}"
   digits = whole * scale + fraction
   if number == digits.with_commas().replace(",", ".") {
-    expect measure.parse("{number} {unit}") fails
+    expect measure.parse("{number} {unit}") fails :ambiguous(_, _)
   } else if digits * size % scale == 0 {
     expect measure.parse("{number} {unit}") == digits * size / scale
   } else {
