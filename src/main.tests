@@ -733,3 +733,19 @@ test "a point that may be between thousands is a mistake, in either file" with s
   (oasis, log) = (example_oasis.replace(usual, written), example_log.replace(usual, written))
   check_run(each("", "--settle"), oasis, log, CommandResult { exit_code: 1, stderr })
 }
+
+test "a mistyped year at a turn's end is a mistake in the log" with scenarios {
+  log = """
+    2027-03-01
+    06:00 flow 20 L/s
+    06:00 open east
+    06:00 open Aicha
+    06:00 turn Aicha, until 2072-03-01 09:00
+    09:20 close east
+    09:20 open Driss
+    15:00 no change
+    """
+  stderr =
+    "whose-turn: log.txt:5: this turn ends over 10 years after it starts, so check both dates\n"
+  check_run("--settle", example_oasis, log, CommandResult { exit_code: 1, stderr })
+}
