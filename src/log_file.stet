@@ -33,8 +33,15 @@ spec fn Event.fits(self, oasis: Layout) -> Bool {
   }
 }
 
+spec fn is_within_ten_years(turn: Turn) -> Bool { turn.end - turn.start <= 3653 * 24 * 60 }
+
 pub fn parse(file: Str, oasis: Layout) -> Logbook {
   claim if succeeds { result.fits(oasis) }
+
+  // No garden holds the water for decades because of a mistyped year.
+  claim if succeeds {
+    every turn in result.turns { is_within_ten_years(turn) }
+  }
 
   entries = parse_entries(file, oasis).sorted_by(entry => entry.at)
   check_gaps(entries)

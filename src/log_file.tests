@@ -96,6 +96,26 @@ test "entries may be ten years apart, and no more" {
   expect first_day("05:00 flow 1 L/s\n1980-01-02\n05:01 no change") fails BadLine { number: 4, .. }
 }
 
+const too_long = "this turn ends over 10 years after it starts, so check both dates"
+
+test "a turn may last ten years, and no more" {
+  top = "05:00 flow 1 L/s\n05:00 turn a, until 1980-01-02"
+  expect first_day("{top} 05:00").turns[0].end == 3653 * 1440 + 300
+  expect first_day("{top} 05:01") fails BadLine { number: 3, reason: too_long }
+}
+
+type YearsOff = Int where 11 <= it <= 1970
+
+test "a turn with a wrong year at either end is named, whatever it overlaps" (off: YearsOff) {
+  (start, end) = each((1970, 1970 + off), (1970 - off, 1970))
+  turn = "{start.zero_pad(4)}-01-01\n06:00 turn a, until {end}-01-01 09:00"
+  other = each("", "09:00 turn a, until 10:00", "05:00 turn a, until 07:00")
+  expect first_day("05:00 flow 1 L/s\n{other}\n{turn}") fails BadLine {
+    number: 5,
+    reason: too_long,
+  }
+}
+
 test "any stretch may be named full, on a line before or after the first reading" {
   log = first_day("04:00 open a\n05:00 full A\n05:00 flow 1 L/s\n05:00 FULL s")
   expect log.full == [1, 0]
