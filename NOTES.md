@@ -27,6 +27,8 @@
 - Turns that overlap are refused, since the water would have two owners.
 - A gap of over ten years, or 3,653 days, between entries is refused as a mistyped year. Turns and
   gifts count as entries, at their starts.
+- A turn that ends over 3,653 days after it starts is refused on its own line. Like a line that
+  can't be read, it's named in the file's order, and before any gap or overlap.
 - Times are read from one unbroken clock. If the clocks change during a log, as for Ramadan, the
   keeper has to stay on the old time.
 - Of entries in the same minute, the last in the file holds. Opening an open gate, or closing a

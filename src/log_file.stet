@@ -28,7 +28,8 @@ data Entry { at: Minute, line: Int, event: Event }
 spec fn Event.fits(self, oasis: Layout) -> Bool {
   match self {
     :full(reach) | :open(reach) | :close(reach) => reach < oasis.places.size
-    :turn(turn) | :give(turn) => turn.fits(oasis)
+    :turn(turn) => turn.fits(oasis) and is_within_ten_years(turn)
+    :give(gift) => gift.fits(oasis)
     :flow(_) | :no_change => true
   }
 }
@@ -57,6 +58,7 @@ pub fn parse(file: Str, oasis: Layout) -> Logbook {
     }
 
     invariant logbook.are_in_order(turns) and every turn in turns { turn.fits(oasis) }
+    invariant every turn in turns { is_within_ten_years(turn) }
     invariant every gift in given { gift.fits(oasis) }
 
     Entry { at, line, event } = entry
@@ -207,6 +209,11 @@ fn parse_turn(
     fail line.bad(
       "a {kind.name} must end after it starts, so give the end a date if it's on a later day"
     )
+  }
+
+  // A gift that's this long is refused later, since it can't lie within a turn.
+  if kind == :turn and end - start > max_gap {
+    fail line.bad("this turn ends over 10 years after it starts, so check both dates")
   }
 
   Turn { garden, start, end, line: line.number }
