@@ -749,3 +749,49 @@ test "a mistyped year at a turn's end is a mistake in the log" with scenarios {
     "whose-turn: log.txt:5: this turn ends over 10 years after it starts, so check both dates\n"
   check_run("--settle", example_oasis, log, CommandResult { exit_code: 1, stderr })
 }
+
+const aicha = "عائشة"
+
+test "an Arabic name is found, and printed, without its direction marks" with scenarios {
+  oasis = """
+    source seguia, usual 20 L/s, travel 20 min, fill 3000 L, seep 20 L/min
+
+    channel east, from seguia, travel 15 min, fill 1.5000 m3, seep 10 L/min
+    garden {aicha}\u{200e}, from east, travel 5 min, fill 0.300 m3, seep 2 L/min, width 2
+    garden Brahim, from east, travel 8 min, fill 400 L, seep 3 L/min
+
+    garden Driss, from seguia, travel 30 min, fill 2500 L, seep 15 L/min
+    """
+  log = """
+    2027-03-01
+    06:00 turn \u{2067}{aicha}\u{2069}, until 09:00
+    09:00 turn Brahim, until 11:00
+    11:00 turn Driss, until 14:00
+
+    06:00 flow 1200.000 L/min
+    06:00 open east
+    \u{200f}06:00 open {aicha} \u{200e}
+    07:30 open Brahim    # found open, and nobody owns up
+    08:10 close Brahim
+    09:00 close {aicha}    # on the hour, with her water still in the channel
+    09:00 open Brahim
+    11:20 close east
+    11:20 open Driss
+    12:00 flow 14.5 L/s
+    15:00 no change
+    """
+  stdout = """
+    Settling up for 2027-03-01 06:00 to 15:00
+
+    Garden        Due    Arrived  Taken from it   It took  It gave  Given to it        Net
+    {aicha}   216,000 L  148,986 L       55,775 L       0 L      0 L          0 L   55,775 L
+    Brahim  144,000 L  140,040 L            0 L  55,775 L      0 L          0 L  -55,775 L
+    Driss   216,000 L  167,600 L            0 L       0 L      0 L          0 L        0 L
+
+    Brahim took 55,775 L of {aicha}'s
+
+    Brahim owes {aicha} 55,775 L, or 46 min
+
+    """
+  check_run("--settle", oasis, log, CommandResult { stdout })
+}
