@@ -1,4 +1,5 @@
 // These tests run the real main on a simulated machine.
+import random
 import server/scenarios { CommandResult, run_command, write_file }
 
 const two_gardens = """
@@ -794,4 +795,36 @@ test "an Arabic name is found, and printed, without its direction marks" with sc
 
     """
   check_run("--settle", oasis, log, CommandResult { stdout })
+}
+
+const direction_marks =
+  "\u{61c}\u{200e}\u{200f}\u{202a}\u{202b}\u{202c}\u{202d}\u{202e}\u{2066}\u{2067}\u{2068}\u{2069}"
+
+// Puts marks in a file, from a few up to some at every place, including both ends.
+fn with_marks(file: Str, seed: u64) -> Text {
+  var rng = random.new(seed), chars = file.char_list()
+  (marks, spacing) = (direction_marks.char_list(), 4.pow(rng.below(4)))
+  for at in reverse 0..=file.char_count() {
+    if rng.below(spacing) > 0 { continue }
+    for _ in 0..=rng.below(2) { chars.insert(at, marks[rng.below(marks.size)]) }
+  }
+
+  Text.from_chars(chars)
+}
+
+test "direction marks never change a report, a settlement or a mistake" (seed: u64) with scenarios {
+  oasis = "\u{feff}" + example_oasis.replace("Aicha", aicha).replace("\n", "\r\n")
+  (last_line, exit_code) = each(("", 0), ("15:00 open Fatima", 1), ("15:00 flow 1.200 L/min", 1))
+  log = "{example_log.replace("Aicha", aicha)}\n{last_line}"
+  options = each("", "--settle")
+  with_tool(() => {
+    write_file("layout", oasis)
+    write_file("log", log)
+    plain = run_command("{options} layout log")
+    expect plain.exit_code == exit_code
+
+    write_file("layout", with_marks(oasis, seed))
+    write_file("log", with_marks(log, seed))
+    expect run_command("{options} layout log") == plain
+  })
 }
