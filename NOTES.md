@@ -21,6 +21,7 @@
    gate before the log's last minute.
 10. Carrying a log further never lowers what any gate is charged for a turn, so long as the turn is
     still short.
+11. Invisible direction marks never change an answer.
 
 ## Other rules
 - All readings are taken at the source, and each holds until the next.
