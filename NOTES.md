@@ -1,11 +1,7 @@
 # Notes
 
 ## Open questions
-1. How should the balance show a stretch that starts `full`, and is lower or dry when the log ends?
-   The ticket has it seep as usual, but its fill isn't admitted. Counting all of that seepage would
-   make the rows come to more than `Admitted at the source`, against rule 1. So `Lost by seepage`
-   leaves out what such a stretch lacks of its fill at the end. To show those liters, the balance
-   would need a row for water from before the log, and rule 1 would have to change.
+None.
 
 ## Rules that must always hold
 1. Water delivered, lost and still in the channels equals water admitted, in whole liters.
@@ -61,7 +57,7 @@
 
 ### Starting full
 - `Lost by seepage` counts what seeped from a `full` stretch's fill only as far as the log's water
-  has replaced it. See question 1.
+  has replaced it. What the stretch lacks at the log's end has no row in the balance.
 - A `full` stretch begins to seep at the first reading's time plus the travel time to its head,
   even if that reading is 0, or a gate on the way is closed.
 - A `full` entry with a mistyped year is refused on its own line. If several are at the wrong time,
