@@ -54,9 +54,6 @@ pub fn hand_over(agreed: [Turn], gifts: [Turn]) -> List<Turn> {
       invariant minutes(turns) == minutes(agreed[..index]) + kept_from - turn.start
       invariant turn.start <= kept_from <= turn.end
       invariant kept_from == turn.start or (next > 0 and kept_from == gifts[next - 1].end)
-      invariant every part in turns {
-        any whole in agreed { is_cut_from(part, whole, gifts) }
-      }
 
       invariant 0 <= next <= gifts.size and every done in 0..next {
         any part in turns { is_same_time(part, gifts[done]) }

@@ -124,11 +124,7 @@ pub fn Layout.ways_to(self, goals: [ReachId]) -> List<Bool> {
   claim every id, is_on_way in result { is_on_way == goals.any(goal => @leads_to(id, goal)) }
 
   var on_way = List.filled(@places.size, false)
-  for index, goal in goals {
-    invariant every id, is_on_way in on_way { is_on_way == goals[..index].has(id) }
-
-    on_way[goal] = true
-  }
+  for goal in goals { on_way[goal] = true }
 
   // A parent comes before its branches, so one pass backward reaches the source.
   for id in reverse 0..@places.size {

@@ -204,8 +204,10 @@ fn Replay.run_turn(edit self, oasis: Layout, log: Logbook, turn: Turn) -> Accoun
       and max(tally.due, tally.admitted)
         <= units.most_before(minute) - units.most_before(turn.start)
     invariant way.is_ready(oasis, minute) and tally.names_others(oasis)
-    invariant is_fair(oasis, log, tally) and way.is_fair(oasis, log.gates) and way.turn == turn
     invariant have_grown(old @episodes, @episodes) and strays_were_received(@episodes, tally)
+
+    // A gate can be charged later for a debt on the route, so the debts have to be fair too.
+    invariant is_fair(oasis, log, tally) and way.is_fair(oasis, log.gates) and way.turn == turn
 
     due = oasis.usual_flow.liters_in(minute)
     has_arrived = minute + oasis.minutes_to_end(turn.garden) < log.end
