@@ -13,8 +13,8 @@ None.
    liters.
 7. No garden owes more of a turn than it received of it.
 8. A turn is never owed more than gates cost it, or than it's short. So nobody pays for low flow.
-9. No gate is charged for a minute's water, and nobody owes it, unless it was due at the garden's own
-   gate before the log's last minute.
+9. No gate is charged for a minute's water, and nobody owes it, unless it was due at the garden's
+   own gate before the log's last minute.
 10. Carrying a log further never lowers what any gate is charged for a turn, so long as the turn is
     still short.
 11. Invisible direction marks never change an answer.

@@ -1,5 +1,8 @@
 # Reviews
 
+Each review describes the program as it then was. The overcharged neighbor, items 9 and 10, and
+names with direction marks have since been mended, and README.md says what to do for items 1 and 2.
+
 ## 2027-01-08, after `full` was added
 
 One bug found.
