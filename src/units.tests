@@ -50,8 +50,22 @@ test "a number with points between its thousands is never read as another" (
 
 test "a decimal that doesn't look like thousands is read exactly, if it's whole" (seed: u64) {
   var rng = random.new(seed)
-  (measure, unit, size) = each(every_unit)
-  (before, after) = (each(1..=4), each(1..=4))
+  for (measure, unit, size) in every_unit {
+    for before in 1..=4 {
+      for after in 1..=4 { check_decimal(edit rng, before, after, measure, unit, size) }
+    }
+  }
+}
+
+// Draws a number with so many digits before its point, and so many after it.
+fn check_decimal(
+  edit rng: random.Rng,
+  before: Int,
+  after: Int,
+  measure: Measure,
+  unit: Str,
+  size: Int,
+) {
   scale = 10.pow(after)
   (whole, fraction) = (rng.below(10.pow(rng.below(before + 1))), rng.below(10) * scale / 10)
   number = "{whole.zero_pad(before)}.{fraction.zero_pad(after)}"
