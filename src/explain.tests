@@ -1,18 +1,9 @@
-import ./layout_file
-import ./log_file
-import ./replay
+import ./harness
+import ./samples
 
-// Aicha's water is at the gates from 01:10 to 02:10. The entries begin on line 5.
 fn explained(entries: Str, ditch: Str = "") -> List<Text> {
-  oasis = layout_file.parse("""
-    source spring, usual 100 L/min, travel 10 min
-    garden Aicha, from spring, travel 5 min{ditch}
-    garden Brahim, from spring, travel 5 min
-    """)
-  top = "2027-03-01\n01:00 flow 100 L/min\n01:00 turn Aicha, until 02:00\n03:00 no change"
-  log = log_file.parse("{top}\n{entries}", oasis)
-  whole = text(oasis, log, replay.run(oasis, log).accounts[0])
-  whole.lines().map(line => "{line.trim()}")
+  day = samples.aicha_turn(entries, ditch)
+  text(day.oasis, day.log, day.first_account()).lines().map(line => "{line.trim()}")
 }
 
 test "each way that a gate can be wrong is told with its change" {
@@ -65,15 +56,15 @@ test "high flow is set against the other reasons" {
 }
 
 test "water that's turned aside near the log's end names no gate" {
-  oasis = layout_file.parse("""
+  oasis = """
     source spring, usual 100 L/min, travel 0 min
     channel east, from spring, travel 60 min
     garden Aicha, from east, travel 5 min, seep 20 L/min
-    """)
+    """
   date = each("2027-03-01", "9999-12-31")
   entries = "23:00 flow 100 L/min\n23:00 turn Aicha, until 23:10\n23:10 no change"
-  log = log_file.parse("{date}\n{entries}", oasis)
-  rows = reasons(oasis, log, replay.run(oasis, log).accounts[0]).map(row => (row.liters, row.words))
+  day = harness.parse(oasis, "{date}\n{entries}")
+  rows = reasons(day.oasis, day.log, day.first_account()).map(row => (row.liters, row.words))
   doubt: Text = "turned aside near the log's end, but might not have arrived"
   expect rows == [(1000, doubt)]
 }

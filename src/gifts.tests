@@ -1,21 +1,18 @@
 import random
-import ./layout_file
-import ./log_file
+import ./harness
 import ./logbook { Logbook }
 import ./model { Slot, World }
 import ./model_gifts
-import ./replay
-import ./report
 
 // The entries begin on line 3.
 fn first_day(entries: Str) -> Logbook {
-  oasis = layout_file.parse("""
+  oasis = """
     source s, usual 100 L/min, travel 1 min
     garden a, from s, travel 1 min
     garden b, from s, travel 1 min
     garden c, from s, travel 1 min
-    """)
-  log_file.parse("1970-01-01\n00:00 flow 1 L/s\n{entries}", oasis)
+    """
+  harness.parse(oasis, "1970-01-01\n00:00 flow 1 L/s\n{entries}").log
 }
 
 test "a gift is a turn, and so is what's left on each side of it" {
@@ -66,9 +63,7 @@ test "a gift with a mistyped year is refused on its own line" {
 }
 
 fn report_on(world: World, gifts: [Slot]) -> Text {
-  oasis = layout_file.parse(world.layout_text())
-  log = log_file.parse(model_gifts.log_text(world, gifts), oasis)
-  report.text(oasis, log, replay.run(oasis, log))
+  harness.parse(world.layout_text(), model_gifts.log_text(world, gifts)).report_text()
 }
 
 test "the report is just as if the turns had been written out" (seed: u64) {

@@ -1,11 +1,9 @@
-import ./layout_file
+import ./harness
+
+const small_oasis = "source s, usual 100 L/min, travel 1 min\ngarden a, from s, travel 1 min"
 
 // On this date, a Minute is the number of minutes since midnight.
-fn first_day(entries: Str) -> Logbook { parse("1970-01-01\n{entries}", small_oasis()) }
-
-fn small_oasis() -> Layout {
-  layout_file.parse("source s, usual 100 L/min, travel 1 min\ngarden a, from s, travel 1 min")
-}
+fn first_day(entries: Str) -> Logbook { harness.parse(small_oasis, "1970-01-01\n{entries}").log }
 
 test "entries take effect in order of time, whatever their order in the file" {
   log = first_day("01:00 close a\n00:30 flow 2 L/h\n00:10 open A\n00:05 flow 1 L/h")
@@ -36,7 +34,7 @@ test "a log needs a date and a reading" {
     ("", "the log has no flow reading"),
     ("06:00 flow 1 L/s", "expected a date such as 2027-03-01, on a line of its own"),
   )
-  expect parse(file, small_oasis()) fails BadLine { number: 1, reason }
+  expect harness.parse(small_oasis, file) fails BadLine { number: 1, reason }
 }
 
 test "a bad entry is refused with its line" {
@@ -83,7 +81,7 @@ test "whichever date has the wrong year, the log is refused or lasts a few years
     file += "{(if day == wrong { Int(year) % 10_000 } else { 2027 }).zero_pad(4)}-03-0{day + 1}\n{entry}\n"
   }
 
-  log = parse(file, small_oasis()) catch BadLine(_) {
+  log = (harness.parse(small_oasis, file).log) catch BadLine(_) {
     expect not (2018 <= year % 10_000 <= 2036)
     return
   }

@@ -1,6 +1,7 @@
 // These tests run the real main on a simulated machine.
 import random
 import server/scenarios { CommandResult, run_command, write_file }
+import ./harness
 
 const two_gardens = """
   source spring, usual 100 L/min, travel 10 min, fill 150 L
@@ -129,8 +130,8 @@ test "a damaged file is read or refused, without a crash" (
   at = Int(position) % damaged.size
   if new_byte is some(byte) { damaged[at] = byte } else { damaged.truncate(at) }
   file = damaged.utf8_lossy()
-  oasis = layout_file.parse(if in_layout { file } else { two_gardens }) catch BadLine(_) { return }
-  _ = log_file.parse(if in_layout { one_night } else { file }, oasis) catch BadLine(_) { return }
+  (oasis, log) = if in_layout { (file[..], one_night) } else { (two_gardens, file[..]) }
+  _ = harness.parse(oasis, log) catch BadLine(_) { return }
 }
 
 const three_gardens = """

@@ -1,14 +1,13 @@
-import ./layout_file
-import ./log_file
+import ./harness { Parsed }
 
 // Admits 100 L in each of the first three minutes, and returns the last one's portions.
 fn three_minutes(entries: Str, full: [ReachId] = []) -> (List<Portion>, Balance) {
-  oasis = layout_file.parse("""
+  layout_text = """
     source spring, usual 100 L/min, travel 10 min, fill 120 L, seep 10 L/min
     garden near, from spring, travel 1 min, width 2
     garden far, from spring, travel 30 min
-    """)
-  log = log_file.parse("1970-01-01\n00:00 flow 100 L/min\n{entries}", oasis)
+    """
+  Parsed { oasis, log } = harness.parse(layout_text, "1970-01-01\n00:00 flow 100 L/min\n{entries}")
   var network = Network.new(oasis, full, 0, log.end)
   for minute in 0..2 { _ = network.admit(oasis, log.gates, minute, 100) }
   portions = network.admit(oasis, log.gates, 2, 100)

@@ -1,9 +1,6 @@
 // Reads the report on one of the model's worlds back from its text, as a grower would.
-import ./layout_file
-import ./log_file
+import ./harness
 import ./model { Slot, World }
-import ./replay
-import ./report
 
 pub data Row { liters: Int, reason: Text }
 
@@ -27,9 +24,7 @@ pub data Printout {
 }
 
 pub fn of(world: World) -> Printout {
-  oasis = layout_file.parse(world.layout_text())
-  log = log_file.parse(world.log_text(), oasis)
-  text = report.text(oasis, log, replay.run(oasis, log))
+  text = harness.parse_world(world).report_text()
   var found = Printout {}
   for section in text.split_text("\n\n").list()[1..] {
     lines = section.lines().map(line => line.trim())

@@ -1,86 +1,68 @@
-import ./layout_file
-import ./log_file
-import ./model { World }
+import ./harness
+import ./model
 import ./model_blame
+import ./samples { aicha_turn }
 
-// Aicha's turn is from 01:00 to 02:00, so its water is at the gates from 01:10 to 02:10.
-fn aicha_turn(flow: Int, entries: Str, ditch: Str = "") -> Account {
-  oasis = layout_file.parse("""
-    source spring, usual 100 L/min, travel 10 min
-    garden Aicha, from spring, travel 5 min{ditch}
-    garden Brahim, from spring, travel 5 min
-    """)
-  log = log_file.parse(
-    "1970-01-01\n01:00 flow {flow} L/min\n01:00 turn Aicha, until 02:00\n{entries}",
-    oasis,
-  )
-  run(oasis, log).accounts[0]
-}
-
-fn Account.charged(self) -> List<(Text, Int)> {
-  @blame.charges.map((spell, liters) => {
-    gate = if spell.gate == 1 { "Aicha" } else { "Brahim" }
-    (if spell.is_open() { "{gate} open" } else { "{gate} closed" }, Int(liters))
-  })
-}
-
-const honest = "01:10 open Aicha\n02:10 close Aicha\n02:10 open Brahim\n03:00 no change"
+const honest = "01:10 open Aicha\n02:10 close Aicha\n02:10 open Brahim"
+const leaky_ditch = ", fill 300 L, seep 20 L/min"
 
 test "gates that are changed just as the water arrives deliver the whole turn" {
-  turn = aicha_turn(100, honest)
+  day = aicha_turn(honest)
+  turn = day.first_account()
   expect (turn.received, turn.shortfall()) == (6000, 0)
-  expect turn.charged().is_empty()
+  expect day.charges().is_empty()
 }
 
 test "low flow alone blames no gate" (flow: u8) {
-  turn = aicha_turn(flow, honest, ", fill 300 L, seep 20 L/min")
-  expect turn.source_shortfall() == (100 - Int(flow)) * 60
-  expect turn.charged().is_empty()
+  day = aicha_turn(honest, leaky_ditch, flow)
+  expect day.first_account().source_shortfall() == (100 - Int(flow)) * 60
+  expect day.charges().is_empty()
 }
 
 test "in a drought, a neighbor answers only for what they took" {
-  turn = aicha_turn(40, "{honest}\n01:20 open Brahim\n01:30 close Brahim")
+  day = aicha_turn("{honest}\n01:20 open Brahim\n01:30 close Brahim", flow: 40)
+  turn = day.first_account()
   expect (turn.shortfall(), turn.source_shortfall()) == (3800, 3600)
-  expect turn.charged() == [("Brahim open", 200)]
+  expect day.charges() == [("Brahim open", 200)]
 }
 
 test "a neighbor isn't blamed for a trickle that would never have arrived" {
-  turn = aicha_turn(16, "{honest}\n01:00 open Brahim", ", seep 20 L/min")
+  day = aicha_turn("{honest}\n01:00 open Brahim", ", seep 20 L/min", flow: 16)
+  turn = day.first_account()
   expect (turn.received, turn.source_shortfall(), turn.seeped) == (0, 5040, 960)
   expect account.liters_of(turn.elsewhere[2]) == 480
-  expect turn.charged().is_empty()
+  expect day.charges().is_empty()
 }
 
 test "a handover on the hour gives away the tail of the turn" {
-  turn = aicha_turn(100, "01:00 open Aicha\n02:00 close Aicha\n02:00 open Brahim\n03:00 no change")
-  expect turn.charged() == [("Aicha closed", 1000)]
-  expect account.liters_of(turn.elsewhere[2]) == 1000
+  day = aicha_turn("01:00 open Aicha\n02:00 close Aicha\n02:00 open Brahim")
+  expect day.charges() == [("Aicha closed", 1000)]
+  expect account.liters_of(day.first_account().elsewhere[2]) == 1000
 }
 
 test "a gate that lets a ditch dry out answers for filling it again" {
-  turn =
-    aicha_turn(100, "{honest}\n01:20 close Aicha\n01:40 open Aicha", ", fill 300 L, seep 20 L/min")
+  day = aicha_turn("{honest}\n01:20 close Aicha\n01:40 open Aicha", leaky_ditch)
+  turn = day.first_account()
   expect (turn.filled, turn.seeped) == (300, 1200)
-  expect turn.charged() == [("Aicha closed", 20 * 80 + 300)]
+  expect day.charges() == [("Aicha closed", 20 * 80 + 300)]
 }
 
 test "a neighbor who takes a trickle from a ditch that's already dry doesn't answer for it" {
   drought = "01:10 flow 20 L/min\n01:25 open Brahim\n01:35 close Brahim\n01:30 flow 100 L/min"
-  turn =
-    aicha_turn(100, "01:20 open Aicha\n{drought}\n03:00 no change", ", fill 300 L, seep 20 L/min")
-  expect turn.charged() == [("Aicha closed", 10 * 80)]
+  day = aicha_turn("01:20 open Aicha\n{drought}", leaky_ditch)
+  expect day.charges() == [("Aicha closed", 10 * 80)]
 }
 
 // Aicha's gate opens 3 minutes late, so her ditch lacks the 270 L that would have filled it. Then
 // the source drops to a trickle that never gets past east, and recovers at 01:40.
 fn charged_after_drought(east: Str, entries: Str) -> List<(Text, Int)> {
-  oasis = layout_file.parse("""
+  oasis = """
     source spring, usual 100 L/min, travel 0 min
     channel east, from spring, travel 0 min, seep 10 L/min{east}
     garden Brahim, from spring, travel 0 min
     garden Aicha, from east, travel 0 min, fill 270 L
-    """)
-  file = """
+    """
+  log = """
     1970-01-01
     00:50 flow 100 L/min
     00:50 open east
@@ -91,35 +73,32 @@ fn charged_after_drought(east: Str, entries: Str) -> List<(Text, Int)> {
     03:00 no change
     {entries}
     """
-  charged_gates(oasis, file)
-}
-
-fn charged_gates(oasis: Layout, file: Str) -> List<(Text, Int)> {
-  tally = run(oasis, log_file.parse(file, oasis)).accounts[0]
-  tally.blame.charges.map((spell, liters) => ("{oasis.name(spell.gate)}", Int(liters)))
+  harness.parse(oasis, log).charges()
 }
 
 test "a neighbor who takes a trickle doesn't answer for a ditch that another gate left dry" {
   expect charged_after_drought("", each("", "01:10 open Brahim\n01:40 close Brahim"))
-    == [("Aicha", 270)]
+    == [("Aicha closed", 270)]
 }
 
 test "a neighbor doesn't answer for a channel that the drought then dried anyway" {
   theft = "01:10 open Brahim\n01:20 close Brahim"
-  expect charged_after_drought(", fill 50 L", theft).sorted() == [("Aicha", 270), ("Brahim", 50)]
-  expect charged_after_drought(", fill 50 L", "{theft}\n01:20 flow 0 L/min") == [("Aicha", 270)]
+  expect charged_after_drought(", fill 50 L", theft).sorted()
+    == [("Aicha closed", 270), ("Brahim open", 50)]
+  expect charged_after_drought(", fill 50 L", "{theft}\n01:20 flow 0 L/min")
+    == [("Aicha closed", 270)]
 }
 
 // Brahim takes half of a trickle that Aicha's ditch would have soaked up, which lowers east by
 // 300 L. The trickle would have made that good by 02:30, but the keeper shuts east until it's dry.
 test "a neighbor who takes a trickle doesn't answer for a channel that's shut off afterward" {
-  oasis = layout_file.parse("""
+  oasis = """
     source spring, usual 100 L/min, travel 0 min
     channel east, from spring, travel 0 min, fill 1000 L, seep 20 L/min
     garden Brahim, from spring, travel 0 min
     garden Aicha, from east, travel 0 min, seep 20 L/min
-    """)
-  file = """
+    """
+  log = """
     1970-01-01
     00:00 flow 100 L/min
     00:00 open east
@@ -132,17 +111,17 @@ test "a neighbor who takes a trickle doesn't answer for a channel that's shut of
     06:00 no change
     {each("", "01:00 open Brahim\n02:00 close Brahim")}
     """
-  expect charged_gates(oasis, file) == [("east", 240)]
+  expect harness.parse(oasis, log).charges() == [("east closed", 240)]
 }
 
 test "a neighbor isn't blamed for a trickle that would never have arrived, if the log ends first" {
-  oasis = layout_file.parse("""
+  oasis = """
     source spring, usual 100 L/min, travel 10 min
     channel east, from spring, travel 60 min
     garden Brahim, from spring, travel 5 min
     garden Aicha, from east, travel 5 min, {each("seep 20 L/min", "fill 1000 L")}
-    """)
-  file = """
+    """
+  log = """
     1970-01-01
     01:00 flow 16 L/min
     01:00 turn Aicha, until 02:00
@@ -151,17 +130,17 @@ test "a neighbor isn't blamed for a trickle that would never have arrived, if th
     01:00 open Brahim
     {each("04:00", "02:10")} no change
     """
-  expect charged_gates(oasis, file) == []
+  expect harness.parse(oasis, log).charges() == []
 }
 
 test "a ditch that starts full stays full until water could come, and no gate is charged sooner" {
   (end, charged) = each(("04:00", 800), ("02:01", 80), ("02:00", 0), ("01:10", 0))
-  oasis = layout_file.parse("""
+  oasis = """
     source spring, usual 100 L/min, travel 0 min
     channel east, from spring, travel 60 min
     garden Aicha, from east, travel 5 min, fill 500 L, seep 20 L/min
-    """)
-  file = """
+    """
+  log = """
     1970-01-01
     01:00 flow 100 L/min
     01:00 full Aicha
@@ -169,24 +148,19 @@ test "a ditch that starts full stays full until water could come, and no gate is
     01:00 open Aicha
     {end} no change
     """
-  expect charged_gates(oasis, file) == if charged == 0 { [] } else { [("east", charged)] }
+  expect harness.parse(oasis, log).charges()
+    == if charged == 0 { [] } else { [("east closed", charged)] }
 }
 
 test "water that's still on its way isn't short" {
-  turn = aicha_turn(100, "01:00 open Aicha\n01:30 no change")
+  turn = aicha_turn("01:00 open Aicha", end: "01:30").first_account()
   expect (turn.due, turn.received, turn.traveling, turn.shortfall()) == (3000, 1500, 1500, 0)
-}
-
-fn replayed(world: World) -> (Logbook, Outcome) {
-  oasis = layout_file.parse(world.layout_text())
-  log = log_file.parse(world.log_text(), oasis)
-  (log, run(oasis, log))
 }
 
 test "the balance is the model's" (seed: u64) {
   world = model.random_world(seed)
   ending = world.play()
-  balance = replayed(world).1.balance
+  balance = harness.parse_world(world).outcome().balance
   expect balance.admitted == List.filled_by(world.end, at => world.admitted(at)).sum()
   expect balance.delivered == ending.arrivals.sum(arrival => arrival.slug.liters)
   expect balance.seeped == world.counted_seepage(ending) and balance.spilled == ending.spilled
@@ -197,8 +171,8 @@ test "the balance is the model's" (seed: u64) {
 test "the episodes are the model's arrivals" (seed: u64) {
   world = model.random_world(seed)
   ending = world.play()
-  (log, outcome) = replayed(world)
-  for garden, episodes in outcome.episodes {
+  parsed = harness.parse_world(world)
+  for garden, episodes in parsed.outcome().episodes {
     arrivals = ending.arrivals.filter(arrival => arrival.garden == garden)
     expect episodes.sum(episode => episode.end - episode.start) == arrivals.size
     for episode in episodes {
@@ -207,7 +181,7 @@ test "the episodes are the model's arrivals" (seed: u64) {
       expect during.sum(arrival => arrival.slug.liters) == episode.liters
       for arrival in during {
         owner: Turn? =
-          log.turns.first_where(turn => turn.start <= arrival.slug.admitted_at < turn.end)
+          parsed.log.turns.first_where(turn => turn.start <= arrival.slug.admitted_at < turn.end)
         expect episode.turn == owner
       }
     }
@@ -217,7 +191,7 @@ test "the episodes are the model's arrivals" (seed: u64) {
 test "gates are blamed for just what a perfect keeper would have saved" (seed: u64) {
   world = model.random_world(seed)
   ending = world.play()
-  (_, outcome) = replayed(world)
+  outcome = harness.parse_world(world).outcome()
   for index, slot in world.slots {
     tally = outcome.accounts[index]
     saved = world.saved(ending, slot)
@@ -238,15 +212,16 @@ test "gates are blamed for just what a perfect keeper would have saved" (seed: u
 
 test "a blamed gate stood the wrong way while the turn's water was there" (seed: u64) {
   world = model.random_world(seed)
-  (log, outcome) = replayed(world)
-  for tally in outcome.accounts {
+  parsed = harness.parse_world(world)
+  for tally in parsed.outcome().accounts {
     turn = tally.turn
     for spell, _ in tally.blame.charges {
       first = turn.start + world.delay_to_gate(spell.gate)
       minutes = List
         .filled_by(turn.end - turn.start, i => first + i)
         .filter(
-          at => log.gates[spell.gate].changes.count(change => change.at <= at) == spell.changes
+          at => parsed.log.gates[spell.gate].changes.count(change => change.at <= at)
+            == spell.changes
         )
       should_be_open = world.leads_to(spell.gate, turn.garden)
       expect not minutes.is_empty()
@@ -258,8 +233,8 @@ test "a blamed gate stood the wrong way while the turn's water was there" (seed:
 test "a log that ends sooner never puts more on the gates" (seed: u64) {
   steady = model.random_world(seed)
   world = each(steady, steady.with_droughts(seed))
-  later = replayed(world.seen_through()).1.accounts
-  for index, tally in replayed(world).1.accounts {
+  later = harness.parse_world(world.seen_through()).outcome().accounts
+  for index, tally in harness.parse_world(world).outcome().accounts {
     expect tally.blame.charges.values().sum() <= later[index].blame.charges.values().sum()
   }
 }
@@ -269,7 +244,7 @@ test "carrying a log further never lowers what any gate is charged" (seed: u64) 
   world = each(steady, steady.with_droughts(seed))
   var earlier = List<Account>()
   for end in 0..=world.end {
-    later = replayed(world.cut_at(end)).1.accounts
+    later = harness.parse_world(world.cut_at(end)).outcome().accounts
     for index, tally in earlier {
       for spell, liters in tally.blame.charges {
         expect liters <= (later[index].blame.charges.get(spell) else 0)
@@ -283,7 +258,7 @@ test "carrying a log further never lowers what any gate is charged" (seed: u64) 
 test "what another garden got is traced to the gate that turned it away" (seed: u64) {
   world = model.random_world(seed)
   ending = world.play()
-  for index, tally in replayed(world).1.accounts {
+  for index, tally in harness.parse_world(world).outcome().accounts {
     slot = world.slots[index]
     var traced = Map<(Int, route.Spell?), Int>(), expected = Map<(Int, route.Spell?), Int>()
     for garden, strays in tally.elsewhere {

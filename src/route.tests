@@ -1,16 +1,16 @@
-import ./layout_file
-import ./log_file
+import ./harness { Parsed }
 
 // What turned Aicha's first minute of water away, and how much of it.
 fn causes(entries: Str) -> List<Text> {
-  oasis = layout_file.parse("""
+  layout_text = """
     source spring, usual 100 L/min, travel 10 min
     channel east, from spring, travel 10 min, seep 10 L/min
     channel west, from spring, travel 10 min
     garden Aicha, from east, travel 1 min
     garden Driss, from west, travel 1 min
-    """)
-  log = log_file.parse("1970-01-01\n00:00 flow 1 L/s\n01:00 no change\n{entries}", oasis)
+    """
+  log_text = "1970-01-01\n00:00 flow 1 L/s\n01:00 no change\n{entries}"
+  Parsed { oasis, log } = harness.parse(layout_text, log_text)
   turn = Turn { garden: 3, start: 0, end: 1, line: 0 }
   var way = Route.new(oasis, Network.new(oasis, [], 0, log.end), turn)
   way.follow(oasis, log, 0).missing

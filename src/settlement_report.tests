@@ -1,14 +1,10 @@
-import ./layout_file
-import ./log_file
+import ./harness
 import ./model
 import ./model_gifts
 import ./model_settlement
-import ./replay
 
 fn printed(layout_text: Str, log_text: Str) -> List<Text> {
-  oasis = layout_file.parse(layout_text)
-  log = log_file.parse(log_text, oasis)
-  whole = text(oasis, log, settlement.of(oasis, replay.run(oasis, log).accounts))
+  whole = harness.parse(layout_text, log_text).settlement_text()
   whole.lines().map(line => line.words().list().join(" "))
 }
 

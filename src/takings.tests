@@ -1,20 +1,18 @@
-import ./layout_file
-import ./log_file
+import ./harness
 import ./model { World }
 import ./model_settlement
 import ./printout
-import ./replay
 
 // What Brahim and Driss owe for Aicha's hour, in which her ditch would have lost 600 L.
 fn owed(flow: Int, entries: Str) -> (Int, Int) {
-  oasis = layout_file.parse("""
+  oasis = """
     source spring, usual 100 L/min, travel 0 min
     garden Aicha, from spring, travel 0 min, seep 10 L/min
     garden Brahim, from spring, travel 0 min, seep 5 L/min
     garden Driss, from spring, travel 30 min
-    """)
+    """
   top = "2027-03-01\n01:00 flow {flow} L/min\n01:00 turn Aicha, until 02:00\n02:00 no change"
-  takings = owed_for(replay.run(oasis, log_file.parse("{top}\n{entries}", oasis)).accounts[0])
+  takings = owed_for(harness.parse(oasis, "{top}\n{entries}").first_account())
   (takings.get(2) else 0, takings.get(3) else 0)
 }
 
@@ -44,14 +42,14 @@ test "at high flow, only the shortfall is owed" {
 
 // East stays closed, and only the water admitted before 01:10 was due at Aicha's gate by 02:10.
 test "a garden that got only later water has no share in the gate's row" {
-  oasis = layout_file.parse("""
+  oasis = """
     source spring, usual 100 L/min, travel 0 min
     channel east, from spring, travel 60 min
     garden Brahim, from spring, travel 0 min
     garden Driss, from spring, travel 0 min
     garden Aicha, from east, travel 0 min
-    """)
-  file = """
+    """
+  log = """
     2027-03-01
     01:00 flow 100 L/min
     01:00 turn Aicha, until 02:00
@@ -60,7 +58,7 @@ test "a garden that got only later water has no share in the gate's row" {
     01:10 open Driss
     02:10 no change
     """
-  takings = owed_for(replay.run(oasis, log_file.parse(file, oasis)).accounts[0])
+  takings = owed_for(harness.parse(oasis, log).first_account())
   expect (takings.get(2) else 0, takings.get(3) else 0) == (1000, 0)
 }
 
@@ -72,8 +70,7 @@ test "shares are each rounded down, even of the largest amounts" {
 
 // By turn, and then by ditch.
 fn all_owed(world: World) -> List<List<Int>> {
-  oasis = layout_file.parse(world.layout_text())
-  replay.run(oasis, log_file.parse(world.log_text(), oasis)).accounts.map(tally => {
+  harness.parse_world(world).outcome().accounts.map(tally => {
     takings = owed_for(tally)
     List.filled_by(world.ditches.size, id => Int(takings.get(id) else 0))
   })
