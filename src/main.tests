@@ -1,16 +1,31 @@
 // These tests run the real main on a simulated machine.
 import random
-import server/scenarios { CommandResult, run_command, write_file }
+import server/scenarios { CommandResult, run_command }
 import ./harness
 
-const two_gardens = """
+// Runs the command on a machine that has the files `oasis.txt` and `log.txt`.
+pub fn run_tool(
+  oasis: Str,
+  log: Str,
+  options: Str = "",
+  operands: Str = "oasis.txt log.txt",
+) -> CommandResult {
+  var outcome: CommandResult? = none
+  scenarios.run(main, autostart: false, files: [("oasis.txt", oasis), ("log.txt", log)], () => {
+    outcome = run_command("{options} {operands}")
+  })
+
+  outcome else panic("the command has run")
+}
+
+const night_oasis = """
   source spring, usual 100 L/min, travel 10 min, fill 150 L
   garden Aicha, from spring, travel 5 min
   garden Brahim, from spring, travel 20 min
   garden Fallow, from spring, travel 1 min
   """
 
-const one_night = """
+const night_log = """
   2027-03-01
   21:50 flow 100 L/min
   21:50 open Aicha
@@ -26,99 +41,80 @@ const one_night = """
   06:00 turn Aicha, until 07:00
   """
 
-fn with_tool(scene: fn()) {
-  scenarios.run(main, autostart: false, files: [("layout", two_gardens), ("log", one_night)], scene)
-}
-
 test "each garden's episodes are printed beside its turns" with scenarios {
-  with_tool(() => {
-    expect run_command("layout log") == CommandResult {
-      stdout: """
-        Replay of 2027-03-01 21:50 to 2027-03-02 00:20
+  expect run_tool(night_oasis, night_log) == CommandResult {
+    stdout: """
+      Replay of 2027-03-01 21:50 to 2027-03-02 00:20
 
-        Aicha: 15 min from the source, 6,350 L in all
-          Agreed turn                Watered                     Amount  Whose turn
-                                     2027-03-01 22:06 to 22:15    850 L  nobody's
-          2027-03-01 22:00 to 23:00  2027-03-01 22:15 to 23:15  5,500 L  own
-          2027-03-02 06:00 to 07:00  no water yet
+      Aicha: 15 min from the source, 6,350 L in all
+        Agreed turn                Watered                     Amount  Whose turn
+                                   2027-03-01 22:06 to 22:15    850 L  nobody's
+        2027-03-01 22:00 to 23:00  2027-03-01 22:15 to 23:15  5,500 L  own
+        2027-03-02 06:00 to 07:00  no water yet
 
-          Turn of 2027-03-01 22:00: 5,500 L arrived of 6,000 L due, 500 L short
-            500 L  gate Brahim opened at 22:30 (line 6) and closed at 22:40 (line 7)
-            Its water also reached Brahim (500 L).
+        Turn of 2027-03-01 22:00: 5,500 L arrived of 6,000 L due, 500 L short
+          500 L  gate Brahim opened at 22:30 (line 6) and closed at 22:40 (line 7)
+          Its water also reached Brahim (500 L).
 
-        Brahim: 30 min from the source, 5,500 L in all
-          Agreed turn                           Watered                                Amount  Whose turn
-                                                2027-03-01 22:50 to 23:00               500 L  Aicha's
-          2027-03-01 23:00 to 2027-03-02 00:30  2027-03-01 23:30 to 2027-03-02 00:20  5,000 L  own
+      Brahim: 30 min from the source, 5,500 L in all
+        Agreed turn                           Watered                                Amount  Whose turn
+                                              2027-03-01 22:50 to 23:00               500 L  Aicha's
+        2027-03-01 23:00 to 2027-03-02 00:30  2027-03-01 23:30 to 2027-03-02 00:20  5,000 L  own
 
-          Turn of 2027-03-01 23:00: 5,000 L arrived of 8,000 L due so far, 2,200 L on its way, 800 L short
-            800 L  low flow at the source, lowest as read at 2027-03-02 00:00 (line 11)
+        Turn of 2027-03-01 23:00: 5,000 L arrived of 8,000 L due so far, 2,200 L on its way, 800 L short
+          800 L  low flow at the source, lowest as read at 2027-03-02 00:00 (line 11)
 
-        Fallow: 11 min from the source, 0 L in all
-          No turns, and no water.
+      Fallow: 11 min from the source, 0 L in all
+        No turns, and no water.
 
-        All the water
-          Delivered to gardens    11,850 L
-          Lost by seepage              0 L
-          Lost by spilling             0 L
-          Still in the channels    2,350 L
-          Admitted at the source  14,200 L
+      All the water
+        Delivered to gardens    11,850 L
+        Lost by seepage              0 L
+        Lost by spilling             0 L
+        Still in the channels    2,350 L
+        Admitted at the source  14,200 L
 
-        """,
-    }
-  })
+      """,
+  }
 }
 
 test "the largest amounts give a report, at either end of the calendar" with scenarios {
   most = "10000000000"
   date = each("0000-01-01", "9999-12-31")
-  with_tool(() => {
-    write_file(
-      "layout",
-      """
-        source spring, usual {most} L/h, travel 0 min, fill {most} L
-        garden near, from spring, travel 0 min, seep {most} L/h, width 1000000
-        garden far, from spring, travel {most} min, width 1000000
-        """,
-    )
-    write_file(
-      "log",
-      """
-        {date}
-        00:00 flow {most} L/h
-        00:00 turn near, until 02:00
-        02:00 turn far, until 23:59
-        00:00 open near
-        03:00 close near
-        03:00 open far
-        23:00 no change
-        """,
-    )
-    printed = run_command("layout log").stdout
-    expect printed.contains("02:00  no water\n") and printed.contains("23:59  no water yet\n")
-    expect printed.contains(" 10,000,000,000 L  gate far opened at 03:00 (line 7), 60 min late")
-    expect printed.ends_with("Admitted at the source  230,000,000,000 L\n")
-  })
+  oasis = """
+    source spring, usual {most} L/h, travel 0 min, fill {most} L
+    garden near, from spring, travel 0 min, seep {most} L/h, width 1000000
+    garden far, from spring, travel {most} min, width 1000000
+    """
+  log = """
+    {date}
+    00:00 flow {most} L/h
+    00:00 turn near, until 02:00
+    02:00 turn far, until 23:59
+    00:00 open near
+    03:00 close near
+    03:00 open far
+    23:00 no change
+    """
+  printed = run_tool(oasis, log).stdout
+  expect printed.contains("02:00  no water\n") and printed.contains("23:59  no water yet\n")
+  expect printed.contains(" 10,000,000,000 L  gate far opened at 03:00 (line 7), 60 min late")
+  expect printed.ends_with("Admitted at the source  230,000,000,000 L\n")
 }
 
 test "a mistake in a file is reported with its place" with scenarios {
-  with_tool(() => {
-    write_file("typo", "2027-03-01\n06:00 open Aisha\n")
-    expect run_command("layout typo")
-      == CommandResult { exit_code: 1, stderr: "whose-turn: typo:2: the layout has no 'Aisha'\n" }
-    expect run_command("log layout") == CommandResult {
-      exit_code: 1,
-      stderr: "whose-turn: log:1: expected source, channel or garden\n",
-    }
-  })
+  expect run_tool(night_oasis, "2027-03-01\n06:00 open Aisha\n")
+    == CommandResult { exit_code: 1, stderr: "whose-turn: log.txt:2: the layout has no 'Aisha'\n" }
+  expect run_tool(night_oasis, night_log, operands: "log.txt oasis.txt") == CommandResult {
+    exit_code: 1,
+    stderr: "whose-turn: log.txt:1: expected source, channel or garden\n",
+  }
 }
 
 test "a missing file or operand exits with 2" with scenarios {
-  with_tool(() => {
-    expect run_command("layout x")
-      == CommandResult { exit_code: 2, stderr: "whose-turn: \"x\": no such file or folder\n" }
-    expect run_command("layout").exit_code == 2
-  })
+  expect run_tool(night_oasis, night_log, operands: "oasis.txt x")
+    == CommandResult { exit_code: 2, stderr: "whose-turn: \"x\": no such file or folder\n" }
+  expect run_tool(night_oasis, night_log, operands: "oasis.txt").exit_code == 2
 }
 
 test "a damaged file is read or refused, without a crash" (
@@ -126,11 +122,11 @@ test "a damaged file is read or refused, without a crash" (
   position: u16,
   new_byte: u8?,
 ) {
-  var damaged = copy (if in_layout { two_gardens } else { one_night }).bytes
+  var damaged = copy (if in_layout { night_oasis } else { night_log }).bytes
   at = Int(position) % damaged.size
   if new_byte is some(byte) { damaged[at] = byte } else { damaged.truncate(at) }
   file = damaged.utf8_lossy()
-  (oasis, log) = if in_layout { (file[..], one_night) } else { (two_gardens, file[..]) }
+  (oasis, log) = if in_layout { (file[..], night_log) } else { (night_oasis, file[..]) }
   _ = harness.parse(oasis, log) catch BadLine(_) { return }
 }
 
@@ -140,13 +136,6 @@ const three_gardens = """
   garden Brahim, from seguia, travel 0 min
   garden Driss, from seguia, travel 0 min
   """
-
-// Runs the command on the files `oasis.txt` and `log.txt`, and expects this of it.
-fn check_run(options: Str, oasis: Str, log: Str, expected: CommandResult) {
-  scenarios.run(main, autostart: false, files: [("oasis.txt", oasis), ("log.txt", log)], () => {
-    expect run_command("{options} oasis.txt log.txt") == expected
-  })
-}
 
 test "time that's given is reported as a turn" with scenarios {
   log = """
@@ -191,7 +180,7 @@ test "time that's given is reported as a turn" with scenarios {
       Admitted at the source  13,000 L
 
     """
-  check_run("", three_gardens, log, CommandResult { stdout })
+  expect run_tool(three_gardens, log) == CommandResult { stdout }
 }
 
 test "of two gifts that overlap, the later one is a mistake in the log" with scenarios {
@@ -205,7 +194,7 @@ test "of two gifts that overlap, the later one is a mistake in the log" with sce
     10:00 no change
     """
   stderr = "whose-turn: log.txt:6: this gift overlaps the one on line 5\n"
-  check_run("", three_gardens, log, CommandResult { exit_code: 1, stderr })
+  expect run_tool(three_gardens, log) == CommandResult { exit_code: 1, stderr }
 }
 
 test "debts that go round in a ring cancel, and a gift repays" with scenarios {
@@ -243,7 +232,7 @@ test "debts that go round in a ring cancel, and a gift repays" with scenarios {
     Driss owes Aicha 50 L
 
     """
-  check_run("--settle", three_gardens, log, CommandResult { stdout })
+  expect run_tool(three_gardens, log, "--settle") == CommandResult { stdout }
 }
 
 test "nobody owes for low flow, or for a gate that only spilled" with scenarios {
@@ -273,7 +262,7 @@ test "nobody owes for low flow, or for a gate that only spilled" with scenarios 
     Nobody owes anything.
 
     """
-  check_run("--settle", oasis, log, CommandResult { stdout })
+  expect run_tool(oasis, log, "--settle") == CommandResult { stdout }
 }
 
 test "takers share a gate's row, and then the shortfall" with scenarios {
@@ -311,7 +300,7 @@ test "takers share a gate's row, and then the shortfall" with scenarios {
     Driss owes Brahim 229 L, or 2 min
 
     """
-  check_run("--settle", oasis, log, CommandResult { stdout })
+  expect run_tool(oasis, log, "--settle") == CommandResult { stdout }
 }
 
 test "a gift is worth what was admitted before the log ended" with scenarios {
@@ -352,7 +341,7 @@ test "a gift is worth what was admitted before the log ended" with scenarios {
     Brahim owes Fatima 3,000 L, or 30 min
 
     """
-  check_run("--settle", oasis, log, CommandResult { stdout })
+  expect run_tool(oasis, log, "--settle") == CommandResult { stdout }
 }
 
 test "a mistake in the log stops a settlement too" with scenarios {
@@ -365,7 +354,7 @@ test "a mistake in the log stops a settlement too" with scenarios {
     10:00 no change
     """
   stderr = "whose-turn: log.txt:5: a gift must lie wholly within one turn\n"
-  check_run("--settle", three_gardens, log, CommandResult { exit_code: 1, stderr })
+  expect run_tool(three_gardens, log, "--settle") == CommandResult { exit_code: 1, stderr }
 }
 
 const example_oasis = """
@@ -413,7 +402,7 @@ test "the first turn loses nothing to filling channels that start full" with sce
       Admitted at the source  288,000 L
 
     """
-  check_run("", example_oasis, log, CommandResult { stdout })
+  expect run_tool(example_oasis, log) == CommandResult { stdout }
 }
 
 const forked_oasis = """
@@ -455,7 +444,7 @@ test "a stretch below the one that's named full starts dry" with scenarios {
       Admitted at the source  8,000 L
 
     """
-  check_run("", forked_oasis, log, CommandResult { stdout })
+  expect run_tool(forked_oasis, log) == CommandResult { stdout }
 }
 
 test "a stretch that starts full seeps behind a late gate, which answers for filling it again"
@@ -491,7 +480,7 @@ test "a stretch that starts full seeps behind a late gate, which answers for fil
       Admitted at the source  8,000 L
 
     """
-  check_run("", forked_oasis, log, CommandResult { stdout })
+  expect run_tool(forked_oasis, log) == CommandResult { stdout }
 }
 
 test "a settlement starts from the full stretches, however often each is named" with scenarios {
@@ -521,7 +510,7 @@ test "a settlement starts from the full stretches, however often each is named" 
     Brahim owes Aicha 1,000 L, or 10 min
 
     """
-  check_run("--settle", forked_oasis, log, CommandResult { stdout })
+  expect run_tool(forked_oasis, log, "--settle") == CommandResult { stdout }
 }
 
 test "a full at the wrong time, or of an unknown stretch, is a mistake in the log" with scenarios {
@@ -534,29 +523,23 @@ test "a full at the wrong time, or of an unknown stretch, is a mistake in the lo
   )
   log = "2027-03-01\n{entries}\n07:20 no change"
   stderr = "whose-turn: log.txt:{mistake}\n"
-  check_run("", forked_oasis, log, CommandResult { exit_code: 1, stderr })
+  expect run_tool(forked_oasis, log) == CommandResult { exit_code: 1, stderr }
 }
 
 test "the largest stretches may start full, at either end of the calendar" with scenarios {
   most = "10000000000"
   date = each("0000-01-01", "9999-12-31")
-  with_tool(() => {
-    write_file(
-      "layout",
-      """
-        source spring, usual 1 L/min, travel {most} min, fill {most} L, seep {most} L/h
-        garden far, from spring, travel {most} min, fill {most} L, seep {most} L/h
-        """,
-    )
-    entries = "00:00 flow 1 L/min\n00:00 full far\n00:00 turn far, until 02:00\n23:59 no change"
-    write_file("log", "{date}\n{entries}")
-    expect run_command("layout log").stdout.lines().last_items(4) == [
-      "  Lost by seepage         1,439 L",
-      "  Lost by spilling            0 L",
-      "  Still in the channels       0 L",
-      "  Admitted at the source  1,439 L",
-    ]
-  })
+  oasis = """
+    source spring, usual 1 L/min, travel {most} min, fill {most} L, seep {most} L/h
+    garden far, from spring, travel {most} min, fill {most} L, seep {most} L/h
+    """
+  entries = "00:00 flow 1 L/min\n00:00 full far\n00:00 turn far, until 02:00\n23:59 no change"
+  expect run_tool(oasis, "{date}\n{entries}").stdout.lines().last_items(4) == [
+    "  Lost by seepage         1,439 L",
+    "  Lost by spilling            0 L",
+    "  Still in the channels       0 L",
+    "  Admitted at the source  1,439 L",
+  ]
 }
 
 // Water is due at Aicha's gate an hour after it has passed Brahim's.
@@ -599,7 +582,7 @@ test "a log that ends early charges no gate for water that a dry ditch might hav
       Admitted at the source  7,000 L
 
     """
-  check_run("", "{long_channel}, fill 3000 L", log, CommandResult { stdout })
+  expect run_tool("{long_channel}, fill 3000 L", log) == CommandResult { stdout }
 }
 
 // Half of what Brahim takes was due at Aicha's gate before the log's last minute.
@@ -640,7 +623,7 @@ test "a gate is charged only for water that was due at the garden's gate in time
       Admitted at the source  11,500 L
 
     """
-  check_run("", "{long_channel}, seep 60 L/min", half_seen, CommandResult { stdout })
+  expect run_tool("{long_channel}, seep 60 L/min", half_seen) == CommandResult { stdout }
 }
 
 test "nobody owes for later water, even with no fill or seepage" with scenarios {
@@ -656,7 +639,7 @@ test "nobody owes for later water, even with no fill or seepage" with scenarios 
     Brahim owes Aicha 500 L, or 5 min
 
     """
-  check_run("--settle", long_channel, half_seen, CommandResult { stdout })
+  expect run_tool(long_channel, half_seen, "--settle") == CommandResult { stdout }
 }
 
 test "a turn that repays an earlier log's debt makes no new one" with scenarios {
@@ -683,7 +666,7 @@ test "a turn that repays an earlier log's debt makes no new one" with scenarios 
     Nobody owes anything.
 
     """
-  check_run("--settle", example_oasis, log, CommandResult { stdout })
+  expect run_tool(example_oasis, log, "--settle") == CommandResult { stdout }
 }
 
 test "each log is settled alone" with scenarios {
@@ -697,11 +680,8 @@ test "each log is settled alone" with scenarios {
     ("{morning}\n06:00 full Aicha", "Nobody owes anything."),
     ("{gift}\n12:00 no change", "Aicha owes Brahim 55,200 L, or 46 min"),
   )
-  with_tool(() => {
-    write_file("layout", example_oasis)
-    write_file("log", "2027-03-08\n{entries}")
-    expect run_command("--settle layout log").stdout.lines().last() == ending
-  })
+  expect run_tool(example_oasis, "2027-03-08\n{entries}", "--settle").stdout.lines().last()
+    == ending
 }
 
 const example_log = """
@@ -733,7 +713,7 @@ test "a point that may be between thousands is a mistake, in either file" with s
     "write '{thousands}' if the point marks thousands, or '{decimal}' if it's a decimal point"
   stderr = "whose-turn: {place}: '{written[5..]}' can be read two ways, so {advice}\n"
   (oasis, log) = (example_oasis.replace(usual, written), example_log.replace(usual, written))
-  check_run(each("", "--settle"), oasis, log, CommandResult { exit_code: 1, stderr })
+  expect run_tool(oasis, log, each("", "--settle")) == CommandResult { exit_code: 1, stderr }
 }
 
 test "a mistyped year at a turn's end is a mistake in the log" with scenarios {
@@ -749,7 +729,7 @@ test "a mistyped year at a turn's end is a mistake in the log" with scenarios {
     """
   stderr =
     "whose-turn: log.txt:5: this turn ends over 10 years after it starts, so check both dates\n"
-  check_run("--settle", example_oasis, log, CommandResult { exit_code: 1, stderr })
+  expect run_tool(example_oasis, log, "--settle") == CommandResult { exit_code: 1, stderr }
 }
 
 const aicha = "عائشة"
@@ -795,7 +775,7 @@ test "an Arabic name is found, and printed, without its direction marks" with sc
     Brahim owes {aicha} 55,775 L, or 46 min
 
     """
-  check_run("--settle", oasis, log, CommandResult { stdout })
+  expect run_tool(oasis, log, "--settle") == CommandResult { stdout }
 }
 
 const direction_marks =
@@ -818,14 +798,7 @@ test "direction marks never change a report, a settlement or a mistake" (seed: u
   (last_line, exit_code) = each(("", 0), ("15:00 open Fatima", 1), ("15:00 flow 1.200 L/min", 1))
   log = "{example_log.replace("Aicha", aicha)}\n{last_line}"
   options = each("", "--settle")
-  with_tool(() => {
-    write_file("layout", oasis)
-    write_file("log", log)
-    plain = run_command("{options} layout log")
-    expect plain.exit_code == exit_code
-
-    write_file("layout", with_marks(oasis, seed))
-    write_file("log", with_marks(log, seed))
-    expect run_command("{options} layout log") == plain
-  })
+  plain = run_tool(oasis, log, options)
+  expect plain.exit_code == exit_code
+  expect run_tool(with_marks(oasis, seed), with_marks(log, seed), options) == plain
 }
