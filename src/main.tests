@@ -2,6 +2,7 @@
 import random
 import server/scenarios { CommandResult, run_command }
 import ./harness
+import ./samples { example_log, example_oasis, example_settlement, three_gardens }
 
 // Runs the command on a machine that has the files `oasis.txt` and `log.txt`.
 pub fn run_tool(
@@ -129,13 +130,6 @@ test "a damaged file is read or refused, without a crash" (
   (oasis, log) = if in_layout { (file[..], night_log) } else { (night_oasis, file[..]) }
   _ = harness.parse(oasis, log) catch BadLine(_) { return }
 }
-
-const three_gardens = """
-  source seguia, usual 100 L/min, travel 10 min
-  garden Aicha, from seguia, travel 0 min
-  garden Brahim, from seguia, travel 0 min
-  garden Driss, from seguia, travel 0 min
-  """
 
 test "time that's given is reported as a turn" with scenarios {
   log = """
@@ -356,16 +350,6 @@ test "a mistake in the log stops a settlement too" with scenarios {
   stderr = "whose-turn: log.txt:5: a gift must lie wholly within one turn\n"
   expect run_tool(three_gardens, log, "--settle") == CommandResult { exit_code: 1, stderr }
 }
-
-const example_oasis = """
-  source seguia, usual 20 L/s, travel 20 min, fill 3000 L, seep 20 L/min
-
-  channel east, from seguia, travel 15 min, fill 1500 L, seep 10 L/min
-  garden Aicha, from east, travel 5 min, fill 300 L, seep 2 L/min, width 2
-  garden Brahim, from east, travel 8 min, fill 400 L, seep 3 L/min
-
-  garden Driss, from seguia, travel 30 min, fill 2500 L, seep 15 L/min
-  """
 
 test "the first turn loses nothing to filling channels that start full" with scenarios {
   log = """
@@ -684,25 +668,6 @@ test "each log is settled alone" with scenarios {
     == ending
 }
 
-const example_log = """
-  2027-03-01
-  06:00 turn Aicha, until 09:00
-  09:00 turn Brahim, until 11:00
-  11:00 turn Driss, until 14:00
-
-  06:00 flow 20 L/s
-  06:00 open east
-  06:00 open Aicha
-  07:30 open Brahim    # found open, and nobody owns up
-  08:10 close Brahim
-  09:00 close Aicha    # on the hour, with her water still in the channel
-  09:00 open Brahim
-  11:20 close east
-  11:20 open Driss
-  12:00 flow 14.5 L/s
-  15:00 no change
-  """
-
 test "a point that may be between thousands is a mistake, in either file" with scenarios {
   (usual, written, place, thousands, decimal) = each(
     ("flow 20 L/s", "flow 1.200 L/min", "log.txt:6", "1200 L/min", "1.2000 L/min"),
@@ -714,6 +679,14 @@ test "a point that may be between thousands is a mistake, in either file" with s
   stderr = "whose-turn: {place}: '{written[5..]}' can be read two ways, so {advice}\n"
   (oasis, log) = (example_oasis.replace(usual, written), example_log.replace(usual, written))
   expect run_tool(oasis, log, each("", "--settle")) == CommandResult { exit_code: 1, stderr }
+}
+
+test "a point that can't be between thousands is a decimal point, in either file" with scenarios {
+  oasis =
+    example_oasis.replace("fill 1500 L", "fill 1.5000 m3").replace("fill 300 L", "fill 0.300 m3")
+  log = example_log.replace("flow 20 L/s", "flow 1200.000 L/min")
+  expect oasis.contains("1.5000") and oasis.contains("0.300") and log.contains("1200.000")
+  expect run_tool(oasis, log, "--settle") == CommandResult { stdout: example_settlement }
 }
 
 test "a mistyped year at a turn's end is a mistake in the log" with scenarios {
@@ -735,46 +708,12 @@ test "a mistyped year at a turn's end is a mistake in the log" with scenarios {
 const aicha = "عائشة"
 
 test "an Arabic name is found, and printed, without its direction marks" with scenarios {
-  oasis = """
-    source seguia, usual 20 L/s, travel 20 min, fill 3000 L, seep 20 L/min
-
-    channel east, from seguia, travel 15 min, fill 1.5000 m3, seep 10 L/min
-    garden {aicha}\u{200e}, from east, travel 5 min, fill 0.300 m3, seep 2 L/min, width 2
-    garden Brahim, from east, travel 8 min, fill 400 L, seep 3 L/min
-
-    garden Driss, from seguia, travel 30 min, fill 2500 L, seep 15 L/min
-    """
-  log = """
-    2027-03-01
-    06:00 turn \u{2067}{aicha}\u{2069}, until 09:00
-    09:00 turn Brahim, until 11:00
-    11:00 turn Driss, until 14:00
-
-    06:00 flow 1200.000 L/min
-    06:00 open east
-    \u{200f}06:00 open {aicha} \u{200e}
-    07:30 open Brahim    # found open, and nobody owns up
-    08:10 close Brahim
-    09:00 close {aicha}    # on the hour, with her water still in the channel
-    09:00 open Brahim
-    11:20 close east
-    11:20 open Driss
-    12:00 flow 14.5 L/s
-    15:00 no change
-    """
-  stdout = """
-    Settling up for 2027-03-01 06:00 to 15:00
-
-    Garden        Due    Arrived  Taken from it   It took  It gave  Given to it        Net
-    {aicha}   216,000 L  148,986 L       55,775 L       0 L      0 L          0 L   55,775 L
-    Brahim  144,000 L  140,040 L            0 L  55,775 L      0 L          0 L  -55,775 L
-    Driss   216,000 L  167,600 L            0 L       0 L      0 L          0 L        0 L
-
-    Brahim took 55,775 L of {aicha}'s
-
-    Brahim owes {aicha} 55,775 L, or 46 min
-
-    """
+  oasis = example_oasis.replace("Aicha", "{aicha}\u{200e}")
+  log = example_log
+    .replace("turn Aicha", "turn \u{2067}{aicha}\u{2069}")
+    .replace("06:00 open Aicha", "\u{200f}06:00 open {aicha} \u{200e}")
+    .replace("close Aicha", "close {aicha}")
+  stdout = example_settlement.replace("Aicha", aicha)
   expect run_tool(oasis, log, "--settle") == CommandResult { stdout }
 }
 
@@ -796,7 +735,7 @@ fn with_marks(file: Str, seed: u64) -> Text {
 test "direction marks never change a report, a settlement or a mistake" (seed: u64) with scenarios {
   oasis = "\u{feff}" + example_oasis.replace("Aicha", aicha).replace("\n", "\r\n")
   (last_line, exit_code) = each(("", 0), ("15:00 open Fatima", 1), ("15:00 flow 1.200 L/min", 1))
-  log = "{example_log.replace("Aicha", aicha)}\n{last_line}"
+  log = "{example_log.replace("Aicha", aicha)}{last_line}"
   options = each("", "--settle")
   plain = run_tool(oasis, log, options)
   expect plain.exit_code == exit_code
