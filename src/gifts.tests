@@ -1,8 +1,11 @@
 import random
+import server/scenarios { CommandResult }
 import ./harness
 import ./logbook { Logbook }
+import ./main { run_tool }
 import ./model { Slot, World }
 import ./model_gifts
+import ./samples { three_gardens }
 
 // The entries begin on line 3.
 fn first_day(entries: Str) -> Logbook {
@@ -21,6 +24,52 @@ test "a gift is a turn, and so is what's left on each side of it" {
     Turn { garden: 2, start: 70, end: 80, line: 4, giver: 1 },
     Turn { garden: 1, start: 80, end: 120, line: 3 },
   ]
+}
+
+test "time that's given is reported as a turn" with scenarios {
+  log = """
+    2027-03-01
+    06:00 flow 100 L/min
+    06:10 open Brahim
+    06:40 close Brahim
+    06:45 open Aicha
+    07:00 close Aicha
+    07:00 open Brahim
+    08:10 no change
+    06:00 turn Brahim, until 08:00
+    06:30 give Aicha, until 06:50
+    """
+  stdout = """
+    Replay of 2027-03-01 06:00 to 08:10
+
+    Aicha: 10 min from the source, 1,500 L in all
+      Agreed turn                Watered                     Amount  Whose turn
+      2027-03-01 06:30 to 06:50  2027-03-01 06:45 to 07:00  1,500 L  own
+
+      Turn of 2027-03-01 06:30: 1,500 L arrived of 2,000 L due, 500 L short
+        500 L  gate Aicha opened at 06:45 (line 5), 5 min late
+
+    Brahim: 10 min from the source, 10,000 L in all
+      Agreed turn                Watered                     Amount  Whose turn
+      2027-03-01 06:00 to 06:30  2027-03-01 06:10 to 06:40  3,000 L  own
+      2027-03-01 06:50 to 08:00  2027-03-01 07:00 to 08:10  7,000 L  own
+
+      Turn of 2027-03-01 06:00: 3,000 L arrived of 3,000 L due, no shortfall
+
+      Turn of 2027-03-01 06:50: 7,000 L arrived of 7,000 L due, no shortfall
+
+    Driss: 10 min from the source, 0 L in all
+      No turns, and no water.
+
+    All the water
+      Delivered to gardens    11,500 L
+      Lost by seepage              0 L
+      Lost by spilling           500 L
+      Still in the channels    1,000 L
+      Admitted at the source  13,000 L
+
+    """
+  expect run_tool(three_gardens, log) == CommandResult { stdout }
 }
 
 test "a whole turn may be given, on an earlier line and past midnight" {
@@ -55,6 +104,20 @@ test "a bad gift is refused with its line" {
     ),
   )
   expect first_day("{turns}\n{entries}") fails BadLine { number, reason }
+}
+
+test "of two gifts that overlap, the later one is a mistake in the log" with scenarios {
+  log = """
+    2027-03-01
+    06:00 flow 100 L/min
+    06:00 turn Brahim, until 08:00
+    08:00 turn Driss, until 09:00
+    06:30 give Aicha, until 07:00
+    06:45 give Driss, until 06:55
+    10:00 no change
+    """
+  stderr = "whose-turn: log.txt:6: this gift overlaps the one on line 5\n"
+  expect run_tool(three_gardens, log) == CommandResult { exit_code: 1, stderr }
 }
 
 test "a gift with a mistyped year is refused on its own line" {

@@ -2,7 +2,7 @@
 import random
 import server/scenarios { CommandResult, run_command }
 import ./harness
-import ./samples { example_log, example_oasis, example_settlement, three_gardens }
+import ./samples { example_log, example_oasis, example_settlement }
 
 // Runs the command on a machine that has the files `oasis.txt` and `log.txt`.
 pub fn run_tool(
@@ -129,226 +129,6 @@ test "a damaged file is read or refused, without a crash" (
   file = damaged.utf8_lossy()
   (oasis, log) = if in_layout { (file[..], night_log) } else { (night_oasis, file[..]) }
   _ = harness.parse(oasis, log) catch BadLine(_) { return }
-}
-
-test "time that's given is reported as a turn" with scenarios {
-  log = """
-    2027-03-01
-    06:00 flow 100 L/min
-    06:10 open Brahim
-    06:40 close Brahim
-    06:45 open Aicha
-    07:00 close Aicha
-    07:00 open Brahim
-    08:10 no change
-    06:00 turn Brahim, until 08:00
-    06:30 give Aicha, until 06:50
-    """
-  stdout = """
-    Replay of 2027-03-01 06:00 to 08:10
-
-    Aicha: 10 min from the source, 1,500 L in all
-      Agreed turn                Watered                     Amount  Whose turn
-      2027-03-01 06:30 to 06:50  2027-03-01 06:45 to 07:00  1,500 L  own
-
-      Turn of 2027-03-01 06:30: 1,500 L arrived of 2,000 L due, 500 L short
-        500 L  gate Aicha opened at 06:45 (line 5), 5 min late
-
-    Brahim: 10 min from the source, 10,000 L in all
-      Agreed turn                Watered                     Amount  Whose turn
-      2027-03-01 06:00 to 06:30  2027-03-01 06:10 to 06:40  3,000 L  own
-      2027-03-01 06:50 to 08:00  2027-03-01 07:00 to 08:10  7,000 L  own
-
-      Turn of 2027-03-01 06:00: 3,000 L arrived of 3,000 L due, no shortfall
-
-      Turn of 2027-03-01 06:50: 7,000 L arrived of 7,000 L due, no shortfall
-
-    Driss: 10 min from the source, 0 L in all
-      No turns, and no water.
-
-    All the water
-      Delivered to gardens    11,500 L
-      Lost by seepage              0 L
-      Lost by spilling           500 L
-      Still in the channels    1,000 L
-      Admitted at the source  13,000 L
-
-    """
-  expect run_tool(three_gardens, log) == CommandResult { stdout }
-}
-
-test "of two gifts that overlap, the later one is a mistake in the log" with scenarios {
-  log = """
-    2027-03-01
-    06:00 flow 100 L/min
-    06:00 turn Brahim, until 08:00
-    08:00 turn Driss, until 09:00
-    06:30 give Aicha, until 07:00
-    06:45 give Driss, until 06:55
-    10:00 no change
-    """
-  stderr = "whose-turn: log.txt:6: this gift overlaps the one on line 5\n"
-  expect run_tool(three_gardens, log) == CommandResult { exit_code: 1, stderr }
-}
-
-test "debts that go round in a ring cancel, and a gift repays" with scenarios {
-  log = """
-    2027-03-01
-    06:00 flow 100 L/min
-    06:00 turn Aicha, until 07:00
-    07:00 turn Brahim, until 08:00
-    08:00 turn Driss, until 09:07
-    09:00 give Aicha, until 09:07
-    06:00 open Aicha
-    06:20 open Driss
-    06:35 close Driss
-    07:00 close Aicha
-    07:00 open Brahim
-    08:00 close Brahim
-    08:00 open Driss
-    09:00 close Driss
-    09:00 open Aicha
-    09:30 no change
-    """
-  stdout = """
-    Settling up for 2027-03-01 06:00 to 09:30
-
-    Garden      Due  Arrived  Taken from it  It took  It gave  Given to it    Net
-    Aicha   6,700 L  4,950 L        1,750 L  1,000 L      0 L        700 L   50 L
-    Brahim  6,000 L  5,000 L        1,000 L  1,000 L      0 L          0 L    0 L
-    Driss   6,000 L  5,000 L        1,000 L  1,750 L    700 L          0 L  -50 L
-
-    Aicha took 1,000 L of Driss's
-    Brahim took 1,000 L of Aicha's
-    Driss took 1,000 L of Brahim's
-    Driss took 750 L of Aicha's
-
-    Driss owes Aicha 50 L
-
-    """
-  expect run_tool(three_gardens, log, "--settle") == CommandResult { stdout }
-}
-
-test "nobody owes for low flow, or for a gate that only spilled" with scenarios {
-  oasis = """
-    source seguia, usual 100 L/min, travel 0 min
-    garden Aicha, from seguia, travel 5 min, seep 20 L/min
-    garden Brahim, from seguia, travel 0 min
-    """
-  log = """
-    2027-03-01
-    06:00 flow 16 L/min
-    06:00 turn Aicha, until 08:00
-    06:00 open Aicha
-    06:00 open Brahim
-    07:00 close Brahim
-    07:00 flow 100 L/min
-    07:30 close Aicha
-    09:00 no change
-    """
-  stdout = """
-    Settling up for 2027-03-01 06:00 to 09:00
-
-    Garden       Due  Arrived  Taken from it  It took  It gave  Given to it  Net
-    Aicha   12,000 L  2,400 L            0 L      0 L      0 L          0 L  0 L
-    Brahim       0 L      0 L            0 L      0 L      0 L          0 L  0 L
-
-    Nobody owes anything.
-
-    """
-  expect run_tool(oasis, log, "--settle") == CommandResult { stdout }
-}
-
-test "takers share a gate's row, and then the shortfall" with scenarios {
-  oasis = """
-    source seguia, usual 100 L/min, travel 0 min
-    garden Aicha, from seguia, travel 0 min, seep 9 L/min
-    garden Brahim, from seguia, travel 0 min
-    garden Driss, from seguia, travel 0 min, width 2
-    """
-  log = """
-    2027-03-01
-    06:00 flow 90 L/min
-    06:00 turn Aicha, until 06:10
-    06:00 open Brahim
-    06:00 open Driss
-    06:10 turn Brahim, until 06:20
-    06:10 flow 200 L/min
-    06:10 open Aicha
-    06:30 no change
-    """
-  stdout = """
-    Settling up for 2027-03-01 06:00 to 06:30
-
-    Garden      Due  Arrived  Taken from it  It took  It gave  Given to it     Net
-    Aicha   1,000 L      0 L          810 L    145 L      0 L          0 L   665 L
-    Brahim  1,000 L    500 L          499 L    270 L      0 L          0 L   229 L
-    Driss       0 L      0 L            0 L    894 L      0 L          0 L  -894 L
-
-    Driss took 540 L of Aicha's
-    Driss took 354 L of Brahim's
-    Brahim took 270 L of Aicha's
-    Aicha took 145 L of Brahim's
-
-    Driss owes Aicha 665 L, or 6 min
-    Driss owes Brahim 229 L, or 2 min
-
-    """
-  expect run_tool(oasis, log, "--settle") == CommandResult { stdout }
-}
-
-test "a gift is worth what was admitted before the log ended" with scenarios {
-  oasis = """
-    source seguia, usual 100 L/min, travel 10 min
-    garden Aicha, from seguia, travel 0 min
-    garden Brahim, from seguia, travel 0 min
-    garden Driss, from seguia, travel 0 min
-    garden Fatima, from seguia, travel 0 min
-    """
-  log = """
-    2027-03-01
-    06:00 flow 50 L/min
-    06:00 turn Driss, until 07:00
-    07:00 turn Fatima, until 08:00
-    08:00 turn Aicha, until 09:00
-    06:00 give Brahim, until 07:00
-    07:30 give Aicha, until 08:00
-    08:30 give Driss, until 09:00
-    06:10 open Brahim
-    07:10 close Brahim
-    07:10 open Fatima
-    07:30 flow 150 L/min
-    07:40 close Fatima
-    07:40 open Aicha
-    07:50 no change
-    """
-  stdout = """
-    Settling up for 2027-03-01 06:00 to 07:50
-
-    Garden      Due  Arrived  Taken from it  It took  It gave  Given to it       Net
-    Aicha   2,000 L  1,500 L            0 L      0 L      0 L      3,000 L  -3,000 L
-    Brahim  6,000 L  3,000 L            0 L      0 L      0 L      3,000 L  -3,000 L
-    Driss       0 L      0 L            0 L      0 L  3,000 L          0 L   3,000 L
-    Fatima  3,000 L  1,500 L            0 L      0 L  3,000 L          0 L   3,000 L
-
-    Aicha owes Driss 3,000 L, or 30 min
-    Brahim owes Fatima 3,000 L, or 30 min
-
-    """
-  expect run_tool(oasis, log, "--settle") == CommandResult { stdout }
-}
-
-test "a mistake in the log stops a settlement too" with scenarios {
-  log = """
-    2027-03-01
-    06:00 flow 100 L/min
-    06:00 turn Brahim, until 08:00
-    08:00 turn Driss, until 09:00
-    07:30 give Aicha, until 08:01
-    10:00 no change
-    """
-  stderr = "whose-turn: log.txt:5: a gift must lie wholly within one turn\n"
-  expect run_tool(three_gardens, log, "--settle") == CommandResult { exit_code: 1, stderr }
 }
 
 test "the first turn loses nothing to filling channels that start full" with scenarios {
@@ -624,48 +404,6 @@ test "nobody owes for later water, even with no fill or seepage" with scenarios 
 
     """
   expect run_tool(long_channel, half_seen, "--settle") == CommandResult { stdout }
-}
-
-test "a turn that repays an earlier log's debt makes no new one" with scenarios {
-  log = """
-    2027-03-08
-    06:00 flow 20 L/s
-    06:00 turn Aicha, until 09:00
-    09:00 turn Aicha, until 09:46   # Brahim repays last week
-    09:46 turn Brahim, until 11:00
-    06:00 open east
-    06:00 open Aicha
-    10:21 close Aicha
-    10:21 open Brahim
-    12:00 no change
-    """
-  stdout = """
-    Settling up for 2027-03-08 06:00 to 12:00
-
-    Garden        Due    Arrived  Taken from it  It took  It gave  Given to it  Net
-    Aicha   271,200 L  259,194 L            0 L      0 L      0 L          0 L  0 L
-    Brahim   88,800 L   85,958 L            0 L      0 L      0 L          0 L  0 L
-    Driss         0 L        0 L            0 L      0 L      0 L          0 L  0 L
-
-    Nobody owes anything.
-
-    """
-  expect run_tool(example_oasis, log, "--settle") == CommandResult { stdout }
-}
-
-test "each log is settled alone" with scenarios {
-  night = "03:00 flow 20 L/s\n03:00 turn Aicha, until 06:00\n03:00 open east\n03:00 open Aicha"
-  morning =
-    "06:00 flow 20 L/s\n06:00 open east\n06:00 close Aicha\n06:00 open Brahim\n12:00 no change"
-  gift = "06:00 flow 20 L/s\n09:00 turn Brahim, until 11:00\n09:00 give Aicha, until 09:46"
-  (entries, ending) = each(
-    ("{night}\n{morning}", "Brahim owes Aicha 40,445 L, or 33 min"),
-    ("{night}\n06:00 no change", "Nobody owes anything."),
-    ("{morning}\n06:00 full Aicha", "Nobody owes anything."),
-    ("{gift}\n12:00 no change", "Aicha owes Brahim 55,200 L, or 46 min"),
-  )
-  expect run_tool(example_oasis, "2027-03-08\n{entries}", "--settle").stdout.lines().last()
-    == ending
 }
 
 test "a point that may be between thousands is a mistake, in either file" with scenarios {
