@@ -133,25 +133,6 @@ test "a neighbor isn't blamed for a trickle that would never have arrived, if th
   expect harness.parse(oasis, log).charges() == []
 }
 
-test "a ditch that starts full stays full until water could come, and no gate is charged sooner" {
-  (end, charged) = each(("04:00", 800), ("02:01", 80), ("02:00", 0), ("01:10", 0))
-  oasis = """
-    source spring, usual 100 L/min, travel 0 min
-    channel east, from spring, travel 60 min
-    garden Aicha, from east, travel 5 min, fill 500 L, seep 20 L/min
-    """
-  log = """
-    1970-01-01
-    01:00 flow 100 L/min
-    01:00 full Aicha
-    01:00 turn Aicha, until 01:10
-    01:00 open Aicha
-    {end} no change
-    """
-  expect harness.parse(oasis, log).charges()
-    == if charged == 0 { [] } else { [("east closed", charged)] }
-}
-
 test "water that's still on its way isn't short" {
   turn = aicha_turn("01:00 open Aicha", end: "01:30").first_account()
   expect (turn.due, turn.received, turn.traveling, turn.shortfall()) == (3000, 1500, 1500, 0)

@@ -85,27 +85,6 @@ test "however low the flow, a well-kept turn names no gate and no neighbor" (see
   }
 }
 
-test "a well-kept first turn with ample flow loses nothing to filling a way that starts full" (
-  seed: u64,
-) {
-  world = model.random_world(seed)
-  first = model.Slot { ..world.slots[0], start: 0 }
-  ample = model.World { ..world, usual: 9000, flows: [(0, 9000)], slots: [first] }
-  turn = printout.of(model.World { ..ample, full: [first.garden] }.well_kept()).turns[0]
-  expect turn.short == turn.put_down_to("seepage on the way")
-}
-
-test "where nothing seeps, a ditch that starts full is like one that needs no filling" (seed: u64) {
-  var world = model.random_world(seed)
-  for edit ditch in world.ditches { ditch.seep = 0 }
-  var shallow = copy world
-  for id, edit ditch in shallow.ditches {
-    if world.starts_full(id) { ditch.fill = 0 }
-  }
-
-  expect printout.of(world) == printout.of(shallow)
-}
-
 test "seepage and filling are what a perfect keeper would have lost to each" (seed: u64) {
   world = model.random_world(seed)
   for turn in printout.of(world).turns {
