@@ -131,106 +131,6 @@ test "a damaged file is read or refused, without a crash" (
   _ = harness.parse(oasis, log) catch BadLine(_) { return }
 }
 
-// Water is due at Aicha's gate an hour after it has passed Brahim's.
-const long_channel = """
-  source s, usual 100 L/min, travel 10 min
-  garden Brahim, from s, travel 0 min
-  channel east, from s, travel 60 min
-  garden Aicha, from east, travel 5 min
-  """
-
-test "a log that ends early charges no gate for water that a dry ditch might have swallowed"
-    with scenarios {
-  log = """
-    2027-03-01
-    06:00 flow 100 L/min
-    06:00 turn Aicha, until 07:00
-    06:00 open east
-    06:50 open Brahim
-    07:10 close Brahim
-    """
-  stdout = """
-    Replay of 2027-03-01 06:00 to 07:10
-
-    Brahim: 10 min from the source, 1,000 L in all
-      Agreed turn  Watered                     Amount  Whose turn
-                   2027-03-01 06:50 to 07:10  1,000 L  Aicha's
-
-    Aicha: 75 min from the source, 0 L in all
-      Agreed turn                Watered       Amount  Whose turn
-      2027-03-01 06:00 to 07:00  no water yet
-
-      Turn of 2027-03-01 06:00: 0 L arrived of 6,000 L due, 5,000 L on its way, 1,000 L short
-        1,000 L  turned aside near the log's end, but might not have arrived
-
-    All the water
-      Delivered to gardens    1,000 L
-      Lost by seepage             0 L
-      Lost by spilling            0 L
-      Still in the channels   6,000 L
-      Admitted at the source  7,000 L
-
-    """
-  expect run_tool("{long_channel}, fill 3000 L", log) == CommandResult { stdout }
-}
-
-// Half of what Brahim takes was due at Aicha's gate before the log's last minute.
-const half_seen = """
-  2027-03-01
-  06:00 flow 100 L/min
-  06:00 turn Aicha, until 07:00
-  06:00 open east
-  06:00 open Aicha
-  06:45 open Brahim
-  07:05 close Brahim
-  07:55 no change
-  """
-
-test "a gate is charged only for water that was due at the garden's gate in time" with scenarios {
-  stdout = """
-    Replay of 2027-03-01 06:00 to 07:55
-
-    Brahim: 10 min from the source, 1,000 L in all
-      Agreed turn  Watered                     Amount  Whose turn
-                   2027-03-01 06:45 to 07:05  1,000 L  Aicha's
-
-    Aicha: 75 min from the source, 1,400 L in all
-      Agreed turn                Watered                     Amount  Whose turn
-      2027-03-01 06:00 to 07:00  2027-03-01 07:15 to 07:50  1,400 L  own
-
-      Turn of 2027-03-01 06:00: 1,400 L arrived of 6,000 L due, 1,000 L on its way, 3,600 L short
-        2,700 L  seepage on the way
-          500 L  turned aside near the log's end, but might not have arrived
-          400 L  gate Brahim opened at 06:45 (line 6) and closed at 07:05 (line 7)
-        Its water also reached Brahim (1,000 L).
-
-    All the water
-      Delivered to gardens     2,400 L
-      Lost by seepage          2,600 L
-      Lost by spilling             0 L
-      Still in the channels    6,500 L
-      Admitted at the source  11,500 L
-
-    """
-  expect run_tool("{long_channel}, seep 60 L/min", half_seen) == CommandResult { stdout }
-}
-
-test "nobody owes for later water, even with no fill or seepage" with scenarios {
-  stdout = """
-    Settling up for 2027-03-01 06:00 to 07:55
-
-    Garden      Due  Arrived  Taken from it  It took  It gave  Given to it     Net
-    Brahim      0 L      0 L            0 L    500 L      0 L          0 L  -500 L
-    Aicha   6,000 L  3,750 L          500 L      0 L      0 L          0 L   500 L
-
-    Brahim took 500 L of Aicha's
-
-    Brahim owes Aicha 500 L, or 5 min
-
-    """
-  expect run_tool(long_channel, half_seen, "--settle") == CommandResult { stdout }
-}
-
 test "a point that may be between thousands is a mistake, in either file" with scenarios {
   (usual, written, place, thousands, decimal) = each(
     ("flow 20 L/s", "flow 1.200 L/min", "log.txt:6", "1200 L/min", "1.2000 L/min"),

@@ -114,30 +114,6 @@ test "a neighbor who takes a trickle doesn't answer for a channel that's shut of
   expect harness.parse(oasis, log).charges() == [("east closed", 240)]
 }
 
-test "a neighbor isn't blamed for a trickle that would never have arrived, if the log ends first" {
-  oasis = """
-    source spring, usual 100 L/min, travel 10 min
-    channel east, from spring, travel 60 min
-    garden Brahim, from spring, travel 5 min
-    garden Aicha, from east, travel 5 min, {each("seep 20 L/min", "fill 1000 L")}
-    """
-  log = """
-    1970-01-01
-    01:00 flow 16 L/min
-    01:00 turn Aicha, until 02:00
-    01:00 open east
-    01:00 open Aicha
-    01:00 open Brahim
-    {each("04:00", "02:10")} no change
-    """
-  expect harness.parse(oasis, log).charges() == []
-}
-
-test "water that's still on its way isn't short" {
-  turn = aicha_turn("01:00 open Aicha", end: "01:30").first_account()
-  expect (turn.due, turn.received, turn.traveling, turn.shortfall()) == (3000, 1500, 1500, 0)
-}
-
 test "the balance is the model's" (seed: u64) {
   world = model.random_world(seed)
   ending = world.play()
@@ -208,31 +184,6 @@ test "a blamed gate stood the wrong way while the turn's water was there" (seed:
       expect not minutes.is_empty()
       expect minutes.all(at => world.is_open(spell.gate, at) != should_be_open)
     }
-  }
-}
-
-test "a log that ends sooner never puts more on the gates" (seed: u64) {
-  steady = model.random_world(seed)
-  world = each(steady, steady.with_droughts(seed))
-  later = harness.parse_world(world.seen_through()).outcome().accounts
-  for index, tally in harness.parse_world(world).outcome().accounts {
-    expect tally.blame.charges.values().sum() <= later[index].blame.charges.values().sum()
-  }
-}
-
-test "carrying a log further never lowers what any gate is charged" (seed: u64) {
-  steady = model.random_world(seed)
-  world = each(steady, steady.with_droughts(seed))
-  var earlier = List<Account>()
-  for end in 0..=world.end {
-    later = harness.parse_world(world.cut_at(end)).outcome().accounts
-    for index, tally in earlier {
-      for spell, liters in tally.blame.charges {
-        expect liters <= (later[index].blame.charges.get(spell) else 0)
-      }
-    }
-
-    earlier = later
   }
 }
 

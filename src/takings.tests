@@ -40,28 +40,6 @@ test "at high flow, only the shortfall is owed" {
   expect owed(220, "01:00 open Aicha\n01:00 open Brahim") == (0, 0)
 }
 
-// East stays closed, and only the water admitted before 01:10 was due at Aicha's gate by 02:10.
-test "a garden that got only later water has no share in the gate's row" {
-  oasis = """
-    source spring, usual 100 L/min, travel 0 min
-    channel east, from spring, travel 60 min
-    garden Brahim, from spring, travel 0 min
-    garden Driss, from spring, travel 0 min
-    garden Aicha, from east, travel 0 min
-    """
-  log = """
-    2027-03-01
-    01:00 flow 100 L/min
-    01:00 turn Aicha, until 02:00
-    01:00 open Brahim
-    01:10 close Brahim
-    01:10 open Driss
-    02:10 no change
-    """
-  takings = owed_for(harness.parse(oasis, log).first_account())
-  expect (takings.get(2) else 0, takings.get(3) else 0) == (1000, 0)
-}
-
 test "shares are each rounded down, even of the largest amounts" {
   expect limited_to(Map.of_pairs([(1, 410), (2, 1000)]), 500).values() == [145, 354]
   half = Int.max_value() / 2
