@@ -1,4 +1,7 @@
+import server/scenarios { CommandResult }
 import ./harness
+import ./main { run_tool }
+import ./samples { example_oasis }
 
 const small_oasis = "source s, usual 100 L/min, travel 1 min\ngarden a, from s, travel 1 min"
 
@@ -100,6 +103,22 @@ test "a turn may last ten years, and no more" {
   top = "05:00 flow 1 L/s\n05:00 turn a, until 1980-01-02"
   expect first_day("{top} 05:00").turns[0].end == 3653 * 1440 + 300
   expect first_day("{top} 05:01") fails BadLine { number: 3, reason: too_long }
+}
+
+test "a mistyped year at a turn's end is a mistake in the log" with scenarios {
+  log = """
+    2027-03-01
+    06:00 flow 20 L/s
+    06:00 open east
+    06:00 open Aicha
+    06:00 turn Aicha, until 2072-03-01 09:00
+    09:20 close east
+    09:20 open Driss
+    15:00 no change
+    """
+  stderr =
+    "whose-turn: log.txt:5: this turn ends over 10 years after it starts, so check both dates\n"
+  expect run_tool(example_oasis, log, "--settle") == CommandResult { exit_code: 1, stderr }
 }
 
 type YearsOff = Int where 11 <= it <= 1970

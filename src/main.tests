@@ -1,8 +1,7 @@
-// These tests run the real main on a simulated machine.
-import random
+// Runs the real main on a simulated machine. These tests are of the command as a whole, and those
+// of each rule are in that rule's own file.
 import server/scenarios { CommandResult, run_command }
 import ./harness
-import ./samples { example_log, example_oasis, example_settlement }
 
 // Runs the command on a machine that has the files `oasis.txt` and `log.txt`.
 pub fn run_tool(
@@ -129,78 +128,4 @@ test "a damaged file is read or refused, without a crash" (
   file = damaged.utf8_lossy()
   (oasis, log) = if in_layout { (file[..], night_log) } else { (night_oasis, file[..]) }
   _ = harness.parse(oasis, log) catch BadLine(_) { return }
-}
-
-test "a point that may be between thousands is a mistake, in either file" with scenarios {
-  (usual, written, place, thousands, decimal) = each(
-    ("flow 20 L/s", "flow 1.200 L/min", "log.txt:6", "1200 L/min", "1.2000 L/min"),
-    ("fill 1500 L", "fill 1.500 m3", "oasis.txt:3", "1500 m3", "1.5000 m3"),
-    ("fill 3000 L", "fill 3.000 L", "oasis.txt:1", "3000 L", "3.0000 L"),
-  )
-  advice =
-    "write '{thousands}' if the point marks thousands, or '{decimal}' if it's a decimal point"
-  stderr = "whose-turn: {place}: '{written[5..]}' can be read two ways, so {advice}\n"
-  (oasis, log) = (example_oasis.replace(usual, written), example_log.replace(usual, written))
-  expect run_tool(oasis, log, each("", "--settle")) == CommandResult { exit_code: 1, stderr }
-}
-
-test "a point that can't be between thousands is a decimal point, in either file" with scenarios {
-  oasis =
-    example_oasis.replace("fill 1500 L", "fill 1.5000 m3").replace("fill 300 L", "fill 0.300 m3")
-  log = example_log.replace("flow 20 L/s", "flow 1200.000 L/min")
-  expect oasis.contains("1.5000") and oasis.contains("0.300") and log.contains("1200.000")
-  expect run_tool(oasis, log, "--settle") == CommandResult { stdout: example_settlement }
-}
-
-test "a mistyped year at a turn's end is a mistake in the log" with scenarios {
-  log = """
-    2027-03-01
-    06:00 flow 20 L/s
-    06:00 open east
-    06:00 open Aicha
-    06:00 turn Aicha, until 2072-03-01 09:00
-    09:20 close east
-    09:20 open Driss
-    15:00 no change
-    """
-  stderr =
-    "whose-turn: log.txt:5: this turn ends over 10 years after it starts, so check both dates\n"
-  expect run_tool(example_oasis, log, "--settle") == CommandResult { exit_code: 1, stderr }
-}
-
-const aicha = "عائشة"
-
-test "an Arabic name is found, and printed, without its direction marks" with scenarios {
-  oasis = example_oasis.replace("Aicha", "{aicha}\u{200e}")
-  log = example_log
-    .replace("turn Aicha", "turn \u{2067}{aicha}\u{2069}")
-    .replace("06:00 open Aicha", "\u{200f}06:00 open {aicha} \u{200e}")
-    .replace("close Aicha", "close {aicha}")
-  stdout = example_settlement.replace("Aicha", aicha)
-  expect run_tool(oasis, log, "--settle") == CommandResult { stdout }
-}
-
-const direction_marks =
-  "\u{61c}\u{200e}\u{200f}\u{202a}\u{202b}\u{202c}\u{202d}\u{202e}\u{2066}\u{2067}\u{2068}\u{2069}"
-
-// Puts marks in a file, from a few up to some at every place, including both ends.
-fn with_marks(file: Str, seed: u64) -> Text {
-  var rng = random.new(seed), chars = file.char_list()
-  (marks, spacing) = (direction_marks.char_list(), 4.pow(rng.below(4)))
-  for at in reverse 0..=file.char_count() {
-    if rng.below(spacing) > 0 { continue }
-    for _ in 0..=rng.below(2) { chars.insert(at, marks[rng.below(marks.size)]) }
-  }
-
-  Text.from_chars(chars)
-}
-
-test "direction marks never change a report, a settlement or a mistake" (seed: u64) with scenarios {
-  oasis = "\u{feff}" + example_oasis.replace("Aicha", aicha).replace("\n", "\r\n")
-  (last_line, exit_code) = each(("", 0), ("15:00 open Fatima", 1), ("15:00 flow 1.200 L/min", 1))
-  log = "{example_log.replace("Aicha", aicha)}{last_line}"
-  options = each("", "--settle")
-  plain = run_tool(oasis, log, options)
-  expect plain.exit_code == exit_code
-  expect run_tool(with_marks(oasis, seed), with_marks(log, seed), options) == plain
 }

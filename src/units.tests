@@ -1,4 +1,7 @@
 import random
+import server/scenarios { CommandResult }
+import ./main { run_tool }
+import ./samples { example_log, example_oasis, example_settlement }
 
 expect Measure.flow.parse("12.5 L/s") == 45_000
 expect Measure.flow.parse("750l/min") == 45_000
@@ -18,6 +21,27 @@ expect Measure.flow.parse("99999999999999999999 L/s") fails :too_large
 
 test "an amount is a plain number and a unit of the right kind" {
   expect Measure.volume.parse(each("", "5", "L", "-5 L", "5 min", "1.2.3 L", "5é")) fails :malformed
+}
+
+test "a point that may be between thousands is a mistake, in either file" with scenarios {
+  (usual, written, place, thousands, decimal) = each(
+    ("flow 20 L/s", "flow 1.200 L/min", "log.txt:6", "1200 L/min", "1.2000 L/min"),
+    ("fill 1500 L", "fill 1.500 m3", "oasis.txt:3", "1500 m3", "1.5000 m3"),
+    ("fill 3000 L", "fill 3.000 L", "oasis.txt:1", "3000 L", "3.0000 L"),
+  )
+  advice =
+    "write '{thousands}' if the point marks thousands, or '{decimal}' if it's a decimal point"
+  stderr = "whose-turn: {place}: '{written[5..]}' can be read two ways, so {advice}\n"
+  (oasis, log) = (example_oasis.replace(usual, written), example_log.replace(usual, written))
+  expect run_tool(oasis, log, each("", "--settle")) == CommandResult { exit_code: 1, stderr }
+}
+
+test "a point that can't be between thousands is a decimal point, in either file" with scenarios {
+  oasis =
+    example_oasis.replace("fill 1500 L", "fill 1.5000 m3").replace("fill 300 L", "fill 0.300 m3")
+  log = example_log.replace("flow 20 L/s", "flow 1200.000 L/min")
+  expect oasis.contains("1.5000") and oasis.contains("0.300") and log.contains("1200.000")
+  expect run_tool(oasis, log, "--settle") == CommandResult { stdout: example_settlement }
 }
 
 // Each unit, and how many of its measure's smallest unit it holds.
