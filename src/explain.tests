@@ -1,5 +1,7 @@
+import server/scenarios { CommandResult }
 import ./harness
-import ./samples
+import ./main { run_tool }
+import ./samples { two_gardens }
 
 fn explained(entries: Str, ditch: Str = "") -> List<Text> {
   day = samples.aicha_turn(entries, ditch)
@@ -33,6 +35,54 @@ test "each way that a gate can be wrong is told with its change" {
     ),
   )
   expect explained(entries)[1] == reason
+}
+
+test "a gate is left open if it's only closed after the turn's water has gone by" with scenarios {
+  log = """
+    2027-03-01
+    06:00 flow 100 L/min
+    06:00 turn Aicha, until 07:00
+    07:00 turn Brahim, until 08:00
+    06:00 open Aicha
+    06:30 flow 60 L/min
+    06:50 open Brahim
+    07:00 flow 120 L/min
+    07:40 close Aicha
+    08:30 close Brahim
+    """
+  stdout = """
+    Replay of 2027-03-01 06:00 to 08:30
+
+    Aicha: 15 min from the source, 6,000 L in all
+      Agreed turn                Watered                     Amount  Whose turn
+      2027-03-01 06:00 to 07:00  2027-03-01 06:15 to 07:15  4,200 L  own
+                                 2027-03-01 07:15 to 07:45  1,800 L  Brahim's
+
+      Turn of 2027-03-01 06:00: 4,200 L arrived of 6,000 L due, 1,800 L short
+        1,200 L  low flow at the source, lowest as read at 06:30 (line 6)
+          600 L  gate Brahim opened at 06:50 (line 7) and left open
+        Its water also reached Brahim (600 L).
+
+    Brahim: 15 min from the source, 7,800 L in all
+      Agreed turn                Watered                     Amount  Whose turn
+                                 2027-03-01 06:55 to 07:15    600 L  Aicha's
+      2027-03-01 07:00 to 08:00  2027-03-01 07:15 to 08:15  5,400 L  own
+                                 2027-03-01 08:15 to 08:30  1,800 L  nobody's
+
+      Turn of 2027-03-01 07:00: 5,400 L arrived of 6,000 L due, 600 L short
+         1,800 L  gate Aicha opened at 06:00 (line 5) and closed at 07:40 (line 9)
+        -1,200 L  made up by high flow at the source
+        Its water also reached Aicha (1,800 L).
+
+    All the water
+      Delivered to gardens    13,800 L
+      Lost by seepage              0 L
+      Lost by spilling             0 L
+      Still in the channels    1,800 L
+      Admitted at the source  15,600 L
+
+    """
+  expect run_tool(two_gardens, log) == CommandResult { stdout }
 }
 
 test "an entry that's undone in the same minute isn't cited" {

@@ -122,6 +122,47 @@ test "a stretch that starts full seeps behind a late gate, which answers for fil
   expect run_tool(forked_oasis, log) == CommandResult { stdout }
 }
 
+test "a stretch that starts full begins to seep even if the first reading is 0" with scenarios {
+  oasis = """
+    source seguia, usual 100 L/min, travel 10 min, fill 300 L, seep 10 L/min
+    garden Aicha, from seguia, travel 5 min, seep 5 L/min
+    garden Brahim, from seguia, travel 5 min, fill 200 L, seep 5 L/min
+    """
+  log = """
+    2027-03-01
+    06:00 flow 0 L/min
+    06:00 full Brahim
+    06:00 open Aicha
+    06:20 flow 100 L/min
+    06:20 turn Aicha, until 07:20
+    07:40 no change
+    """
+  stdout = """
+    Replay of 2027-03-01 06:00 to 07:40
+
+    Aicha: 15 min from the source, 5,335 L in all
+      Agreed turn                Watered                     Amount  Whose turn
+      2027-03-01 06:20 to 07:20  2027-03-01 06:37 to 07:35  4,910 L  own
+                                 2027-03-01 07:35 to 07:40    425 L  nobody's
+
+      Turn of 2027-03-01 06:20: 4,910 L arrived of 6,000 L due, 1,090 L short
+        890 L  seepage on the way
+        200 L  filling dry channels
+
+    Brahim: 15 min from the source, 0 L in all
+      No turns, and no water.
+
+    All the water
+      Delivered to gardens    5,335 L
+      Lost by seepage         1,340 L
+      Lost by spilling            0 L
+      Still in the channels   1,325 L
+      Admitted at the source  8,000 L
+
+    """
+  expect run_tool(oasis, log) == CommandResult { stdout }
+}
+
 test "a settlement starts from the full stretches, however often each is named" with scenarios {
   log = """
     2027-03-01

@@ -5,7 +5,7 @@ import ./logbook { Logbook }
 import ./main { run_tool }
 import ./model { Slot, World }
 import ./model_gifts
-import ./samples { three_gardens }
+import ./samples { three_gardens, two_gardens }
 
 // The entries begin on line 3.
 fn first_day(entries: Str) -> Logbook {
@@ -123,6 +123,18 @@ test "of two gifts that overlap, the later one is a mistake in the log" with sce
 test "a gift with a mistyped year is refused on its own line" {
   gift = "{each("1070", "9070")}-01-01\n01:10 give b, until 01:20"
   expect first_day("01:00 turn a, until 02:00\n{gift}") fails BadLine { number: 5, .. }
+}
+
+test "a gift that ends in a mistyped year is refused for not lying within a turn" with scenarios {
+  log = """
+    2027-03-01
+    06:00 flow 100 L/min
+    06:00 turn Aicha, until 08:00
+    07:00 give Brahim, until 2072-03-01 07:30
+    09:00 no change
+    """
+  stderr = "whose-turn: log.txt:4: a gift must lie wholly within one turn\n"
+  expect run_tool(two_gardens, log, "--settle") == CommandResult { exit_code: 1, stderr }
 }
 
 fn report_on(world: World, gifts: [Slot]) -> Text {

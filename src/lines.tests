@@ -3,6 +3,29 @@ import server/scenarios { CommandResult }
 import ./main { run_tool }
 import ./samples { example_log, example_oasis, example_settlement }
 
+test "a name matches in any case, but not with a curly apostrophe" with scenarios {
+  oasis = """
+    source seguia, usual 100 L/min, travel 10 min
+    garden M'barek, from seguia, travel 5 min
+    """
+  log = """
+    2027-03-01
+    06:00 flow 100 L/min
+    06:00 turn m'barek, until 07:00
+    06:00 open M’barek
+    08:00 no change
+    """
+  stderr = "whose-turn: log.txt:4: the layout has no 'M’barek'\n"
+  expect run_tool(oasis, log) == CommandResult { exit_code: 1, stderr }
+}
+
+test "a name with a no-break space is another name" with scenarios {
+  oasis = example_oasis.replace("Aicha", "Lalla Aicha")
+  log = example_log.replace("Aicha", "Lalla\u{a0}Aicha")
+  stderr = "whose-turn: log.txt:2: the layout has no 'Lalla\u{a0}Aicha'\n"
+  expect run_tool(oasis, log) == CommandResult { exit_code: 1, stderr }
+}
+
 const aicha = "عائشة"
 
 test "an Arabic name is found, and printed, without its direction marks" with scenarios {

@@ -112,6 +112,42 @@ test "nobody owes for later water, even with no fill or seepage" with scenarios 
   expect run_tool(long_channel, half_seen, "--settle") == CommandResult { stdout }
 }
 
+test "gardens share a closed gate's row by what they got of the water that was in time"
+    with scenarios {
+  oasis = """
+    source seguia, usual 100 L/min, travel 0 min
+    channel east, from seguia, travel 60 min
+    garden Aicha, from east, travel 0 min
+    garden Brahim, from seguia, travel 0 min
+    garden Driss, from seguia, travel 0 min
+    """
+  log = """
+    2027-03-01
+    06:00 flow 100 L/min
+    06:00 turn Aicha, until 07:00
+    06:00 open Brahim
+    06:15 close Brahim
+    06:15 open Driss
+    07:20 no change
+    """
+  stdout = """
+    Settling up for 2027-03-01 06:00 to 07:20
+
+    Garden      Due  Arrived  Taken from it  It took  It gave  Given to it       Net
+    Aicha   6,000 L      0 L        2,000 L      0 L      0 L          0 L   2,000 L
+    Brahim      0 L      0 L            0 L  1,500 L      0 L          0 L  -1,500 L
+    Driss       0 L      0 L            0 L    500 L      0 L          0 L    -500 L
+
+    Brahim took 1,500 L of Aicha's
+    Driss took 500 L of Aicha's
+
+    Brahim owes Aicha 1,500 L, or 15 min
+    Driss owes Aicha 500 L, or 5 min
+
+    """
+  expect run_tool(oasis, log, "--settle") == CommandResult { stdout }
+}
+
 // East stays closed, and only the water admitted before 01:10 was due at Aicha's gate by 02:10.
 test "a garden that got only later water has no share in the gate's row" {
   oasis = """

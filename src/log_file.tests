@@ -1,7 +1,7 @@
 import server/scenarios { CommandResult }
 import ./harness
 import ./main { run_tool }
-import ./samples { example_oasis }
+import ./samples { example_oasis, two_gardens }
 
 const small_oasis = "source s, usual 100 L/min, travel 1 min\ngarden a, from s, travel 1 min"
 
@@ -30,6 +30,32 @@ test "a turn may pass midnight, and doesn't extend the record" {
   log = first_day("00:00 flow 1 L/h\n23:00 turn a, until 1970-01-02 01:00\n02:00 no change")
   expect log.turns == [Turn { garden: 1, start: 1380, end: 1500, line: 3 }]
   expect log.end == 120
+}
+
+test "an entry after midnight that's under the old date moves back a day" with scenarios {
+  log = """
+    2027-03-01
+    22:00 flow 100 L/min
+    22:00 turn Aicha, until 2027-03-02 01:30
+    22:00 open Aicha
+    23:00 open Brahim
+    00:10 close Brahim   # under the old date, so it's before he opened it
+    2027-03-02
+    02:00 no change
+    """
+  stdout = """
+    Settling up for 2027-03-01 22:00 to 2027-03-02 02:00
+
+    Garden       Due   Arrived  Taken from it  It took  It gave  Given to it       Net
+    Aicha   21,000 L  13,000 L        8,000 L      0 L      0 L          0 L   8,000 L
+    Brahim       0 L       0 L            0 L  8,000 L      0 L          0 L  -8,000 L
+
+    Brahim took 8,000 L of Aicha's
+
+    Brahim owes Aicha 8,000 L, or 80 min
+
+    """
+  expect run_tool(two_gardens, log, "--settle") == CommandResult { stdout }
 }
 
 test "a log needs a date and a reading" {
@@ -105,6 +131,37 @@ test "a turn may last ten years, and no more" {
   expect first_day("{top} 05:01") fails BadLine { number: 3, reason: too_long }
 }
 
+test "a turn of ten years is reported as far as the log goes" with scenarios {
+  log = """
+    2027-03-01
+    06:00 flow 100 L/min
+    06:00 turn Aicha, until 2037-03-01 06:00
+    06:00 open Aicha
+    07:00 no change
+    """
+  stdout = """
+    Replay of 2027-03-01 06:00 to 07:00
+
+    Aicha: 15 min from the source, 4,500 L in all
+      Agreed turn                           Watered                     Amount  Whose turn
+      2027-03-01 06:00 to 2037-03-01 06:00  2027-03-01 06:15 to 07:00  4,500 L  own
+
+      Turn of 2027-03-01 06:00: 4,500 L arrived of 6,000 L due so far, 1,500 L on its way, no shortfall
+
+    Brahim: 15 min from the source, 0 L in all
+      No turns, and no water.
+
+    All the water
+      Delivered to gardens    4,500 L
+      Lost by seepage             0 L
+      Lost by spilling            0 L
+      Still in the channels   1,500 L
+      Admitted at the source  6,000 L
+
+    """
+  expect run_tool(two_gardens, log) == CommandResult { stdout }
+}
+
 test "a mistyped year at a turn's end is a mistake in the log" with scenarios {
   log = """
     2027-03-01
@@ -153,4 +210,19 @@ test "a full at any other time is refused on its own line, even with a mistyped 
   }
 
   expect first_day("05:00 flow 1 L/s\n9170-01-01\n05:00 full a") fails BadLine { number: 4, .. }
+}
+
+test "a gap is named before turns that overlap, or a full at the wrong time" with scenarios {
+  log = """
+    2027-03-01
+    06:00 flow 100 L/min
+    06:00 turn Aicha, until 08:00
+    07:00 turn Brahim, until 09:00
+    07:00 full Aicha
+    2072-03-01
+    10:00 no change
+    """
+  stderr =
+    "whose-turn: log.txt:7: this is over 10 years after the entry on line 5, so check both dates\n"
+  expect run_tool(two_gardens, log) == CommandResult { exit_code: 1, stderr }
 }

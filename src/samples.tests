@@ -6,6 +6,12 @@ pub const example_oasis: Str = embed "../example/oasis.txt"
 pub const example_log: Str = embed "../example/log.txt"
 pub const example_settlement: Str = embed "../example/settlement.txt"
 
+pub const two_gardens = """
+  source seguia, usual 100 L/min, travel 10 min
+  garden Aicha, from seguia, travel 5 min
+  garden Brahim, from seguia, travel 5 min
+  """
+
 pub const three_gardens = """
   source seguia, usual 100 L/min, travel 10 min
   garden Aicha, from seguia, travel 0 min
