@@ -226,3 +226,34 @@ test "a gap is named before turns that overlap, or a full at the wrong time" wit
     "whose-turn: log.txt:7: this is over 10 years after the entry on line 5, so check both dates\n"
   expect run_tool(two_gardens, log) == CommandResult { exit_code: 1, stderr }
 }
+
+// A mistake of each kind, in the order that they're named, and with the start of its message.
+const mistakes: List<(Text, Text)> = [
+  ("23:00 turn a, until 1990-01-01 00:00", "this turn ends over 10 years"),
+  ("1990-01-01\n00:00 no change\n1970-01-01", "this is over 10 years"),
+  ("07:00 turn a, until 09:00", "this turn overlaps"),
+  ("04:00 turn a, until 05:00", "this turn starts before"),
+  ("03:00 full a", "'full' must be"),
+  ("02:00 give a, until 03:00", "a gift must lie"),
+]
+
+test "of mistakes of two kinds, the same one is named wherever it is in the file" {
+  for index, (first, message) in mistakes {
+    for (other, _) in mistakes[index + 1..] {
+      for entries in ["{first}\n{other}", "{other}\n{first}"] {
+        _ = first_day("05:00 flow 1 L/s\n06:00 turn a, until 08:00\n{entries}") catch mistake {
+          expect mistake.reason.starts_with(message)
+          continue
+        }
+
+        panic("the log is refused")
+      }
+    }
+  }
+}
+
+test "a missing reading is named after turns that overlap, and before a full or a gift" {
+  entries = "03:00 full a\n02:00 give a, until 03:00\n06:00 turn a, until 08:00"
+  expect first_day(entries) fails BadLine { number: 1, reason: "the log has no flow reading" }
+  expect first_day("{entries}\n07:00 turn a, until 09:00") fails BadLine { number: 5, .. }
+}
