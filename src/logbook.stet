@@ -43,6 +43,8 @@ pub fn Gate.changes_by(self, at: Minute) -> Size {
   @changes.partition_point(change => change.at <= at)
 }
 
+pub fn Gate.next_change(self, after: Minute) -> GateChange? { @changes.get(@changes_by(after)) }
+
 pub fn is_open_after(changes: Size) -> Bool { changes % 2 == 1 }
 
 pub spec fn Gate.stands_open(self, at: Int) -> Bool {

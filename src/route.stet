@@ -117,8 +117,20 @@ pub fn Route.follow(edit self, oasis: Layout, log: Logbook, minute: Minute) -> R
   water
 }
 
-// Where the route's own gate was closed, that's the cause, whichever other gate the water then went
-// through.
+// Which gate answers for the water that leaves the route at a fork.
+type Fault =
+  | own_gate(Spell)  // for all of it, whichever other gate it then went through
+  | other_gates      // each for what went through it
+
+// A gate's charge and a garden's debt both go by this, so the debt is in the row that was charged.
+fn fault_at(gates: [Gate], own_gate: ReachId, at: Minute) -> Fault {
+  require own_gate < gates.size
+
+  own = spell_at(gates, own_gate, at)
+  if own.is_open() { :other_gates } else { :own_gate(own) }
+}
+
+// Takes from the water what didn't go through the route's own gate at a fork.
 fn pass_gate(
   edit water: Runs,
   oasis: Layout,
@@ -135,20 +147,18 @@ fn pass_gate(
 
   parent = oasis.places[gate].parent else return
   proof layout.one_way(oasis, parent, gate, turn.garden)
-  own = spell_at(gates, gate, at)
-  prove is_met(oasis, gates, turn, own)
-  if not own.is_open() {
-    water.divert(own, water.actual)
-    return
-  }
+  prove is_met(oasis, gates, turn, spell_at(gates, gate, at))
+  match fault_at(gates, gate, at) {
+    :own_gate(spell) => water.divert(spell, water.actual)
+    :other_gates => {
+      parcels = network.fork(oasis, gates, parent, at, water.actual)
+      for index, parcel in parcels {
+        invariant parcels[index..].sum(each => each.liters) <= water.actual
 
-  parcels = network.fork(oasis, gates, parent, at, water.actual)
-  for index, parcel in parcels {
-    invariant parcels[index..].sum(each => each.liters) <= water.actual
-
-    if parcel.reach == gate { continue }
-    other = spell_at(gates, parcel.reach, at)
-    water.divert(other, parcel.liters)
+        if parcel.reach == gate { continue }
+        water.divert(spell_at(gates, parcel.reach, at), parcel.liters)
+      }
+    }
   }
 }
 
@@ -156,7 +166,7 @@ fn pass_gate(
 // There's no spell for water that's in doubt, since no gate answers for it.
 pub data Detour { spell: Spell?, until: Int }
 
-// Finds the spell that `pass_gate` named for the water of this minute that reached `garden`.
+// Finds what turned aside the water of this minute that reached `garden`.
 pub fn detour(oasis: Layout, log: Logbook, turn: Turn, minute: Minute, garden: ReachId) -> Detour {
   proved require log.gates.size == oasis.places.size
     and max(turn.garden, garden) < oasis.places.size
@@ -167,17 +177,18 @@ pub fn detour(oasis: Layout, log: Logbook, turn: Turn, minute: Minute, garden: R
 
   (own_gate, other_gate) = oasis.parting(turn.garden, garden)
   delay = oasis.places[other_gate].minutes_to_head
-  own = spell_at(log.gates, own_gate, minute + delay)
-  other = spell_at(log.gates, other_gate, minute + delay)
-
-  var until = min(turn.end, first_in_doubt)
-  for spell in [own, other] {
-    if log.gates[spell.gate].changes.get(spell.changes) is some(next) {
-      until = min(until, next.at - delay)
-    }
+  at = minute + delay
+  spell = match fault_at(log.gates, own_gate, at) {
+    :own_gate(own) => own
+    :other_gates => spell_at(log.gates, other_gate, at)
   }
 
-  Detour { spell: if own.is_open() { other } else { own }, until }
+  var until = min(turn.end, first_in_doubt)
+  for gate in [own_gate, other_gate] {
+    if log.gates[gate].next_change(at) is some(next) { until = min(until, next.at - delay) }
+  }
+
+  Detour { spell, until }
 }
 
 fn spell_at(gates: [Gate], gate: ReachId, at: Minute) -> Spell {
