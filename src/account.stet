@@ -16,11 +16,21 @@ pub data Stray { detour: Detour, liters: Liters }
 
 pub spec fn total(strays: [Stray]) -> Int { strays.sum(stray => stray.liters) }
 
-pub fn liters_of(strays: [Stray]) -> Liters {
-  proved require total(strays) <= Int.max_value()
-  claim result == total(strays)
+// All that another garden received of the turn's water.
+pub data Gain {
+  strays: List<Stray> = [],  // of the water that was in time
+  late: Liters = 0,          // of the later water, which nobody owes
+}
 
-  strays.sum(stray => stray.liters)
+pub spec fn Gain.total(self) -> Int { total(@strays) + @late }
+
+pub fn Gain.liters(self) -> Liters {
+  proved require @total() <= Int.max_value()
+  claim result == @total()
+
+  var liters = @late
+  for stray in @strays { liters += stray.liters }
+  liters
 }
 
 pub type Account {
@@ -33,7 +43,7 @@ pub type Account {
   pub readonly seeped: Liters = 0,     // what would have seeped even on a clear route
   pub readonly doubtful: Liters = 0,   // turned away too near the log's end to be charged
   pub readonly blame: Blame,
-  pub readonly elsewhere: Map<ReachId, List<Stray>>,  // what other gardens got of it
+  pub readonly elsewhere: Map<ReachId, Gain>,
 }
   // Every liter that a turn is short has exactly one reason.
   claim @due - @received - @traveling
@@ -72,57 +82,91 @@ pub proof fn reasons_add_up(tally: Account) {
     == tally.source_shortfall() + tally.filled + tally.seeped + tally.doubtful + tally.blame.total()
 }
 
-pub fn Account.add_minute(edit self, due: Liters, water: Runs, has_arrived: Bool) {
-  proved require max(@due + due, @admitted + water.admitted) <= Int.max_value()
-  claim @turn == old @turn
-    and @due == old @due + due
-    and @admitted == old @admitted + water.admitted
-
-  @blame.charge(water.missing)
-  @due += due
-  @admitted += water.admitted
-  if has_arrived { @received += water.actual } else { @traveling += water.actual }
-  @filled += water.filled
-  @seeped += water.seeped
-  @doubtful += water.doubtful
-}
-
-pub spec fn Account.strayed(self) -> Int { @elsewhere.values().sum(strays => total(strays)) }
+pub spec fn Account.strayed(self) -> Int { @elsewhere.values().sum(gain => gain.total()) }
 
 pub spec fn Account.strayed_to(self, garden: ReachId) -> Int {
-  if @elsewhere.get(garden) is some(strays) { total(strays) } else { 0 }
+  if @elsewhere.get(garden) is some(gain) { gain.total() } else { 0 }
 }
 
-// Notes what other gardens got of one minute's water. Minutes have to come in order.
-pub fn Account.add_strays(
+// Whether other gardens have gained no more since `before` than these portions brought them.
+pub spec fn Account.strays_within(self, before: Account, portions: [Portion]) -> Bool {
+  @strayed() <= before.strayed() + network.liters_of(portions) and every garden: ReachId {
+    @strayed_to(garden) <= before.strayed_to(garden) + network.delivered_to(portions, garden)
+  }
+}
+
+// Adds one minute's water, as it ran down the route and as it ended up in the whole oasis. Minutes
+// have to come in order.
+pub fn Account.add_minute(
   edit self,
   oasis: Layout,
   log: Logbook,
   minute: Minute,
+  water: Runs,
   portions: [Portion],
 ) {
+  spec due = oasis.usual_flow.exact_liters_in(minute)
+  proved require max(@due + due, @admitted + water.admitted) <= Int.max_value()
   proved require @strayed() + network.liters_of(portions) <= Int.max_value()
   proved require log.gates.size == oasis.places.size and @turn.garden < oasis.places.size
   proved require every portion in portions {
     network.can_enter(oasis, log.gates, minute, portion.reach, portion.at)
   }
 
-  claim @strayed() <= (old self).strayed() + network.liters_of(portions)
-  claim every garden: ReachId {
-    @strayed_to(garden) <= (old self).strayed_to(garden) + network.delivered_to(portions, garden)
+  claim @turn == old @turn
+    and @due == old @due + due
+    and @admitted == old @admitted + water.admitted
+  claim @strays_within(old self, portions)
+  claim if (old self).names_others(oasis) { @names_others(oasis) }
+
+  // Gates answer for the whole loss if the water was due at the garden's own gate before the log's
+  // last minute, and otherwise for none of it.
+  claim @blame.total() - (old @blame).total()
+    == if minute + oasis.places[@turn.garden].minutes_to_head < log.end {
+      water.clear - water.actual
+    } else {
+      0
+    }
+
+  // The log can't tell whether later water would have arrived, so no gate is charged for it, and
+  // nobody owes it.
+  is_in_time = minute + oasis.places[@turn.garden].minutes_to_head < log.end
+  if is_in_time {
+    @add_strays(oasis, log, minute, portions)
+    @blame.charge(water.missing)
+  } else {
+    @add_late_gains(proof_only(oasis), portions)
+    @doubtful += water.clear - water.actual
   }
 
+  has_arrived = minute + oasis.minutes_to_end(@turn.garden) < log.end
+  if has_arrived { @received += water.actual } else { @traveling += water.actual }
+  @due += oasis.usual_flow.liters_in(minute)
+  @admitted += water.admitted
+  @filled += water.filled
+  @seeped += water.seeped
+}
+
+fn Account.went_elsewhere(self, portion: Portion) -> Bool {
+  portion.fate == :delivered and portion.reach != @turn.garden
+}
+
+// Traces what other gardens got of one minute's water to the gates that turned it aside.
+fn Account.add_strays(edit self, oasis: Layout, log: Logbook, minute: Minute, portions: [Portion]) {
+  proved require @strayed() + network.liters_of(portions) <= Int.max_value()
+  proved require log.gates.size == oasis.places.size and @turn.garden < oasis.places.size
+  proved require every portion in portions {
+    network.can_enter(oasis, log.gates, minute, portion.reach, portion.at)
+  }
+
+  claim @strays_within(old self, portions)
   claim if (old self).names_others(oasis) { @names_others(oasis) }
 
   for index, portion in portions {
-    invariant @strayed() <= (old self).strayed() + network.liters_of(portions[..index])
-    invariant every garden: ReachId {
-      @strayed_to(garden)
-        <= (old self).strayed_to(garden) + network.delivered_to(portions[..index], garden)
-    }
+    invariant @strays_within(old self, portions[..index])
 
-    if portion.fate != :delivered or portion.reach == @turn.garden { continue }
-    edit strays = @elsewhere.get_or_insert(portion.reach, [])
+    if not @went_elsewhere(portion) { continue }
+    edit strays = @elsewhere.get_or_insert(portion.reach, Gain {}).strays
 
     // Finding the detour afresh each minute would slow down a replay with many gates open.
     if edit strays.last() is some(last) and minute < last.detour.until {
@@ -130,6 +174,21 @@ pub fn Account.add_strays(
     } else {
       detour = route.detour(oasis, log, @turn, minute, portion.reach)
       strays.push(Stray { detour, liters: portion.liters })
+    }
+  }
+}
+
+fn Account.add_late_gains(edit self, oasis: ProofOnly<Layout>, portions: [Portion]) {
+  proved require @strayed() + network.liters_of(portions) <= Int.max_value()
+  proved require every portion in portions { portion.reach < oasis.places.size }
+  claim @strays_within(old self, portions)
+  claim if (old self).names_others(oasis) { @names_others(oasis) }
+
+  for index, portion in portions {
+    invariant @strays_within(old self, portions[..index])
+
+    if @went_elsewhere(portion) {
+      @elsewhere.get_or_insert(portion.reach, Gain {}).late += portion.liters
     }
   }
 }

@@ -159,8 +159,6 @@ fn other_gardens(oasis: Layout, tally: Account) -> Text {
 
   // Naming a neighbor when no gate cost the garden anything would read as blame.
   if tally.elsewhere.is_empty() or tally.blame.charges.is_empty() { return "" }
-  gardens = tally.elsewhere.map(
-    (garden, strays) => "{name(oasis, garden)} ({liters(account.liters_of(strays))})"
-  )
+  gardens = tally.elsewhere.map((garden, gain) => "{name(oasis, garden)} ({liters(gain.liters())})")
   "Its water also reached {gardens.join(", ")}.\n"
 }

@@ -209,10 +209,9 @@ fn Replay.run_turn(edit self, oasis: Layout, log: Logbook, turn: Turn) -> Accoun
     // A gate can be charged later for a debt on the route, so the debts have to be fair too.
     invariant is_fair(oasis, log, tally) and way.is_fair(oasis, log.gates) and way.turn == turn
 
-    due = oasis.usual_flow.liters_in(minute)
-    has_arrived = minute + oasis.minutes_to_end(turn.garden) < log.end
-    tally.add_minute(due, way.follow(oasis, log, minute), has_arrived)
-    tally.add_strays(oasis, log, minute, @run_minute(oasis, log, minute, turn))
+    water = way.follow(oasis, log, minute)
+    portions = @run_minute(oasis, log, minute, turn)
+    tally.add_minute(oasis, log, minute, water, portions)
   }
 
   tally

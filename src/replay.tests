@@ -30,14 +30,14 @@ test "a neighbor isn't blamed for a trickle that would never have arrived" {
   day = aicha_turn("{honest}\n01:00 open Brahim", ", seep 20 L/min", flow: 16)
   turn = day.first_account()
   expect (turn.received, turn.source_shortfall(), turn.seeped) == (0, 5040, 960)
-  expect account.liters_of(turn.elsewhere[2]) == 480
+  expect turn.elsewhere[2].liters() == 480
   expect day.charges().is_empty()
 }
 
 test "a handover on the hour gives away the tail of the turn" {
   day = aicha_turn("01:00 open Aicha\n02:00 close Aicha\n02:00 open Brahim")
   expect day.charges() == [("Aicha closed", 1000)]
-  expect account.liters_of(day.first_account().elsewhere[2]) == 1000
+  expect day.first_account().elsewhere[2].liters() == 1000
 }
 
 test "a gate that lets a ditch dry out answers for filling it again" {
@@ -193,8 +193,9 @@ test "what another garden got is traced to the gate that turned it away" (seed: 
   for index, tally in harness.parse_world(world).outcome().accounts {
     slot = world.slots[index]
     var traced = Map<(Int, route.Spell?), Int>(), expected = Map<(Int, route.Spell?), Int>()
-    for garden, strays in tally.elsewhere {
-      for stray in strays {
+    for garden, gain in tally.elsewhere {
+      if gain.late > 0 { traced[(garden, none)] = gain.late }
+      for stray in gain.strays {
         traced.get_or_insert((garden, stray.detour.spell), 0) += stray.liters
       }
     }

@@ -77,14 +77,6 @@ pub fn Route.new(oasis: Layout, channels: Network, turn: Turn) -> Route {
   Route { turn, stretches }
 }
 
-// The first minute whose water wasn't due at the garden's own gate before the log's last minute.
-// The log can't tell whether that water, or any later, would have arrived.
-fn doubtful_from(oasis: Layout, log: Logbook, turn: Turn) -> Int {
-  proved require turn.garden < oasis.places.size
-
-  log.end - oasis.places[turn.garden].minutes_to_head
-}
-
 // Follows one minute's water to the garden, or until the log ends. Minutes have to come in order.
 pub fn Route.follow(edit self, oasis: Layout, log: Logbook, minute: Minute) -> Runs {
   proved require log.fits(oasis) and minute >= log.start() and @is_ready(oasis, minute)
@@ -93,14 +85,6 @@ pub fn Route.follow(edit self, oasis: Layout, log: Logbook, minute: Minute) -> R
   claim @is_ready(oasis, minute + 1)
   claim @turn == old @turn and result.admitted == log.recorded_liters(minute)
   claim @is_fair(oasis, log.gates) and blames_fairly(result, oasis, log.gates, @turn)
-
-  // Gates answer for the whole loss if the water was due at the garden's own gate before the log's
-  // last minute, and otherwise for none of it.
-  claim if minute + oasis.places[@turn.garden].minutes_to_head < log.end {
-    result.doubtful == 0
-  } else {
-    result.missing.is_empty()
-  }
 
   var water = Runs.new(minute, log.admitted_in(minute))
   for edit stretch in @stretches {
@@ -113,7 +97,6 @@ pub fn Route.follow(edit self, oasis: Layout, log: Logbook, minute: Minute) -> R
     water.cross(edit stretch, place.reach, at)
   }
 
-  if minute >= doubtful_from(oasis, log, @turn) { water.put_in_doubt() }
   water
 }
 
@@ -163,17 +146,13 @@ fn pass_gate(
 }
 
 // What turns a turn's water aside toward another garden, until the water admitted in `until`.
-// There's no spell for water that's in doubt, since no gate answers for it.
-pub data Detour { spell: Spell?, until: Int }
+pub data Detour { spell: Spell, until: Int }
 
 // Finds what turned aside the water of this minute that reached `garden`.
 pub fn detour(oasis: Layout, log: Logbook, turn: Turn, minute: Minute, garden: ReachId) -> Detour {
   proved require log.gates.size == oasis.places.size
     and max(turn.garden, garden) < oasis.places.size
   proved require minute + oasis.places[garden].minutes_to_head <= clock.latest
-
-  first_in_doubt = doubtful_from(oasis, log, turn)
-  if minute >= first_in_doubt { return Detour { spell: none, until: turn.end } }
 
   (own_gate, other_gate) = oasis.parting(turn.garden, garden)
   delay = oasis.places[other_gate].minutes_to_head
@@ -183,7 +162,7 @@ pub fn detour(oasis: Layout, log: Logbook, turn: Turn, minute: Minute, garden: R
     :other_gates => spell_at(log.gates, other_gate, at)
   }
 
-  var until = min(turn.end, first_in_doubt)
+  var until = Int(turn.end)
   for gate in [own_gate, other_gate] {
     if log.gates[gate].next_change(at) is some(next) { until = min(until, next.at - delay) }
   }

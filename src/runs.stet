@@ -13,14 +13,13 @@ pub type Runs {
   pub readonly actual: Liters,  // what has really come this far
   pub readonly clear: Liters,   // what would have on a clear route
   pub readonly missing: List<Diversion> = [],
-  pub readonly doubtful: Liters = 0,  // turned away too near the log's end to be charged
-  pub readonly seeped: Liters = 0,    // on the clear route
-  pub readonly filled: Liters = 0,    // on the clear route
+  pub readonly seeped: Liters = 0,  // on the clear route
+  pub readonly filled: Liters = 0,  // on the clear route
 }
   claim @clear + @seeped + @filled == @admitted
 
   // Every liter of the difference is some gate's doing.
-  claim @actual + blame.liters_of(@missing) + @doubtful == @clear
+  claim @actual + blame.liters_of(@missing) == @clear
 
 // A reach on the route, with its bed as each run has left it.
 pub type Stretch { pub readonly id: ReachId, actual: Bed, clear: Bed, pub readonly debts: Debts }
@@ -48,7 +47,7 @@ pub fn Runs.divert(edit self, spell: Spell, liters: Liters) {
 
 // Takes both runs through a stretch that they enter in the minute `at`.
 pub fn Runs.cross(edit self, edit stretch: Stretch, reach: Reach, at: Minute) {
-  proved require stretch.is_ready(reach, at) and at < clock.latest and @doubtful == 0
+  proved require stretch.is_ready(reach, at) and at < clock.latest
   claim stretch.id == old stretch.id and stretch.is_ready(reach, at + 1)
   claim every spell: Spell {
     if stretch.debts.has(spell) or blames(@missing, spell) {
@@ -70,10 +69,4 @@ pub fn Runs.cross(edit self, edit stretch: Stretch, reach: Reach, at: Minute) {
   @clear = clear.passed
   @seeped += clear.seeped
   @filled += clear.filled
-}
-
-// Takes the blame off the gates, for water that might only have been lost further down.
-pub fn Runs.put_in_doubt(edit self) {
-  @doubtful = @clear - @actual
-  @missing.clear()
 }

@@ -7,8 +7,8 @@ import ./units { Liters }
 // Liters by garden.
 pub type Takings = Map<ReachId, Liters>
 
-// What gardens received of each gate's row. Water that's in doubt is under none, and isn't owed.
-type Rows = Map<Spell?, Takings>
+// What gardens received of each gate's row.
+type Rows = Map<Spell, Takings>
 
 pub spec fn total(takings: Takings) -> Int { takings.values().sum() }
 pub spec fn part(takings: Takings, garden: ReachId) -> Int { takings.get(garden) else 0 }
@@ -55,18 +55,18 @@ fn add(edit totals: Takings, more: Takings) {
 
 fn received_by_row(tally: Account) -> Rows {
   proved require tally.strayed() <= Int.max_value()
-  claim total_in(result) == tally.strayed()
-  claim every garden: ReachId { part_in(result, garden) == tally.strayed_to(garden) }
+  claim total_in(result) <= tally.strayed()
+  claim every garden: ReachId { part_in(result, garden) <= tally.strayed_to(garden) }
 
   var rows = Rows()
-  for garden, strays in tally.elsewhere {
-    invariant total_in(rows) + _rest.entry_list().sum(entry => account.total(entry.value))
-      == tally.strayed()
+  for garden, gain in tally.elsewhere {
+    invariant total_in(rows) + _rest.entry_list().sum(entry => entry.value.total())
+      <= tally.strayed()
     invariant every id: ReachId {
-      part_in(rows, id) == if _rest.has(id) { 0 } else { tally.strayed_to(id) }
+      part_in(rows, id) <= if _rest.has(id) { 0 } else { tally.strayed_to(id) }
     }
 
-    add_to_rows(edit rows, garden, strays)
+    add_to_rows(edit rows, garden, gain.strays)
   }
 
   rows
