@@ -14,6 +14,15 @@ import ./lines { BadLine, Line }
 import ./logbook { Gate, GateChange, Logbook, Reading, Turn }
 import ./units { Rate }
 
+const ten_years = 3653 * 24 * 60  // in minutes
+
+// Between one entry and the next. Every minute of a log is replayed, so a mistyped year could take
+// hours.
+const max_gap = ten_years
+
+// A mistyped year at a turn's end leaves no gap, but would give one garden the water for decades.
+const max_turn_length = ten_years
+
 type Event =
   | flow(Rate)
   | full(ReachId)
@@ -34,6 +43,16 @@ spec fn Event.fits(self, oasis: Layout) -> Bool {
   }
 }
 
+spec fn are_sorted(entries: [Entry]) -> Bool {
+  every later in 0..entries.size {
+    every earlier in 0..later { entries[earlier].at <= entries[later].at }
+  }
+}
+
+spec fn has_reading_at(entries: [Entry], at: Minute) -> Bool {
+  any entry in entries { entry.event is :flow(_) and entry.at == at }
+}
+
 spec fn is_within_ten_years(turn: Turn) -> Bool { turn.end - turn.start <= 3653 * 24 * 60 }
 
 pub fn parse(file: Str, oasis: Layout) -> Logbook {
@@ -44,46 +63,90 @@ pub fn parse(file: Str, oasis: Layout) -> Logbook {
     every turn in result.turns { is_within_ten_years(turn) }
   }
 
+  // Only one mistake is named, so the order of these steps is a rule, which NOTES.md gives. The
+  // first goes through the lines in the file's order, and the others go in order of time.
   entries = parse_entries(file, oasis).sorted_by(entry => entry.at)
-  check_gaps(entries)
-  var turns = List<Turn>(), given = List<Turn>(), readings = List<Reading>()
-  var gates = List.filled(oasis.places.size, Gate.new())
+  check_gaps(from_beginning(entries))
+  agreed = agreed_turns(entries)
+  readings = flow_readings(entries)
+  start = readings[0].at
+  check_first_turn(agreed, start)
+  full = named_full(entries, start)
+  turns = gifts.hand_over(agreed, given_time(entries))
+
+  Logbook {
+    turns,
+    readings,
+    gates: gate_changes(entries, oasis),
+    full,
+    end: last_observed(entries, proof_only(start)),
+  }
+}
+
+// A gift needs a turn before it, and a `full` needs a reading, so a log can't begin with either.
+fn from_beginning(entries: [Entry]) -> [Entry] {
+  first = entries.find_where(entry => not (entry.event is :give(_) | :full(_))) else entries.size
+  entries[first..]
+}
+
+fn check_gaps(entries: [Entry]) {
+  for index in 1..entries.size {
+    (earlier, later) = (entries[index - 1], entries[index])
+    if later.at - earlier.at > max_gap {
+      reason = "this is over 10 years after the entry on line {earlier.line}, so check both dates"
+      fail BadLine { number: later.line, reason }
+    }
+  }
+}
+
+fn agreed_turns(entries: [Entry]) -> List<Turn> {
+  claim if succeeds {
+    logbook.are_in_order(result)
+      and every turn in result { entries.any(entry => entry.event == :turn(turn)) }
+  }
+
+  var turns = List<Turn>()
+  for entry in entries {
+    :turn(turn) = entry.event else continue
+    if turns.last() is some(earlier) and turn.start < earlier.end {
+      reason = "this turn overlaps the one on line {earlier.line}"
+      fail BadLine { number: turn.line, reason }
+    }
+
+    turns.push(turn)
+  }
+
+  turns
+}
+
+fn flow_readings(entries: [Entry]) -> List<Reading> {
+  proved require are_sorted(entries)
+  claim if succeeds {
+    result.size > 0
+      and has_reading_at(entries, result[0].at)
+      and every i in 1..result.size { result[i - 1].at <= result[i].at }
+  }
+
+  var readings = List<Reading>()
   for index, entry in entries {
-    invariant every gate in gates {
-      every change in gate.changes { index > 0 and change.at <= entries[index - 1].at }
-    }
+    invariant every reading in readings { has_reading_at(entries[..index], reading.at) }
 
-    invariant if readings.first() is some(reading) {
-      entries.any(each => each.event is :flow(_) and each.at == reading.at)
-    }
-
-    invariant logbook.are_in_order(turns) and every turn in turns { turn.fits(oasis) }
-    invariant every turn in turns { is_within_ten_years(turn) }
-    invariant every gift in given { gift.fits(oasis) }
-
-    Entry { at, line, event } = entry
-    match event {
-      :flow(flow) => readings.push(Reading { at, flow, line })
-      :open(gate) => gates[gate].set(true, GateChange { at, line })
-      :close(gate) => gates[gate].set(false, GateChange { at, line })
-      :full(_) | :no_change => {}
-      :turn(turn) => add_turn(edit turns, turn)
-      :give(gift) => given.push(gift)
+    if entry.event is :flow(flow) {
+      readings.push(Reading { at: entry.at, flow, line: entry.line })
     }
   }
 
-  first = readings.first() else fail BadLine { number: 1, reason: "the log has no flow reading" }
-  if turns.first() is some(turn) and turn.start < first.at {
+  if readings.is_empty() {
+    fail BadLine { number: 1, reason: "the log has no flow reading" }
+  }
+
+  readings
+}
+
+fn check_first_turn(turns: [Turn], start: Minute) {
+  if turns.first() is some(turn) and turn.start < start {
     fail BadLine { number: turn.line, reason: "this turn starts before the first flow reading" }
   }
-
-  full = named_full(entries, first.at)
-
-  // Turns and gifts are agreed in advance, so they don't show how far the keeper's record goes.
-  last = entries.last_where(entry => not (entry.event is :turn(_) | :give(_)))
-    else panic("there's a reading")
-  prove first.at <= last.at
-  Logbook { turns: gifts.hand_over(turns, given), readings, gates, full, end: last.at }
 }
 
 fn named_full(entries: [Entry], start: Minute) -> List<ReachId> {
@@ -108,27 +171,36 @@ fn named_full(entries: [Entry], start: Minute) -> List<ReachId> {
   named
 }
 
-// Ten years, in minutes. Every minute of a log is replayed, so a mistyped year could take hours.
-const max_gap = 3653 * 24 * 60
-
-fn check_gaps(entries: [Entry]) {
-  // A gift or a `full` that comes before everything else is refused later, on its own line.
-  first = entries.find_where(entry => not (entry.event is :give(_) | :full(_))) else return
-  for index in first + 1..entries.size {
-    (earlier, later) = (entries[index - 1], entries[index])
-    if later.at - earlier.at > max_gap {
-      reason = "this is over 10 years after the entry on line {earlier.line}, so check both dates"
-      fail BadLine { number: later.line, reason }
-    }
-  }
+fn given_time(entries: [Entry]) -> List<Turn> {
+  entries.filter_map(entry => if entry.event is :give(gift) { gift } else { none })
 }
 
-fn add_turn(edit turns: List<Turn>, turn: Turn) {
-  if turns.last() is some(earlier) and turn.start < earlier.end {
-    fail BadLine { number: turn.line, reason: "this turn overlaps the one on line {earlier.line}" }
+fn gate_changes(entries: [Entry], oasis: Layout) -> List<Gate> {
+  proved require are_sorted(entries) and every entry in entries { entry.event.fits(oasis) }
+  claim result.size == oasis.places.size
+
+  var gates = List.filled(oasis.places.size, Gate.new())
+  for index, entry in entries {
+    invariant every gate in gates {
+      every change in gate.changes { index > 0 and change.at <= entries[index - 1].at }
+    }
+
+    change = GateChange { at: entry.at, line: entry.line }
+    if entry.event is :open(gate) { gates[gate].set(true, change) }
+    if entry.event is :close(gate) { gates[gate].set(false, change) }
   }
 
-  turns.push(turn)
+  gates
+}
+
+// Turns and gifts are agreed in advance, so they don't show how far the keeper's record goes.
+fn last_observed(entries: [Entry], start: ProofOnly<Minute>) -> Minute {
+  proved require are_sorted(entries) and has_reading_at(entries, start)
+  claim result >= start
+
+  last = entries.last_where(entry => not (entry.event is :turn(_) | :give(_)))
+    else panic("there's a reading")
+  last.at
 }
 
 fn parse_entries(file: Str, oasis: Layout) -> List<Entry> {
@@ -161,8 +233,8 @@ fn parse_entry(line: Line, date: time.Date, oasis: Layout) -> Entry {
     "full" => :full(find_reach(line, rest, oasis))
     "open" => :open(find_gate(line, rest, oasis))
     "close" => :close(find_gate(line, rest, oasis))
-    "turn" => :turn(parse_turn(line, :turn, rest, date, at, oasis))
-    "give" => :give(parse_turn(line, :gift, rest, date, at, oasis))
+    "turn" => :turn(parse_turn(line, rest, date, at, oasis))
+    "give" => :give(parse_span(line, :gift, rest, date, at, oasis))
     "no" if rest.equals_no_case_ascii("change") => :no_change
     else =>
       fail line.bad("expected flow, full, open, close, turn, give or 'no change' after the time")
@@ -184,15 +256,24 @@ fn find_gate(line: Line, name: Str, oasis: Layout) -> ReachId {
   gate
 }
 
-// A gift is written like a turn.
-table TurnKind | verb: Str {
+fn parse_turn(line: Line, text: Str, date: time.Date, start: Minute, oasis: Layout) -> Turn {
+  turn = parse_span(line, :turn, text, date, start, oasis)
+  if turn.end - turn.start > max_turn_length {
+    fail line.bad("this turn ends over 10 years after it starts, so check both dates")
+  }
+
+  turn
+}
+
+// A turn and a gift are both written as a garden and a span of time.
+table SpanKind | verb: Str {
   turn         | "turn"
   gift         | "give"
 }
 
-fn parse_turn(
+fn parse_span(
   line: Line,
-  kind: TurnKind,
+  kind: SpanKind,
   text: Str,
   date: time.Date,
   start: Minute,
@@ -209,11 +290,6 @@ fn parse_turn(
     fail line.bad(
       "a {kind.name} must end after it starts, so give the end a date if it's on a later day"
     )
-  }
-
-  // A gift that's this long is refused later, since it can't lie within a turn.
-  if kind == :turn and end - start > max_gap {
-    fail line.bad("this turn ends over 10 years after it starts, so check both dates")
   }
 
   Turn { garden, start, end, line: line.number }
