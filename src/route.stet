@@ -3,7 +3,7 @@ import ./clock { Minute }
 import ./layout { Layout, ReachId }
 import ./logbook { Gate, Logbook, Turn }
 import ./network { Network }
-import ./runs { Runs, Stretch }
+import ./runs { Runs, Leg }
 
 // The time that a gate spent in one position, after it had been changed `changes` times.
 pub data Spell { gate: ReachId, changes: Size }
@@ -38,22 +38,22 @@ pub spec fn blames_fairly(water: Runs, oasis: Layout, gates: [Gate], turn: Turn)
 
 pub type Route {
   pub readonly turn: Turn,
-  stretches: List<Stretch>,  // from the source down
+  legs: List<Leg>,  // from the source down
 }
 
 // Whether this is the way to the turn's garden, and only gates that stood wrong have debts on it.
 pub spec fn Route.is_fair(self, oasis: Layout, gates: [Gate]) -> Bool {
-  every stretch in @stretches {
-    oasis.leads_to(stretch.id, @turn.garden) and every spell: Spell {
-      if stretch.debts.has(spell) { stood_wrong(oasis, gates, @turn, spell) }
+  every leg in @legs {
+    oasis.leads_to(leg.id, @turn.garden) and every spell: Spell {
+      if leg.debts.has(spell) { stood_wrong(oasis, gates, @turn, spell) }
     }
   }
 }
 
 pub spec fn Route.is_ready(self, oasis: Layout, minute: Int) -> Bool {
-  every stretch in @stretches {
-    oasis.places.get(stretch.id) is some(place)
-      and stretch.is_ready(place.reach, minute + place.minutes_to_head)
+  every leg in @legs {
+    oasis.places.get(leg.id) is some(place)
+      and leg.is_ready(place.reach, minute + place.minutes_to_head)
   }
 }
 
@@ -63,18 +63,18 @@ pub fn Route.new(oasis: Layout, channels: Network, turn: Turn) -> Route {
   claim result.is_ready(oasis, channels.now)
   claim result.turn == turn and every gates: List<Gate> { result.is_fair(oasis, gates) }
 
-  var stretches = List<Stretch>(), id = turn.garden
+  var legs = List<Leg>(), id = turn.garden
   loop {
     invariant if id < oasis.places.size { oasis.leads_to(id, turn.garden) }
 
-    stretches.push(Stretch.new(id, channels.beds[id]))
+    legs.push(Leg.new(id, channels.beds[id]))
     parent = oasis.places[id].parent else break
     proof layout.one_way(oasis, parent, id, turn.garden)
     id = parent
   }
 
-  stretches.reverse()
-  Route { turn, stretches }
+  legs.reverse()
+  Route { turn, legs }
 }
 
 // Follows one minute's water to the garden, or until the log ends. Minutes have to come in order.
@@ -87,14 +87,14 @@ pub fn Route.follow(edit self, oasis: Layout, log: Logbook, minute: Minute) -> R
   claim @is_fair(oasis, log.gates) and blames_fairly(result, oasis, log.gates, @turn)
 
   var water = Runs.new(minute, log.admitted_in(minute))
-  for edit stretch in @stretches {
+  for edit leg in @legs {
     invariant @is_fair(oasis, log.gates) and blames_fairly(water, oasis, log.gates, @turn)
 
-    place = oasis.places[stretch.id]
+    place = oasis.places[leg.id]
     at = minute + place.minutes_to_head
     if at >= log.end { break }
-    pass_gate(edit water, oasis, log.gates, proof_only(@turn), stretch.id, at)
-    water.cross(edit stretch, place.reach, at)
+    pass_gate(edit water, oasis, log.gates, proof_only(@turn), leg.id, at)
+    water.cross(edit leg, place.reach, at)
   }
 
   water

@@ -21,18 +21,18 @@ pub type Runs {
   // Every liter of the difference is some gate's doing.
   claim @actual + blame.liters_of(@missing) == @clear
 
-// A reach on the route, with its bed as each run has left it.
-pub type Stretch { pub readonly id: ReachId, actual: Bed, clear: Bed, pub readonly debts: Debts }
+// The part of a route that runs through one reach, with its bed as each run has left it.
+pub type Leg { pub readonly id: ReachId, actual: Bed, clear: Bed, pub readonly debts: Debts }
   claim @actual.as_of == @clear.as_of
 
   // The real bed is never the wetter one, and gates answer for just what it lacks.
   claim 0 <= @clear.standing - @actual.standing == @debts.total()
 
-pub fn Stretch.new(id: ReachId, found: Bed) -> Stretch {
-  Stretch { id, actual: found, clear: found, debts: Debts.new() }
+pub fn Leg.new(id: ReachId, found: Bed) -> Leg {
+  Leg { id, actual: found, clear: found, debts: Debts.new() }
 }
 
-pub spec fn Stretch.is_ready(self, reach: Reach, at: Int) -> Bool { @clear.is_ready(reach, at) }
+pub spec fn Leg.is_ready(self, reach: Reach, at: Int) -> Bool { @clear.is_ready(reach, at) }
 
 pub fn Runs.new(minute: Minute, admitted: MinuteLiters) -> Runs {
   Runs { minute, admitted, actual: admitted, clear: admitted }
@@ -45,26 +45,26 @@ pub fn Runs.divert(edit self, spell: Spell, liters: Liters) {
   if liters > 0 { @missing.push(Diversion { minute: @minute, spell, liters }) }
 }
 
-// Takes both runs through a stretch that they enter in the minute `at`.
-pub fn Runs.cross(edit self, edit stretch: Stretch, reach: Reach, at: Minute) {
-  proved require stretch.is_ready(reach, at) and at < clock.latest
-  claim stretch.id == old stretch.id and stretch.is_ready(reach, at + 1)
+// Takes both runs through a leg that they enter in the minute `at`.
+pub fn Runs.cross(edit self, edit leg: Leg, reach: Reach, at: Minute) {
+  proved require leg.is_ready(reach, at) and at < clock.latest
+  claim leg.id == old leg.id and leg.is_ready(reach, at + 1)
   claim every spell: Spell {
-    if stretch.debts.has(spell) or blames(@missing, spell) {
-      (old stretch).debts.has(spell) or blames(old @missing, spell)
+    if leg.debts.has(spell) or blames(@missing, spell) {
+      (old leg).debts.has(spell) or blames(old @missing, spell)
     }
   }
 
-  lacked = stretch.clear.standing - stretch.actual.standing
-  actual = stretch.actual.carry(reach, at, @actual)
-  clear = stretch.clear.carry(reach, at, @clear)
-  lacks = stretch.clear.standing - stretch.actual.standing
+  lacked = leg.clear.standing - leg.actual.standing
+  actual = leg.actual.carry(reach, at, @actual)
+  clear = leg.clear.carry(reach, at, @clear)
+  lacks = leg.clear.standing - leg.actual.standing
 
   // The missing water counts only as far as it would have run on, or left the bed wetter.
   loss = clear.passed - actual.passed
-  stretch.debts.add(@missing)
-  stretch.debts.forgive(lacked + (@clear - @actual) - (loss + lacks))
-  @missing = stretch.debts.collect(loss)
+  leg.debts.add(@missing)
+  leg.debts.forgive(lacked + (@clear - @actual) - (loss + lacks))
+  @missing = leg.debts.collect(loss)
   @actual = actual.passed
   @clear = clear.passed
   @seeped += clear.seeped
