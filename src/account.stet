@@ -4,7 +4,7 @@
 // stood, and with a clear route to the garden. Gates are blamed only for the difference.
 import ./blame { Blame }
 import ./clock { Minute }
-import ./layout { Layout, ReachId }
+import ./layout { Layout, StretchId }
 import ./logbook { Logbook, Turn }
 import ./network { Portion }
 import ./route { Detour }
@@ -43,7 +43,7 @@ pub type Account {
   pub readonly seeped: Liters = 0,     // what would have seeped even on a clear route
   pub readonly doubtful: Liters = 0,   // turned away too near the log's end to be charged
   pub readonly blame: Blame,
-  pub readonly elsewhere: Map<ReachId, Gain>,
+  pub readonly elsewhere: Map<StretchId, Gain>,
 }
   // Every liter that a turn is short has exactly one reason.
   claim @due - @received - @traveling
@@ -84,13 +84,13 @@ pub proof fn reasons_add_up(tally: Account) {
 
 pub spec fn Account.strayed(self) -> Int { @elsewhere.values().sum(gain => gain.total()) }
 
-pub spec fn Account.strayed_to(self, garden: ReachId) -> Int {
+pub spec fn Account.strayed_to(self, garden: StretchId) -> Int {
   if @elsewhere.get(garden) is some(gain) { gain.total() } else { 0 }
 }
 
 // Whether other gardens have gained no more since `before` than these portions brought them.
 pub spec fn Account.strays_within(self, before: Account, portions: [Portion]) -> Bool {
-  @strayed() <= before.strayed() + network.liters_of(portions) and every garden: ReachId {
+  @strayed() <= before.strayed() + network.liters_of(portions) and every garden: StretchId {
     @strayed_to(garden) <= before.strayed_to(garden) + network.delivered_to(portions, garden)
   }
 }
@@ -110,7 +110,7 @@ pub fn Account.add_minute(
   proved require @strayed() + network.liters_of(portions) <= Int.max_value()
   proved require log.gates.size == oasis.places.size and @turn.garden < oasis.places.size
   proved require every portion in portions {
-    network.can_enter(oasis, log.gates, minute, portion.reach, portion.at)
+    network.can_enter(oasis, log.gates, minute, portion.stretch, portion.at)
   }
 
   claim @turn == old @turn
@@ -148,7 +148,7 @@ pub fn Account.add_minute(
 }
 
 fn Account.went_elsewhere(self, portion: Portion) -> Bool {
-  portion.fate == :delivered and portion.reach != @turn.garden
+  portion.fate == :delivered and portion.stretch != @turn.garden
 }
 
 // Traces what other gardens got of one minute's water to the gates that turned it aside.
@@ -156,7 +156,7 @@ fn Account.add_strays(edit self, oasis: Layout, log: Logbook, minute: Minute, po
   proved require @strayed() + network.liters_of(portions) <= Int.max_value()
   proved require log.gates.size == oasis.places.size and @turn.garden < oasis.places.size
   proved require every portion in portions {
-    network.can_enter(oasis, log.gates, minute, portion.reach, portion.at)
+    network.can_enter(oasis, log.gates, minute, portion.stretch, portion.at)
   }
 
   claim @strays_within(old self, portions)
@@ -166,13 +166,13 @@ fn Account.add_strays(edit self, oasis: Layout, log: Logbook, minute: Minute, po
     invariant @strays_within(old self, portions[..index])
 
     if not @went_elsewhere(portion) { continue }
-    edit strays = @elsewhere.get_or_insert(portion.reach, Gain {}).strays
+    edit strays = @elsewhere.get_or_insert(portion.stretch, Gain {}).strays
 
     // Finding the detour afresh each minute would slow down a replay with many gates open.
     if edit strays.last() is some(last) and minute < last.detour.until {
       last.liters += portion.liters
     } else {
-      detour = route.detour(oasis, log, @turn, minute, portion.reach)
+      detour = route.detour(oasis, log, @turn, minute, portion.stretch)
       strays.push(Stray { detour, liters: portion.liters })
     }
   }
@@ -180,7 +180,7 @@ fn Account.add_strays(edit self, oasis: Layout, log: Logbook, minute: Minute, po
 
 fn Account.add_late_gains(edit self, oasis: ProofOnly<Layout>, portions: [Portion]) {
   proved require @strayed() + network.liters_of(portions) <= Int.max_value()
-  proved require every portion in portions { portion.reach < oasis.places.size }
+  proved require every portion in portions { portion.stretch < oasis.places.size }
   claim @strays_within(old self, portions)
   claim if (old self).names_others(oasis) { @names_others(oasis) }
 
@@ -188,7 +188,7 @@ fn Account.add_late_gains(edit self, oasis: ProofOnly<Layout>, portions: [Portio
     invariant @strays_within(old self, portions[..index])
 
     if @went_elsewhere(portion) {
-      @elsewhere.get_or_insert(portion.reach, Gain {}).late += portion.liters
+      @elsewhere.get_or_insert(portion.stretch, Gain {}).late += portion.liters
     }
   }
 }

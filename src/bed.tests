@@ -1,6 +1,6 @@
 import ./units { Rate }
 
-const ditch = Reach {
+const ditch = Stretch {
   name: "ditch",
   kind: :channel,
   travel: 1,

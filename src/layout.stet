@@ -2,20 +2,20 @@
 import unicode
 import ./units { Amount, Rate }
 
-// A reach's position in the layout. It also names the gate at that reach's head.
-pub type ReachId = Size
+// A stretch's position in the layout. It also names the gate at that stretch's head.
+pub type StretchId = Size
 
-pub const source: ReachId = 0
+pub const source: StretchId = 0
 
 // This is far more than any oasis has, and lets travel times and widths be added without overflow.
-pub const max_reaches = 100_000_000
+pub const max_stretches = 100_000_000
 
 pub type Kind = source | channel | garden
 pub type Width = Int where 1 <= it <= 1_000_000
-pub type Delay = Int where 0 <= it <= max_reaches * units.max_amount
+pub type Delay = Int where 0 <= it <= max_stretches * units.max_amount
 
-// A stretch of channel with no fork in it. Every reach but the source has a gate at its head.
-pub data Reach {
+// A length of channel with no fork in it. Every stretch but the source has a gate at its head.
+pub data Stretch {
   name: Text,
   kind: Kind,
   travel: Amount,    // minutes from its head to its end
@@ -24,18 +24,18 @@ pub data Reach {
   width: Width = 1,  // of its gate, compared with the others at the same fork
 }
 
-// Where a reach is in the tree.
+// Where a stretch is in the tree.
 pub data Place {
-  reach: Reach,
-  parent: ReachId?,
-  branches: List<ReachId>,
+  stretch: Stretch,
+  parent: StretchId?,
+  branches: List<StretchId>,
   minutes_to_head: Delay,  // from the source
 }
 
 pub type Layout {
   pub readonly usual_flow: Rate,
   pub readonly places: List<Place>,
-  ids: Map<Text, ReachId>,
+  ids: Map<Text, StretchId>,
 }
   claim @places.size > 0 and @places[source].parent is none and @places[source].minutes_to_head == 0
 
@@ -43,7 +43,8 @@ pub type Layout {
   claim every id, place in @places {
     if place.parent is some(parent) {
       parent < id
-        and place.minutes_to_head == @places[parent].minutes_to_head + @places[parent].reach.travel
+        and place.minutes_to_head
+          == @places[parent].minutes_to_head + @places[parent].stretch.travel
     }
   }
 
@@ -57,51 +58,51 @@ pub type Layout {
     }
   }
 
-  claim @places.size <= max_reaches and every _, id in @ids { id < @places.size }
+  claim @places.size <= max_stretches and every _, id in @ids { id < @places.size }
   claim every id, place in @places {
     place.minutes_to_head <= id * units.max_amount and place.branches.size < @places.size
   }
 
-pub fn Layout.new(take first: Reach, usual_flow: Rate) -> Layout {
+pub fn Layout.new(take first: Stretch, usual_flow: Rate) -> Layout {
   ids = Map.of_pairs([(unicode.name_key(first.name), source)])
-  root = Place { reach: first, parent: none, branches: [], minutes_to_head: 0 }
+  root = Place { stretch: first, parent: none, branches: [], minutes_to_head: 0 }
   Layout { usual_flow, places: [root], ids }
 }
 
 // Adds a branch at the end of `parent`.
-pub fn Layout.add(edit self, parent: ReachId, take reach: Reach) {
-  require parent < @places.size < max_reaches
+pub fn Layout.add(edit self, parent: StretchId, take stretch: Stretch) {
+  require parent < @places.size < max_stretches
 
   id = @places.size
   minutes_to_head = @minutes_to_end(parent)
-  @ids[unicode.name_key(reach.name)] = id
-  @places.push(Place { reach, parent, branches: [], minutes_to_head })
+  @ids[unicode.name_key(stretch.name)] = id
+  @places.push(Place { stretch, parent, branches: [], minutes_to_head })
   @places[parent].branches.push(id)
 }
 
-pub fn Layout.find(self, name: Str) -> ReachId? { @ids.get(unicode.name_key(name)) }
+pub fn Layout.find(self, name: Str) -> StretchId? { @ids.get(unicode.name_key(name)) }
 
-pub fn Layout.name(self, id: ReachId) -> Str {
+pub fn Layout.name(self, id: StretchId) -> Str {
   require id < @places.size
 
-  @places[id].reach.name
+  @places[id].stretch.name
 }
 
-pub fn Layout.is_garden(self, id: ReachId) -> Bool {
+pub fn Layout.is_garden(self, id: StretchId) -> Bool {
   require id < @places.size
 
-  @places[id].reach.kind == :garden
+  @places[id].stretch.kind == :garden
 }
 
-// How long water takes from the source to the end of a reach.
-pub fn Layout.minutes_to_end(self, id: ReachId) -> Delay {
+// How long water takes from the source to the end of a stretch.
+pub fn Layout.minutes_to_end(self, id: StretchId) -> Delay {
   require id < @places.size
 
-  @places[id].minutes_to_head + @places[id].reach.travel
+  @places[id].minutes_to_head + @places[id].stretch.travel
 }
 
-// The reaches in which the ways to two gardens leave the last fork that they share.
-pub fn Layout.parting(self, first: ReachId, second: ReachId) -> (ReachId, ReachId) {
+// The stretches in which the ways to two gardens leave the last fork that they share.
+pub fn Layout.parting(self, first: StretchId, second: StretchId) -> (StretchId, StretchId) {
   require first < @places.size and second < @places.size
   claim result.0 < @places.size and result.1 < @places.size
   claim @places[result.1].minutes_to_head <= @places[second].minutes_to_head
@@ -117,8 +118,8 @@ pub fn Layout.parting(self, first: ReachId, second: ReachId) -> (ReachId, ReachI
   (one, other)
 }
 
-// For each reach, whether it's on the way from the source to one of the goals.
-pub fn Layout.ways_to(self, goals: [ReachId]) -> List<Bool> {
+// For each stretch, whether it's on the way from the source to one of the goals.
+pub fn Layout.ways_to(self, goals: [StretchId]) -> List<Bool> {
   proved require every goal in goals { goal < @places.size }
   claim result.size == @places.size
   claim every id, is_on_way in result { is_on_way == goals.any(goal => @leads_to(id, goal)) }
@@ -133,7 +134,7 @@ pub fn Layout.ways_to(self, goals: [ReachId]) -> List<Bool> {
       if is_on_way { goals.any(goal => @leads_to(other, goal)) }
     }
 
-    // This is what lets `has_whole_way` show that no reach was missed.
+    // This is what lets `has_whole_way` show that no stretch was missed.
     invariant has_parents(self, on_way, id)
 
     if on_way[id] and @places[id].parent is some(parent) {
@@ -156,14 +157,14 @@ pub fn Layout.ways_to(self, goals: [ReachId]) -> List<Bool> {
   on_way
 }
 
-// Whether each marked reach, from `first` on, has its parent marked too.
+// Whether each marked stretch, from `first` on, has its parent marked too.
 spec fn has_parents(oasis: Layout, marked: [Bool], first: Int) -> Bool {
   marked.size == oasis.places.size and every id, place in oasis.places {
     if id >= first and marked[id] and place.parent is some(parent) { marked[parent] }
   }
 }
 
-proof fn has_whole_way(oasis: Layout, marked: [Bool], goal: ReachId) {
+proof fn has_whole_way(oasis: Layout, marked: [Bool], goal: StretchId) {
   require has_parents(oasis, marked, source) and goal < marked.size and marked[goal]
   decreases goal
   claim every id, is_marked in marked { is_marked or not oasis.leads_to(id, goal) }
@@ -171,7 +172,7 @@ proof fn has_whole_way(oasis: Layout, marked: [Bool], goal: ReachId) {
   if oasis.places[goal].parent is some(parent) { has_whole_way(oasis, marked, parent) }
 }
 
-// Whether a reach is on the way from the source to `goal`.
+// Whether a stretch is on the way from the source to `goal`.
 pub spec fn Layout.leads_to(self, id: Int, goal: Int) -> Bool {
   decreases goal
   claim if result { 0 <= id <= goal }
@@ -180,8 +181,8 @@ pub spec fn Layout.leads_to(self, id: Int, goal: Int) -> Bool {
   id == goal or (place.parent is some(parent) and @leads_to(id, parent))
 }
 
-// The reach above one that's on the way is on the way too, and no other branch of it is.
-pub proof fn one_way(oasis: Layout, parent: ReachId, branch: ReachId, goal: Int) {
+// The stretch above one that's on the way is on the way too, and no other branch of it is.
+pub proof fn one_way(oasis: Layout, parent: StretchId, branch: StretchId, goal: Int) {
   require branch < oasis.places.size and oasis.places[branch].parent == parent
   require oasis.leads_to(branch, goal)
   decreases goal

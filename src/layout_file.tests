@@ -5,7 +5,7 @@ test "a layout is a tree, and travel times add up along it" {
     garden Lalla Aïcha, from East, travel 5 min
     garden Brahim, from spring, travel 0 min
     """)
-  expect oasis.places[1].reach == Reach {
+  expect oasis.places[1].stretch == Stretch {
     name: "east",
     kind: :channel,
     travel: 15,
@@ -30,7 +30,7 @@ test "a layout begins with its source" {
   expect parse(file) fails BadLine { number: 1, reason }
 }
 
-test "a bad reach is refused with its line" {
+test "a bad stretch is refused with its line" {
   (line, reason) = each(
     ("pond b, from s, travel 1 min", "expected source, channel or garden"),
     ("garden, from s, travel 1 min", "the garden needs a name"),
@@ -52,10 +52,10 @@ test "a bad reach is refused with its line" {
   expect parse(file) fails BadLine { number: 3, reason }
 }
 
-test "a layout may have as many reaches as the limit, and no more" {
+test "a layout may have as many stretches as the limit, and no more" {
   file = "source s, usual 100 L/min, travel 1 min\ngarden a, from s, travel 1 min"
-  expect parse(file, max_reaches: 2).places.size == 2
-  expect parse(file, max_reaches: 1) fails BadLine {
+  expect parse(file, max_stretches: 2).places.size == 2
+  expect parse(file, max_stretches: 1) fails BadLine {
     number: 2,
     reason: "the layout has too many lines",
   }

@@ -9,7 +9,7 @@
 import time
 import ./clock { Minute }
 import ./gifts
-import ./layout { Layout, ReachId }
+import ./layout { Layout, StretchId }
 import ./lines { BadLine, Line }
 import ./logbook { Gate, GateChange, Logbook, Reading, Turn }
 import ./units { Rate }
@@ -25,9 +25,9 @@ const max_turn_length = ten_years
 
 type Event =
   | flow(Rate)
-  | full(ReachId)
-  | open(ReachId)
-  | close(ReachId)
+  | full(StretchId)
+  | open(StretchId)
+  | close(StretchId)
   | no_change
   | turn(Turn)
   | give(Turn)
@@ -36,7 +36,7 @@ data Entry { at: Minute, line: Int, event: Event }
 
 spec fn Event.fits(self, oasis: Layout) -> Bool {
   match self {
-    :full(reach) | :open(reach) | :close(reach) => reach < oasis.places.size
+    :full(stretch) | :open(stretch) | :close(stretch) => stretch < oasis.places.size
     :turn(turn) => turn.fits(oasis) and is_within_ten_years(turn)
     :give(gift) => gift.fits(oasis)
     :flow(_) | :no_change => true
@@ -149,23 +149,23 @@ fn check_first_turn(turns: [Turn], start: Minute) {
   }
 }
 
-fn named_full(entries: [Entry], start: Minute) -> List<ReachId> {
+fn named_full(entries: [Entry], start: Minute) -> List<StretchId> {
   claim fails == entries.any(entry => entry.event is :full(_) and entry.at != start)
   claim if succeeds {
-    every id: ReachId {
+    every id: StretchId {
       result.has(id) == entries.any(entry => entry.event == :full(id))
     }
   }
 
-  var named = List<ReachId>()
+  var named = List<StretchId>()
   for entry in entries {
-    :full(reach) = entry.event else continue
+    :full(stretch) = entry.event else continue
     if entry.at != start {
       reason = "'full' must be in the same minute as the first flow reading, {clock.text(start)}"
       fail BadLine { number: entry.line, reason }
     }
 
-    named.push(reach)
+    named.push(stretch)
   }
 
   named
@@ -230,7 +230,7 @@ fn parse_entry(line: Line, date: time.Date, oasis: Layout) -> Entry {
   (verb, rest) = lines.keyword(action)
   event: Event = match verb {
     "flow" => :flow(line.rate(rest))
-    "full" => :full(find_reach(line, rest, oasis))
+    "full" => :full(find_stretch(line, rest, oasis))
     "open" => :open(find_gate(line, rest, oasis))
     "close" => :close(find_gate(line, rest, oasis))
     "turn" => :turn(parse_turn(line, rest, date, at, oasis))
@@ -243,12 +243,12 @@ fn parse_entry(line: Line, date: time.Date, oasis: Layout) -> Entry {
   Entry { at, line: line.number, event }
 }
 
-fn find_reach(line: Line, name: Str, oasis: Layout) -> ReachId {
+fn find_stretch(line: Line, name: Str, oasis: Layout) -> StretchId {
   oasis.find(name) else fail line.bad("the layout has no '{name}'")
 }
 
-fn find_gate(line: Line, name: Str, oasis: Layout) -> ReachId {
-  gate = find_reach(line, name, oasis)
+fn find_gate(line: Line, name: Str, oasis: Layout) -> StretchId {
+  gate = find_stretch(line, name, oasis)
   if gate == layout.source {
     fail line.bad("the source has no gate, so record its flow instead")
   }
@@ -282,7 +282,7 @@ fn parse_span(
   (name, clause) = text.cut(',')
   ("until", end_text) = lines.keyword(clause else "")
     else fail line.bad("expected a {kind.name} such as '06:00 {kind.verb} Aicha, until 09:00'")
-  garden = find_reach(line, name, oasis)
+  garden = find_stretch(line, name, oasis)
   if not oasis.is_garden(garden) { fail line.bad("'{name}' isn't a garden") }
   end = parse_end(end_text, date)
     else fail line.bad("expected an end such as 09:00 or 2027-03-02 01:30")

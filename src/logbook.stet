@@ -1,15 +1,15 @@
 // What the water keeper wrote down: agreed turns, flow readings, gate changes and what was full.
 import ./clock { Minute }
-import ./layout { Layout, ReachId }
+import ./layout { Layout, StretchId }
 import ./units { MinuteLiters, Rate }
 
 // A turn owns the water that's admitted at the source in `start..end`.
 pub data Turn {
-  garden: ReachId,
+  garden: StretchId,
   start: Minute,
   end: Minute,
   line: Int,
-  giver: ReachId? = none,  // whose time this was, if it's a gift
+  giver: StretchId? = none,  // whose time this was, if it's a gift
 } where start < end
 
 pub spec fn Turn.fits(self, oasis: Layout) -> Bool {
@@ -29,9 +29,9 @@ pub type Gate { pub readonly changes: List<GateChange> }
 pub data Logbook {
   turns: List<Turn>,
   readings: List<Reading>,
-  gates: List<Gate>,    // by reach
-  full: List<ReachId>,  // those that were named as full at the start
-  end: Minute,          // of the last observation, after which nothing is known
+  gates: List<Gate>,      // by stretch
+  full: List<StretchId>,  // those that were named as full at the start
+  end: Minute,            // of the last observation, after which nothing is known
 } where readings.size > 0 and every i in 1..readings.size { readings[i - 1].at <= readings[i].at }
 
 pub fn Gate.new() -> Gate { Gate { changes: [] } }

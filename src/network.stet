@@ -1,12 +1,12 @@
 // Follows each minute's water from the source to wherever it ends up.
 //
-// There's only one way to each reach, and it always takes the same time, so one minute's water
+// There's only one way to each stretch, and it always takes the same time, so one minute's water
 // never overtakes another's. That lets us follow a minute all the way down before admitting the
-// next, and visit only the reaches that it wets.
+// next, and visit only the stretches that it wets.
 import ./bed { Bed }
 import ./clock { Minute }
 import ./shares { divide }
-import ./layout { Layout, ReachId }
+import ./layout { Layout, StretchId }
 import ./logbook { Gate }
 import ./units { Liters, MinuteLiters }
 
@@ -15,13 +15,13 @@ pub type Fate =
   | seeped
   | filled     // stayed in a bed that wasn't full
   | spilled    // came to the end of a channel, and found no gate open
-  | traveling  // hadn't come to the end of its reach when the log ended
+  | traveling  // hadn't come to the end of its stretch when the log ended
 
-// Water that entered a reach in the minute `at`.
-pub data Parcel { reach: ReachId, at: Minute, liters: MinuteLiters }
+// Water that entered a stretch in the minute `at`.
+pub data Parcel { stretch: StretchId, at: Minute, liters: MinuteLiters }
 
-// A part of one minute's water, with the last reach that it entered, and when.
-pub data Portion { reach: ReachId, at: Minute, liters: MinuteLiters, fate: Fate }
+// A part of one minute's water, with the last stretch that it entered, and when.
+pub data Portion { stretch: StretchId, at: Minute, liters: MinuteLiters, fate: Fate }
 
 pub type Balance {
   pub readonly admitted: Liters,
@@ -61,57 +61,57 @@ pub spec fn liters_with(portions: [Portion], fate: Fate) -> Int {
 pub spec fn liters_of(portions: [Portion]) -> Int { portions.sum(portion => portion.liters) }
 
 pub spec fn delivered_to(portions: [Portion], garden: Int) -> Int {
-  portions.sum(each => if each.fate == :delivered and each.reach == garden {
+  portions.sum(each => if each.fate == :delivered and each.stretch == garden {
     each.liters
   } else {
     0
   })
 }
 
-// Whether water admitted in `minute` finds every gate open, down to the head of this reach.
-pub spec fn way_is_open(oasis: Layout, gates: [Gate], minute: Int, reach: Int) -> Bool {
-  decreases reach
+// Whether water admitted in `minute` finds every gate open, down to the head of this stretch.
+pub spec fn way_is_open(oasis: Layout, gates: [Gate], minute: Int, stretch: Int) -> Bool {
+  decreases stretch
 
-  place = oasis.places.get(reach) else return false
-  parent = place.parent else return reach == layout.source
-  gate = gates.get(reach) else return false
+  place = oasis.places.get(stretch) else return false
+  parent = place.parent else return stretch == layout.source
+  gate = gates.get(stretch) else return false
   gate.stands_open(minute + place.minutes_to_head) and way_is_open(oasis, gates, minute, parent)
 }
 
-// Whether water admitted in `minute` can enter this reach in the minute `at`.
-pub spec fn can_enter(oasis: Layout, gates: [Gate], minute: Int, reach: Int, at: Int) -> Bool {
-  place = oasis.places.get(reach) else return false
-  at == minute + place.minutes_to_head and way_is_open(oasis, gates, minute, reach)
+// Whether water admitted in `minute` can enter this stretch in the minute `at`.
+pub spec fn can_enter(oasis: Layout, gates: [Gate], minute: Int, stretch: Int, at: Int) -> Bool {
+  place = oasis.places.get(stretch) else return false
+  at == minute + place.minutes_to_head and way_is_open(oasis, gates, minute, stretch)
 }
 
 // Nothing is delivered but to a garden, or after the log ends.
 pub spec fn is_deliverable(oasis: Layout, portion: Portion, end: Int) -> Bool {
-  place = oasis.places.get(portion.reach) else return false
+  place = oasis.places.get(portion.stretch) else return false
   portion.fate != :delivered
-    or (place.reach.kind == :garden and portion.at + place.reach.travel < end)
+    or (place.stretch.kind == :garden and portion.at + place.stretch.travel < end)
 }
 
 // Whether these are the layout's beds, and no water admitted from `minute` on has been through
 // them. Only one that started full can be counted past the log's end.
 pub spec fn are_ready(oasis: Layout, beds: [Bed], minute: Int, end: Int) -> Bool {
   beds.size == oasis.places.size and every id, place in oasis.places {
-    beds[id].standing <= place.reach.fill
+    beds[id].standing <= place.stretch.fill
       and beds[id].as_of <= minute + place.minutes_to_head
-      and (beds[id].prefill == place.reach.fill
+      and (beds[id].prefill == place.stretch.fill
         or (beds[id].prefill == 0 and beds[id].as_of <= end))
   }
 }
 
 pub spec fn Network.fits(self, oasis: Layout) -> Bool { are_ready(oasis, @beds, @now, @end) }
 
-// The reaches on the way to those in `full` start full, and the others dry. Time stops at `end`.
-pub fn Network.new(oasis: Layout, full: [ReachId], start: Minute, end: Minute) -> Network {
+// The stretches on the way to those in `full` start full, and the others dry. Time stops at `end`.
+pub fn Network.new(oasis: Layout, full: [StretchId], start: Minute, end: Minute) -> Network {
   proved require every id in full { id < oasis.places.size }
   claim if start <= end { result.fits(oasis) }
   claim result.admitted == 0 and result.beds.size == oasis.places.size
   claim every id, place in oasis.places {
     if full.any(named => oasis.leads_to(id, named)) {
-      result.beds[id].standing == place.reach.fill
+      result.beds[id].standing == place.stretch.fill
         and result.beds[id].as_of == min(start + place.minutes_to_head, clock.latest)
     } else {
       result.beds[id].standing == 0
@@ -122,7 +122,7 @@ pub fn Network.new(oasis: Layout, full: [ReachId], start: Minute, end: Minute) -
   beds = List.filled_by(oasis.places.size, id => {
     place = oasis.places[id]
     first_water = min(start + place.minutes_to_head, clock.latest)
-    if starts_full[id] { Bed.full(place.reach, first_water) } else { Bed { as_of: start } }
+    if starts_full[id] { Bed.full(place.stretch, first_water) } else { Bed { as_of: start } }
   })
 
   Network { beds, now: start, end }
@@ -139,7 +139,7 @@ pub fn Network.admit(
   require minute == @now and minute < @end
   proved require @fits(oasis) and gates.size == oasis.places.size
   claim @fits(oasis) and @now == minute + 1 and @end == old @end
-  claim every portion in result { can_enter(oasis, gates, minute, portion.reach, portion.at) }
+  claim every portion in result { can_enter(oasis, gates, minute, portion.stretch, portion.at) }
   claim every portion in result { is_deliverable(oasis, portion, @end) }
   claim liters_of(result) == liters
   claim @admitted == old @admitted + liters
@@ -164,14 +164,14 @@ pub fn Network.balance(self, oasis: Layout) -> Balance {
 
     // A bed that started full only keeps water to replace what has seeped. Its first fill was never
     // admitted, so that isn't counted, whether it still stands or has seeped away.
-    reach = oasis.places[id].reach
-    if last_seen.prefill == reach.fill {
+    stretch = oasis.places[id].stretch
+    if last_seen.prefill == stretch.fill {
       drained += last_seen.kept()
       continue
     }
 
     var current = last_seen
-    current.drain_until(reach, @end)
+    current.drain_until(stretch, @end)
     standing += current.standing
     drained += current.drained
   }
@@ -206,12 +206,13 @@ spec fn is_fed(oasis: Layout, beds: [Bed], minute: Int, id: Int) -> Bool {
   was_crossed(oasis, beds, minute, parent)
 }
 
-// The pending parcels are each in a different reach, just below those that this minute's water has
-// crossed. So no bed is crossed twice in a minute.
+// The pending parcels are each in a different stretch, just below those that this minute's water
+// has crossed. So no bed is crossed twice in a minute.
 spec fn is_front(oasis: Layout, beds: [Bed], minute: Int, pending: [Parcel]) -> Bool {
   are_apart(pending)
     and every next in pending {
-      is_fed(oasis, beds, minute, next.reach) and not was_crossed(oasis, beds, minute, next.reach)
+      is_fed(oasis, beds, minute, next.stretch)
+        and not was_crossed(oasis, beds, minute, next.stretch)
     }
     and every id in 0..beds.size {
       if was_crossed(oasis, beds, minute, id) { is_fed(oasis, beds, minute, id) }
@@ -220,7 +221,7 @@ spec fn is_front(oasis: Layout, beds: [Bed], minute: Int, pending: [Parcel]) -> 
 
 pub spec fn are_apart(parcels: [Parcel]) -> Bool {
   every later in 0..parcels.size {
-    every earlier in 0..later { parcels[earlier].reach != parcels[later].reach }
+    every earlier in 0..later { parcels[earlier].stretch != parcels[later].stretch }
   }
 }
 
@@ -235,22 +236,23 @@ fn follow(
   proved require minute < end and gates.size == oasis.places.size
   proved require are_ready(oasis, beds, minute, end)
   claim are_ready(oasis, beds, minute + 1, end)
-  claim every portion in result { can_enter(oasis, gates, minute, portion.reach, portion.at) }
+  claim every portion in result { can_enter(oasis, gates, minute, portion.stretch, portion.at) }
   claim every portion in result { is_deliverable(oasis, portion, end) }
   claim liters_of(result) == liters
   claim kept(beds) == kept(old beds) + liters_with(result, :filled)
 
-  var pending: List<Parcel> = [Parcel { reach: layout.source, at: minute, liters }]
+  var pending: List<Parcel> = [Parcel { stretch: layout.source, at: minute, liters }]
   var portions = List<Portion>()
   while pending.pop() is some(parcel) {
-    invariant every next in pending { can_enter(oasis, gates, minute, next.reach, next.at) }
-    invariant every done in portions { can_enter(oasis, gates, minute, done.reach, done.at) }
+    invariant every next in pending { can_enter(oasis, gates, minute, next.stretch, next.at) }
+    invariant every done in portions { can_enter(oasis, gates, minute, done.stretch, done.at) }
     invariant liters_of(portions) + pending.sum(each => each.liters) == liters
     invariant kept(beds) == kept(old beds) + liters_with(portions, :filled)
     invariant are_ready(oasis, beds, minute + 1, end) and every next in pending { next.at < end }
     invariant is_front(oasis, beds, minute, pending)
 
-    passage = beds[parcel.reach].carry(oasis.places[parcel.reach].reach, parcel.at, parcel.liters)
+    passage =
+      beds[parcel.stretch].carry(oasis.places[parcel.stretch].stretch, parcel.at, parcel.liters)
     settle(edit portions, Parcel { ..parcel, liters: passage.seeped }, :seeped)
     settle(edit portions, Parcel { ..parcel, liters: passage.filled }, :filled)
     if passage.passed == 0 { continue }
@@ -266,47 +268,48 @@ fn follow(
 }
 
 fn settle(edit portions: List<Portion>, parcel: Parcel, fate: Fate) {
-  Parcel { reach, at, liters } = parcel
-  if liters > 0 { portions.push(Portion { reach, at, liters, fate }) }
+  Parcel { stretch, at, liters } = parcel
+  if liters > 0 { portions.push(Portion { stretch, at, liters, fate }) }
 }
 
 type Outlet = ends(Fate) | divides(List<Parcel>)
 
-// What happens to a parcel that runs the length of its reach.
+// What happens to a parcel that runs the length of its stretch.
 fn outlet(oasis: Layout, gates: [Gate], end: Minute, parcel: Parcel) -> Outlet {
-  proved require parcel.reach < oasis.places.size and gates.size == oasis.places.size
+  proved require parcel.stretch < oasis.places.size and gates.size == oasis.places.size
   claim if result is :divides(branches) { branches.sum(each => each.liters) == parcel.liters }
 
-  place = oasis.places[parcel.reach]
-  arrival = parcel.at + place.reach.travel
+  place = oasis.places[parcel.stretch]
+  arrival = parcel.at + place.stretch.travel
   if arrival >= end { return :ends(:traveling) }
-  if place.reach.kind == :garden { return :ends(:delivered) }
+  if place.stretch.kind == :garden { return :ends(:delivered) }
 
-  branches = fork(oasis, gates, parcel.reach, arrival, parcel.liters)
+  branches = fork(oasis, gates, parcel.stretch, arrival, parcel.liters)
   if branches.is_empty() { :ends(:spilled) } else { :divides(branches) }
 }
 
-// Divides the water that comes to the end of a reach in the minute `at` among the open gates there.
+// Divides the water that comes to the end of a stretch in the minute `at` among the open gates
+// there.
 pub fn fork(
   oasis: Layout,
   gates: [Gate],
-  reach: ReachId,
+  stretch: StretchId,
   at: Minute,
   liters: MinuteLiters,
 ) -> List<Parcel> {
-  proved require reach < oasis.places.size and gates.size == oasis.places.size
+  proved require stretch < oasis.places.size and gates.size == oasis.places.size
   claim are_apart(result)
-  claim result.is_empty() == not oasis.places[reach].branches.any(id => gates[id].stands_open(at))
+  claim result.is_empty() == not oasis.places[stretch].branches.any(id => gates[id].stands_open(at))
   claim every parcel in result {
-    oasis.places[reach].branches.has(parcel.reach)
-      and gates[parcel.reach].stands_open(at)
+    oasis.places[stretch].branches.has(parcel.stretch)
+      and gates[parcel.stretch].stands_open(at)
       and parcel.at == at
   }
 
   claim result.is_empty() or result.sum(each => each.liters) == liters
 
-  open = oasis.places[reach].branches.filter(branch => gates[branch].is_open(at))
+  open = oasis.places[stretch].branches.filter(branch => gates[branch].is_open(at))
   if open.is_empty() { return [] }
-  parts = divide(liters, open.map(branch => oasis.places[branch].reach.width))
-  List.filled_by(open.size, i => Parcel { reach: open[i], at, liters: parts[i] })
+  parts = divide(liters, open.map(branch => oasis.places[branch].stretch.width))
+  List.filled_by(open.size, i => Parcel { stretch: open[i], at, liters: parts[i] })
 }

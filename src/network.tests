@@ -1,7 +1,7 @@
 import ./harness { Parsed }
 
 // Admits 100 L in each of the first three minutes, and returns the last one's portions.
-fn three_minutes(entries: Str, full: [ReachId] = []) -> (List<Portion>, Balance) {
+fn three_minutes(entries: Str, full: [StretchId] = []) -> (List<Portion>, Balance) {
   layout_text = """
     source spring, usual 100 L/min, travel 10 min, fill 120 L, seep 10 L/min
     garden near, from spring, travel 1 min, width 2
@@ -11,17 +11,17 @@ fn three_minutes(entries: Str, full: [ReachId] = []) -> (List<Portion>, Balance)
   var network = Network.new(oasis, full, 0, log.end)
   for minute in 0..2 { _ = network.admit(oasis, log.gates, minute, 100) }
   portions = network.admit(oasis, log.gates, 2, 100)
-  (portions.sorted_by(portion => portion.reach), network.balance(oasis))
+  (portions.sorted_by(portion => portion.stretch), network.balance(oasis))
 }
 
-const seepage = Portion { reach: 0, at: 2, liters: 10, fate: :seeped }
+const seepage = Portion { stretch: 0, at: 2, liters: 10, fate: :seeped }
 
 test "open gates divide the water by their widths" {
   (portions, balance) = three_minutes("00:00 open near\n00:00 open far\n00:14 no change")
   expect portions == [
     seepage,
-    Portion { reach: 1, at: 12, liters: 60, fate: :delivered },
-    Portion { reach: 2, at: 12, liters: 30, fate: :traveling },
+    Portion { stretch: 1, at: 12, liters: 60, fate: :delivered },
+    Portion { stretch: 2, at: 12, liters: 30, fate: :traveling },
   ]
   expect (balance.admitted, balance.delivered, balance.seeped) == (300, 100, 140)
   expect (balance.spilled, balance.standing, balance.traveling) == (0, 10, 50)
@@ -30,12 +30,12 @@ test "open gates divide the water by their widths" {
 test "a gate counts as it stands when the water gets there" {
   (portions, _) =
     three_minutes("00:00 open near\n00:12 close near\n00:12 open far\n01:00 no change")
-  expect portions == [seepage, Portion { reach: 2, at: 12, liters: 90, fate: :delivered }]
+  expect portions == [seepage, Portion { stretch: 2, at: 12, liters: 90, fate: :delivered }]
 }
 
 test "water spills where no gate is open" {
   (portions, balance) = three_minutes("01:00 no change")
-  expect portions == [seepage, Portion { reach: 0, at: 2, liters: 90, fate: :spilled }]
+  expect portions == [seepage, Portion { stretch: 0, at: 2, liters: 90, fate: :spilled }]
   expect (balance.seeped, balance.spilled) == (150, 150)
 }
 

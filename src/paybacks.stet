@@ -1,11 +1,11 @@
 // Who pays whom, so that every garden ends up even.
-import ./layout { ReachId }
+import ./layout { StretchId }
 import ./units { Liters }
 
-pub data Payback { payer: ReachId, payee: ReachId, liters: Liters } where liters > 0
+pub data Payback { payer: StretchId, payee: StretchId, liters: Liters } where liters > 0
 
 // What a garden still has to pay, or to be paid.
-data Unsettled { garden: ReachId, liters: Liters } where liters > 0
+data Unsettled { garden: StretchId, liters: Liters } where liters > 0
 
 fn goes_first(a: Unsettled, b: Unsettled) -> Bool {
   a.liters > b.liters or (a.liters == b.liters and a.garden < b.garden)
@@ -33,7 +33,7 @@ pub spec fn settle(paybacks: [Payback], nets: [Int]) -> Bool {
     }
 }
 
-// The nets are by reach. The lowest pays the highest, again and again.
+// The nets are by stretch. The lowest pays the highest, again and again.
 pub fn plan(nets: [Int]) -> List<Payback> {
   proved require nets.sum() == 0 and every net in nets { net > Int.min_value() }
   claim settle(result, nets)
@@ -71,7 +71,7 @@ pub fn plan(nets: [Int]) -> List<Payback> {
   paybacks
 }
 
-fn enqueue(edit queue: Heap<Unsettled>, garden: ReachId, liters: Int) {
+fn enqueue(edit queue: Heap<Unsettled>, garden: StretchId, liters: Int) {
   claim total(queue) == total(old queue) + max(liters, 0)
   claim every id: Int {
     part(queue, id) == part(old queue, id) + if id == garden { max(liters, 0) } else { 0 }

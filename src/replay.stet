@@ -1,7 +1,7 @@
 // Runs the whole log through the channels, and records what each garden got.
 import ./account { Account }
 import ./clock { Minute }
-import ./layout { Layout, ReachId }
+import ./layout { Layout, StretchId }
 import ./logbook { Logbook, Turn }
 import ./network { Balance, Network, Portion }
 import ./route { Route }
@@ -11,7 +11,7 @@ import ./units { Liters }
 pub data Episode { turn: Turn?, start: Minute, end: Minute, liters: Liters } where start < end
 
 pub data Outcome {
-  episodes: List<List<Episode>>,  // by reach
+  episodes: List<List<Episode>>,  // by stretch
   accounts: List<Account>,        // by turn
   balance: Balance,
 }
@@ -30,7 +30,7 @@ pub spec fn watered_by(episodes: [List<Episode>], garden: Int, turn: Turn) -> In
 }
 
 spec fn have_grown(before: [List<Episode>], after: [List<Episode>]) -> Bool {
-  every garden: ReachId {
+  every garden: StretchId {
     every turn: Turn {
       watered_by(before, garden, turn) <= watered_by(after, garden, turn)
     }
@@ -38,7 +38,7 @@ spec fn have_grown(before: [List<Episode>], after: [List<Episode>]) -> Bool {
 }
 
 pub spec fn strays_were_received(episodes: [List<Episode>], tally: Account) -> Bool {
-  every garden: ReachId {
+  every garden: StretchId {
     tally.strayed_to(garden) <= watered_by(episodes, garden, tally.turn)
   }
 }
@@ -47,7 +47,7 @@ pub spec fn strays_were_received(episodes: [List<Episode>], tally: Account) -> B
 // and its turn began, and found every gate on the way open.
 pub spec fn could_arrive(oasis: Layout, log: Logbook, garden: Int, turn: Turn?, at: Int) -> Bool {
   place = oasis.places.get(garden) else return false
-  admitted_at = at - place.reach.travel - place.minutes_to_head
+  admitted_at = at - place.stretch.travel - place.minutes_to_head
   if turn is some(agreed) and not (agreed.start <= admitted_at < agreed.end) { return false }
   admitted_at >= log.start() and network.way_is_open(oasis, log.gates, admitted_at, garden)
 }
@@ -231,7 +231,7 @@ fn Replay.run_minute(
   proved require @is_at(oasis, log, minute) and minute < log.end
   claim @is_at(oasis, log, minute + 1) and network.liters_of(result) == log.recorded_liters(minute)
   claim every portion in result {
-    network.can_enter(oasis, log.gates, minute, portion.reach, portion.at)
+    network.can_enter(oasis, log.gates, minute, portion.stretch, portion.at)
   }
 
   claim if are_possible(oasis, log, old @episodes) { are_possible(oasis, log, @episodes) }
@@ -248,7 +248,7 @@ spec fn were_recorded(
   before: [List<Episode>],
   after: [List<Episode>],
 ) -> Bool {
-  every garden: ReachId {
+  every garden: StretchId {
     every agreed: Turn {
       watered_by(after, garden, agreed) - watered_by(before, garden, agreed)
         == if turn == agreed { network.delivered_to(portions, garden) } else { 0 }
@@ -268,13 +268,13 @@ fn record_deliveries(
   proved require watered(episodes) + network.liters_with(portions, :delivered) <= Int.max_value()
   proved require every portion in portions { network.is_deliverable(oasis, portion, log.end) }
   proved require every portion in portions {
-    portion.reach < oasis.places.size
+    portion.stretch < oasis.places.size
       and could_arrive(
         oasis,
         log,
-        portion.reach,
+        portion.stretch,
         turn,
-        portion.at + oasis.places[portion.reach].reach.travel,
+        portion.at + oasis.places[portion.stretch].stretch.travel,
       )
   }
 
@@ -286,9 +286,9 @@ fn record_deliveries(
     invariant were_recorded(portions[..index], turn, old episodes, episodes)
 
     if portion.fate != :delivered { continue }
-    start = portion.at + oasis.places[portion.reach].reach.travel
+    start = portion.at + oasis.places[portion.stretch].stretch.travel
     episode = Episode { turn, start, end: start + 1, liters: portion.liters }
-    record(edit episodes[portion.reach], episode)
+    record(edit episodes[portion.stretch], episode)
   }
 }
 

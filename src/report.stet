@@ -2,7 +2,7 @@
 import unicode
 import ./clock
 import ./explain
-import ./layout { Layout, ReachId }
+import ./layout { Layout, StretchId }
 import ./logbook { Logbook, Turn }
 import ./network { Balance }
 import ./replay { Episode, Outcome }
@@ -29,7 +29,7 @@ pub fn text(oasis: Layout, log: Logbook, outcome: Outcome) -> Text {
   sections.join("\n")
 }
 
-fn heading(oasis: Layout, garden: ReachId, episodes: [Episode]) -> Text {
+fn heading(oasis: Layout, garden: StretchId, episodes: [Episode]) -> Text {
   require garden < oasis.places.size
   proved require episodes.sum(episode => episode.liters) <= Int.max_value()
 
@@ -41,7 +41,7 @@ fn heading(oasis: Layout, garden: ReachId, episodes: [Episode]) -> Text {
 fn watering_table(
   oasis: Layout,
   log: Logbook,
-  garden: ReachId,
+  garden: StretchId,
   turns: [Turn],
   episodes: [Episode],
 ) -> Text {
@@ -75,7 +75,7 @@ fn watering_table(
   indented(unicode.format_table(cells, [:left, :left, :right]))
 }
 
-fn whose(oasis: Layout, garden: ReachId, episode: Episode) -> Text {
+fn whose(oasis: Layout, garden: StretchId, episode: Episode) -> Text {
   proved require episode.fits(oasis)
 
   turn = episode.turn else return "nobody's"

@@ -1,12 +1,12 @@
 // The way from the source to one garden, and which gates turned water away from it.
 import ./clock { Minute }
-import ./layout { Layout, ReachId }
+import ./layout { Layout, StretchId }
 import ./logbook { Gate, Logbook, Turn }
 import ./network { Network }
 import ./runs { Runs, Leg }
 
 // The time that a gate spent in one position, after it had been changed `changes` times.
-pub data Spell { gate: ReachId, changes: Size }
+pub data Spell { gate: StretchId, changes: Size }
 
 pub fn Spell.is_open(self) -> Bool { logbook.is_open_after(@changes) }
 
@@ -53,7 +53,7 @@ pub spec fn Route.is_fair(self, oasis: Layout, gates: [Gate]) -> Bool {
 pub spec fn Route.is_ready(self, oasis: Layout, minute: Int) -> Bool {
   every leg in @legs {
     oasis.places.get(leg.id) is some(place)
-      and leg.is_ready(place.reach, minute + place.minutes_to_head)
+      and leg.is_ready(place.stretch, minute + place.minutes_to_head)
   }
 }
 
@@ -94,7 +94,7 @@ pub fn Route.follow(edit self, oasis: Layout, log: Logbook, minute: Minute) -> R
     at = minute + place.minutes_to_head
     if at >= log.end { break }
     pass_gate(edit water, oasis, log.gates, proof_only(@turn), leg.id, at)
-    water.cross(edit leg, place.reach, at)
+    water.cross(edit leg, place.stretch, at)
   }
 
   water
@@ -106,7 +106,7 @@ type Fault =
   | other_gates      // each for what went through it
 
 // A gate's charge and a garden's debt both go by this, so the debt is in the row that was charged.
-fn fault_at(gates: [Gate], own_gate: ReachId, at: Minute) -> Fault {
+fn fault_at(gates: [Gate], own_gate: StretchId, at: Minute) -> Fault {
   require own_gate < gates.size
 
   own = spell_at(gates, own_gate, at)
@@ -119,7 +119,7 @@ fn pass_gate(
   oasis: Layout,
   gates: [Gate],
   turn: ProofOnly<Turn>,
-  gate: ReachId,
+  gate: StretchId,
   at: Minute,
 ) {
   proved require gates.size == oasis.places.size
@@ -138,8 +138,8 @@ fn pass_gate(
       for index, parcel in parcels {
         invariant parcels[index..].sum(each => each.liters) <= water.actual
 
-        if parcel.reach == gate { continue }
-        water.divert(spell_at(gates, parcel.reach, at), parcel.liters)
+        if parcel.stretch == gate { continue }
+        water.divert(spell_at(gates, parcel.stretch, at), parcel.liters)
       }
     }
   }
@@ -149,7 +149,13 @@ fn pass_gate(
 pub data Detour { spell: Spell, until: Int }
 
 // Finds what turned aside the water of this minute that reached `garden`.
-pub fn detour(oasis: Layout, log: Logbook, turn: Turn, minute: Minute, garden: ReachId) -> Detour {
+pub fn detour(
+  oasis: Layout,
+  log: Logbook,
+  turn: Turn,
+  minute: Minute,
+  garden: StretchId,
+) -> Detour {
   proved require log.gates.size == oasis.places.size
     and max(turn.garden, garden) < oasis.places.size
   proved require minute + oasis.places[garden].minutes_to_head <= clock.latest
@@ -170,7 +176,7 @@ pub fn detour(oasis: Layout, log: Logbook, turn: Turn, minute: Minute, garden: R
   Detour { spell, until }
 }
 
-fn spell_at(gates: [Gate], gate: ReachId, at: Minute) -> Spell {
+fn spell_at(gates: [Gate], gate: StretchId, at: Minute) -> Spell {
   require gate < gates.size
 
   Spell { gate, changes: gates[gate].changes_by(at) }

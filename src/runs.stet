@@ -3,7 +3,7 @@
 import ./bed { Bed }
 import ./blame { Debts, Diversion, blames }
 import ./clock { Minute }
-import ./layout { Reach, ReachId }
+import ./layout { Stretch, StretchId }
 import ./route { Spell }
 import ./units { Liters, MinuteLiters }
 
@@ -21,18 +21,18 @@ pub type Runs {
   // Every liter of the difference is some gate's doing.
   claim @actual + blame.liters_of(@missing) == @clear
 
-// The part of a route that runs through one reach, with its bed as each run has left it.
-pub type Leg { pub readonly id: ReachId, actual: Bed, clear: Bed, pub readonly debts: Debts }
+// The part of a route that runs through one stretch, with its bed as each run has left it.
+pub type Leg { pub readonly id: StretchId, actual: Bed, clear: Bed, pub readonly debts: Debts }
   claim @actual.as_of == @clear.as_of
 
   // The real bed is never the wetter one, and gates answer for just what it lacks.
   claim 0 <= @clear.standing - @actual.standing == @debts.total()
 
-pub fn Leg.new(id: ReachId, found: Bed) -> Leg {
+pub fn Leg.new(id: StretchId, found: Bed) -> Leg {
   Leg { id, actual: found, clear: found, debts: Debts.new() }
 }
 
-pub spec fn Leg.is_ready(self, reach: Reach, at: Int) -> Bool { @clear.is_ready(reach, at) }
+pub spec fn Leg.is_ready(self, stretch: Stretch, at: Int) -> Bool { @clear.is_ready(stretch, at) }
 
 pub fn Runs.new(minute: Minute, admitted: MinuteLiters) -> Runs {
   Runs { minute, admitted, actual: admitted, clear: admitted }
@@ -46,9 +46,9 @@ pub fn Runs.divert(edit self, spell: Spell, liters: Liters) {
 }
 
 // Takes both runs through a leg that they enter in the minute `at`.
-pub fn Runs.cross(edit self, edit leg: Leg, reach: Reach, at: Minute) {
-  proved require leg.is_ready(reach, at) and at < clock.latest
-  claim leg.id == old leg.id and leg.is_ready(reach, at + 1)
+pub fn Runs.cross(edit self, edit leg: Leg, stretch: Stretch, at: Minute) {
+  proved require leg.is_ready(stretch, at) and at < clock.latest
+  claim leg.id == old leg.id and leg.is_ready(stretch, at + 1)
   claim every spell: Spell {
     if leg.debts.has(spell) or blames(@missing, spell) {
       (old leg).debts.has(spell) or blames(old @missing, spell)
@@ -56,8 +56,8 @@ pub fn Runs.cross(edit self, edit leg: Leg, reach: Reach, at: Minute) {
   }
 
   lacked = leg.clear.standing - leg.actual.standing
-  actual = leg.actual.carry(reach, at, @actual)
-  clear = leg.clear.carry(reach, at, @clear)
+  actual = leg.actual.carry(stretch, at, @actual)
+  clear = leg.clear.carry(stretch, at, @clear)
   lacks = leg.clear.standing - leg.actual.standing
 
   // The missing water counts only as far as it would have run on, or left the bed wetter.

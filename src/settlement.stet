@@ -1,7 +1,7 @@
 // Adds up every turn's debts and gifts, by garden and by pair of gardens.
 import ./account { Account }
 import ./clock
-import ./layout { Layout, ReachId }
+import ./layout { Layout, StretchId }
 import ./paybacks { Payback }
 import ./replay
 import ./takings { Takings }
@@ -20,10 +20,10 @@ pub data Position {
 pub fn Position.net(self) -> Int { @taken_from + @gave - @took - @was_given }
 
 // What one garden owes another for all of its turns, before any canceling.
-pub data Debt { taker: ReachId, holder: ReachId, liters: Liters }
+pub data Debt { taker: StretchId, holder: StretchId, liters: Liters }
 
 pub data Settlement {
-  positions: List<Position>,  // by reach
+  positions: List<Position>,  // by stretch
   debts: List<Debt>,          // the largest first
   paybacks: List<Payback>,
 }
@@ -44,7 +44,7 @@ spec fn most_owed(tally: Account) -> Int {
 }
 
 // Whether a garden's position has the totals of its turns and gifts, and debts that they allow.
-spec fn Position.follows(self, accounts: [Account], garden: ReachId) -> Bool {
+spec fn Position.follows(self, accounts: [Account], garden: StretchId) -> Bool {
   @due == held(accounts, garden, tally => tally.due)
     and @arrived == held(accounts, garden, tally => tally.received)
     and @gave == accounts.sum(tally => if tally.turn.giver == garden { tally.admitted } else { 0 })
@@ -86,7 +86,7 @@ pub fn of(oasis: Layout, accounts: [Account]) -> Settlement {
 // The totals so far.
 type Ledger {
   positions: List<Position>,
-  pairs: Map<(ReachId, ReachId), Liters>,  // by taker and holder
+  pairs: Map<(StretchId, StretchId), Liters>,  // by taker and holder
 }
   claim @positions.sum(position => position.net()) == 0
   claim every pair, _ in @pairs { max(pair.0, pair.1) < @positions.size }
@@ -120,7 +120,7 @@ fn Ledger.add_turn(edit self, tally: Account) {
   }
 }
 
-fn Ledger.add_debts(edit self, holder: ReachId, owed: Takings) {
+fn Ledger.add_debts(edit self, holder: StretchId, owed: Takings) {
   proved require holder < @positions.size
     and every taker, liters in owed { liters == 0 or taker < @positions.size }
   proved require @owed() + takings.total(owed) <= most_in_all

@@ -1,27 +1,29 @@
 // What other gardens owe for one turn: the water that gates cost it, as far as they received it.
 import ./account { Account, Stray }
-import ./layout { ReachId }
+import ./layout { StretchId }
 import ./route { Spell }
 import ./units { Liters }
 
 // Liters by garden.
-pub type Takings = Map<ReachId, Liters>
+pub type Takings = Map<StretchId, Liters>
 
 // What gardens received of each gate's row.
 type Rows = Map<Spell, Takings>
 
 pub spec fn total(takings: Takings) -> Int { takings.values().sum() }
-pub spec fn part(takings: Takings, garden: ReachId) -> Int { takings.get(garden) else 0 }
+pub spec fn part(takings: Takings, garden: StretchId) -> Int { takings.get(garden) else 0 }
 
 spec fn total_in(rows: Rows) -> Int { rows.values().sum(row => total(row)) }
 
-spec fn part_in(rows: Rows, garden: ReachId) -> Int { rows.values().sum(row => part(row, garden)) }
+spec fn part_in(rows: Rows, garden: StretchId) -> Int {
+  rows.values().sum(row => part(row, garden))
+}
 
 pub fn owed_for(tally: Account) -> Takings {
   proved require tally.strayed() <= Int.max_value()
 
   // No garden owes more of a turn than it received of it.
-  claim every garden: ReachId { part(result, garden) <= tally.strayed_to(garden) }
+  claim every garden: StretchId { part(result, garden) <= tally.strayed_to(garden) }
 
   // A turn is never owed more than gates cost it, or than it's short.
   claim total(result) <= tally.blame.total()
@@ -31,7 +33,7 @@ pub fn owed_for(tally: Account) -> Takings {
   for spell, charge in tally.blame.charges {
     invariant total(totals) + _rest.entry_list().sum(entry => entry.value) <= tally.blame.total()
     invariant total_in(rows) <= Int.max_value()
-    invariant every garden: ReachId {
+    invariant every garden: StretchId {
       part(totals, garden) + part_in(rows, garden) <= tally.strayed_to(garden)
     }
 
@@ -46,7 +48,7 @@ pub fn owed_for(tally: Account) -> Takings {
 fn add(edit totals: Takings, more: Takings) {
   proved require total(totals) + total(more) <= Int.max_value()
   claim total(totals) == total(old totals) + total(more)
-  claim every garden: ReachId {
+  claim every garden: StretchId {
     part(totals, garden) == part(old totals, garden) + part(more, garden)
   }
 
@@ -56,13 +58,13 @@ fn add(edit totals: Takings, more: Takings) {
 fn received_by_row(tally: Account) -> Rows {
   proved require tally.strayed() <= Int.max_value()
   claim total_in(result) <= tally.strayed()
-  claim every garden: ReachId { part_in(result, garden) <= tally.strayed_to(garden) }
+  claim every garden: StretchId { part_in(result, garden) <= tally.strayed_to(garden) }
 
   var rows = Rows()
   for garden, gain in tally.elsewhere {
     invariant total_in(rows) + _rest.entry_list().sum(entry => entry.value.total())
       <= tally.strayed()
-    invariant every id: ReachId {
+    invariant every id: StretchId {
       part_in(rows, id) <= if _rest.has(id) { 0 } else { tally.strayed_to(id) }
     }
 
@@ -72,17 +74,17 @@ fn received_by_row(tally: Account) -> Rows {
   rows
 }
 
-fn add_to_rows(edit rows: Rows, garden: ReachId, strays: [Stray]) {
+fn add_to_rows(edit rows: Rows, garden: StretchId, strays: [Stray]) {
   proved require total_in(rows) + account.total(strays) <= Int.max_value()
   claim total_in(rows) == total_in(old rows) + account.total(strays)
-  claim every id: ReachId {
+  claim every id: StretchId {
     part_in(rows, id)
       == part_in(old rows, id) + if id == garden { account.total(strays) } else { 0 }
   }
 
   for index, stray in strays {
     invariant total_in(rows) == total_in(old rows) + account.total(strays[..index])
-    invariant every id: ReachId {
+    invariant every id: StretchId {
       part_in(rows, id)
         == part_in(old rows, id) + if id == garden { account.total(strays[..index]) } else { 0 }
     }
@@ -96,8 +98,8 @@ fn add_to_rows(edit rows: Rows, garden: ReachId, strays: [Stray]) {
 fn limited_to(takings: Takings, limit: Liters) -> Takings {
   proved require total(takings) <= Int.max_value()
   claim total(result) <= limit and total(result) <= total(takings)
-  claim every garden: ReachId { part(result, garden) <= part(takings, garden) }
-  claim every garden: ReachId {
+  claim every garden: StretchId { part(result, garden) <= part(takings, garden) }
+  claim every garden: StretchId {
     part(result, garden)
       == if total(takings) <= limit {
         part(takings, garden)
@@ -113,7 +115,7 @@ fn limited_to(takings: Takings, limit: Liters) -> Takings {
   for garden, liters in takings {
     invariant total(shares) * whole
       <= (whole - _rest.entry_list().sum(entry => entry.value)) * limit
-    invariant every id: ReachId {
+    invariant every id: StretchId {
       part(shares, id) == if _rest.has(id) { 0 } else { part(takings, id) * limit / whole }
     }
 

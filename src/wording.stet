@@ -1,11 +1,11 @@
 // Small pieces of text that the whole report uses.
 import printf
-import ./layout { Layout, ReachId }
+import ./layout { Layout, StretchId }
 
 // A row of a table that has to add up.
 pub data Figure { liters: Int, words: Text } where liters > Int.min_value()
 
-pub fn name(oasis: Layout, id: ReachId) -> Text {
+pub fn name(oasis: Layout, id: StretchId) -> Text {
   require id < oasis.places.size
 
   printf.replace_control_chars(oasis.name(id))
