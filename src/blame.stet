@@ -19,23 +19,25 @@ pub spec fn blames(diversions: [Diversion], spell: Spell) -> Bool {
 
 // The water that gates have kept from one bed, and that hasn't been missed below it yet.
 //
-// Each debt lowers the bed from where the earlier ones left it. So the earliest is the first to be
-// missed when the bed should run over, and the latest is the first to stop mattering when the bed
-// runs dry. That way, no gate's charge depends on what other gates did afterward.
-pub type Debts { by_minute: Deque<Debt> }  // the latest last
+// Each minute's part lowers the bed from where the earlier ones left it. So the earliest is the
+// first to be missed when the bed should run over, and the latest is the first to stop mattering
+// when the bed runs dry. That way, no gate's charge depends on what other gates did afterward.
+pub type Deficit { by_minute: Deque<Withheld> }  // the latest last
   claim @total() <= Int.max_value()
 
-data Debt { minute: Minute, diversions: List<Diversion> } where diversions.size > 0
+data Withheld { minute: Minute, diversions: List<Diversion> } where diversions.size > 0
 
-pub fn Debts.new() -> Debts { Debts { by_minute: Deque() } }
+pub fn Deficit.new() -> Deficit { Deficit { by_minute: Deque() } }
 
-pub spec fn Debts.total(self) -> Int { @by_minute.items().sum(debt => liters_of(debt.diversions)) }
-
-pub spec fn Debts.has(self, spell: Spell) -> Bool {
-  any debt in @by_minute.items() { blames(debt.diversions, spell) }
+pub spec fn Deficit.total(self) -> Int {
+  @by_minute.items().sum(withheld => liters_of(withheld.diversions))
 }
 
-pub fn Debts.add(edit self, diversions: [Diversion]) {
+pub spec fn Deficit.has(self, spell: Spell) -> Bool {
+  any withheld in @by_minute.items() { blames(withheld.diversions, spell) }
+}
+
+pub fn Deficit.add(edit self, diversions: [Diversion]) {
   proved require @total() + liters_of(diversions) <= Int.max_value()
   claim @total() == (old self).total() + liters_of(diversions)
   claim every spell: Spell {
@@ -45,7 +47,7 @@ pub fn Debts.add(edit self, diversions: [Diversion]) {
   for diversion in diversions { @insert(diversion) }
 }
 
-fn Debts.insert(edit self, next: Diversion) {
+fn Deficit.insert(edit self, next: Diversion) {
   proved require @total() + next.liters <= Int.max_value()
   claim @total() == (old self).total() + next.liters
   claim every spell: Spell {
@@ -57,12 +59,12 @@ fn Debts.insert(edit self, next: Diversion) {
   if at > 0 and @by_minute[at - 1].minute == next.minute {
     merge(edit @by_minute[at - 1].diversions, next)
   } else {
-    @by_minute.insert(at, Debt { minute: next.minute, diversions: [next] })
+    @by_minute.insert(at, Withheld { minute: next.minute, diversions: [next] })
   }
 }
 
-// Drops the latest debts, in proportion among those of one minute.
-pub fn Debts.forgive(edit self, liters: Liters) {
+// Drops the latest part of the deficit, in proportion among the diversions of one minute.
+pub fn Deficit.drop_latest(edit self, liters: Liters) {
   proved require liters <= @total()
   claim @total() == (old self).total() - liters
   claim every spell: Spell {
@@ -73,18 +75,19 @@ pub fn Debts.forgive(edit self, liters: Liters) {
   while left > 0 {
     invariant left >= 0 and @total() - left == (old self).total() - liters
 
-    Debt { minute, diversions } = @by_minute.pop_back() else panic("that much is owed")
-    owed = diversions.sum(diversion => diversion.liters)
-    if owed > left {
-      @by_minute.push_back(Debt { minute, diversions: split(diversions, owed - left).0 })
+    Withheld { minute, diversions } = @by_minute.pop_back() else panic("the deficit is that large")
+    whole = diversions.sum(diversion => diversion.liters)
+    if whole > left {
+      @by_minute.push_back(Withheld { minute, diversions: split(diversions, whole - left).0 })
     }
 
-    left -= min(left, owed)
+    left -= min(left, whole)
   }
 }
 
-// Puts a loss below the bed down to the earliest debts, in proportion among those of one minute.
-pub fn Debts.collect(edit self, loss: Liters) -> List<Diversion> {
+// Puts a loss below the bed down to the earliest part, in proportion among the diversions of one
+// minute.
+pub fn Deficit.take_earliest(edit self, loss: Liters) -> List<Diversion> {
   proved require loss <= @total()
   claim liters_of(result) == loss and @total() == (old self).total() - loss
   claim every spell: Spell {
@@ -96,11 +99,11 @@ pub fn Debts.collect(edit self, loss: Liters) -> List<Diversion> {
     invariant left >= 0 and liters_of(causes) + left == loss
     invariant @total() - left == (old self).total() - loss
 
-    Debt { minute, diversions } = @by_minute.pop_front() else panic("that much is owed")
+    Withheld { minute, diversions } = @by_minute.pop_front() else panic("the deficit is that large")
     liters = min(left, diversions.sum(diversion => diversion.liters))
-    (paid, rest) = split(diversions, liters)
-    causes.append(paid)
-    if not rest.is_empty() { @by_minute.push_front(Debt { minute, diversions: rest }) }
+    (missed, rest) = split(diversions, liters)
+    causes.append(missed)
+    if not rest.is_empty() { @by_minute.push_front(Withheld { minute, diversions: rest }) }
     left -= liters
   }
 

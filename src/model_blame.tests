@@ -130,14 +130,14 @@ pub fn charges(world: World, slot: Slot) -> Map<Text, Int> {
   minutes = world.minutes_in_time(slot)
   var missing = Map.of(minutes, minute => (minute, List<Share>()))
   for id in world.route(slot.garden) {
-    var debts = List<Share>()
+    var deficit = List<Share>()
     for minute in minutes {
       at = minute + world.delay_to_gate(id)
       (was, could) = (real.ticks[id][at], best.ticks[id][at])
       loss = could.passed - was.passed
-      debts += missing[minute] + kept_out(world, real, slot, id, minute)
-      debts = draw_earliest(edit debts, loss + could.stood_after - was.stood_after)
-      missing[minute] = draw_earliest(edit debts, loss)
+      deficit += missing[minute] + kept_out(world, real, slot, id, minute)
+      deficit = draw_earliest(edit deficit, loss + could.stood_after - was.stood_after)
+      missing[minute] = draw_earliest(edit deficit, loss)
     }
   }
 

@@ -253,13 +253,13 @@ fn follow(
 
     passage =
       beds[parcel.stretch].carry(oasis.places[parcel.stretch].stretch, parcel.at, parcel.liters)
-    settle(edit portions, Parcel { ..parcel, liters: passage.seeped }, :seeped)
-    settle(edit portions, Parcel { ..parcel, liters: passage.filled }, :filled)
+    add_portion(edit portions, Parcel { ..parcel, liters: passage.seeped }, :seeped)
+    add_portion(edit portions, Parcel { ..parcel, liters: passage.filled }, :filled)
     if passage.passed == 0 { continue }
 
     running = Parcel { ..parcel, liters: passage.passed }
     match outlet(oasis, gates, end, running) {
-      :ends(fate) => settle(edit portions, running, fate)
+      :ends(fate) => add_portion(edit portions, running, fate)
       :divides(branches) => pending.extend(branches)
     }
   }
@@ -267,7 +267,7 @@ fn follow(
   portions
 }
 
-fn settle(edit portions: List<Portion>, parcel: Parcel, fate: Fate) {
+fn add_portion(edit portions: List<Portion>, parcel: Parcel, fate: Fate) {
   Parcel { stretch, at, liters } = parcel
   if liters > 0 { portions.push(Portion { stretch, at, liters, fate }) }
 }

@@ -206,7 +206,7 @@ fn Replay.run_turn(edit self, oasis: Layout, log: Logbook, turn: Turn) -> Accoun
     invariant way.is_ready(oasis, minute) and tally.names_others(oasis)
     invariant have_grown(old @episodes, @episodes) and strays_were_received(@episodes, tally)
 
-    // A gate can be charged later for a debt on the route, so the debts have to be fair too.
+    // A gate can be charged later for a bed's deficit, so the deficits have to be fair too.
     invariant is_fair(oasis, log, tally) and way.is_fair(oasis, log.gates) and way.turn == turn
 
     water = way.follow(oasis, log, minute)

@@ -41,11 +41,12 @@ pub type Route {
   legs: List<Leg>,  // from the source down
 }
 
-// Whether this is the way to the turn's garden, and only gates that stood wrong have debts on it.
+// Whether this is the way to the turn's garden, and only gates that stood wrong are in its
+// deficits.
 pub spec fn Route.is_fair(self, oasis: Layout, gates: [Gate]) -> Bool {
   every leg in @legs {
     oasis.leads_to(leg.id, @turn.garden) and every spell: Spell {
-      if leg.debts.has(spell) { stood_wrong(oasis, gates, @turn, spell) }
+      if leg.deficit.has(spell) { stood_wrong(oasis, gates, @turn, spell) }
     }
   }
 }

@@ -1,7 +1,7 @@
 // One minute's water, run down a garden's route twice, side by side: with the gates as they stood,
 // and with the route clear.
 import ./bed { Bed }
-import ./blame { Debts, Diversion, blames }
+import ./blame { Deficit, Diversion, blames }
 import ./clock { Minute }
 import ./layout { Stretch, StretchId }
 import ./route { Spell }
@@ -22,14 +22,14 @@ pub type Runs {
   claim @actual + blame.liters_of(@missing) == @clear
 
 // The part of a route that runs through one stretch, with its bed as each run has left it.
-pub type Leg { pub readonly id: StretchId, actual: Bed, clear: Bed, pub readonly debts: Debts }
+pub type Leg { pub readonly id: StretchId, actual: Bed, clear: Bed, pub readonly deficit: Deficit }
   claim @actual.as_of == @clear.as_of
 
   // The real bed is never the wetter one, and gates answer for just what it lacks.
-  claim 0 <= @clear.standing - @actual.standing == @debts.total()
+  claim 0 <= @clear.standing - @actual.standing == @deficit.total()
 
 pub fn Leg.new(id: StretchId, found: Bed) -> Leg {
-  Leg { id, actual: found, clear: found, debts: Debts.new() }
+  Leg { id, actual: found, clear: found, deficit: Deficit.new() }
 }
 
 pub spec fn Leg.is_ready(self, stretch: Stretch, at: Int) -> Bool { @clear.is_ready(stretch, at) }
@@ -50,8 +50,8 @@ pub fn Runs.cross(edit self, edit leg: Leg, stretch: Stretch, at: Minute) {
   proved require leg.is_ready(stretch, at) and at < clock.latest
   claim leg.id == old leg.id and leg.is_ready(stretch, at + 1)
   claim every spell: Spell {
-    if leg.debts.has(spell) or blames(@missing, spell) {
-      (old leg).debts.has(spell) or blames(old @missing, spell)
+    if leg.deficit.has(spell) or blames(@missing, spell) {
+      (old leg).deficit.has(spell) or blames(old @missing, spell)
     }
   }
 
@@ -62,9 +62,9 @@ pub fn Runs.cross(edit self, edit leg: Leg, stretch: Stretch, at: Minute) {
 
   // The missing water counts only as far as it would have run on, or left the bed wetter.
   loss = clear.passed - actual.passed
-  leg.debts.add(@missing)
-  leg.debts.forgive(lacked + (@clear - @actual) - (loss + lacks))
-  @missing = leg.debts.collect(loss)
+  leg.deficit.add(@missing)
+  leg.deficit.drop_latest(lacked + (@clear - @actual) - (loss + lacks))
+  @missing = leg.deficit.take_earliest(loss)
   @actual = actual.passed
   @clear = clear.passed
   @seeped += clear.seeped
