@@ -14,7 +14,7 @@ import ./units { Liters }
 // What another garden received of the turn's water while one detour lasted.
 pub data Stray { detour: Detour, liters: Liters }
 
-pub spec fn total(strays: [Stray]) -> Int { strays.sum(stray => stray.liters) }
+pub spec fn liters_of(strays: [Stray]) -> Int { strays.sum(stray => stray.liters) }
 
 // All that another garden received of the turn's water.
 pub data Gain {
@@ -22,7 +22,7 @@ pub data Gain {
   late: Liters = 0,          // of the later water, which nobody owes
 }
 
-pub spec fn Gain.total(self) -> Int { total(@strays) + @late }
+pub spec fn Gain.total(self) -> Int { liters_of(@strays) + @late }
 
 pub fn Gain.liters(self) -> Liters {
   proved require @total() <= Int.max_value()
@@ -76,10 +76,14 @@ pub fn Account.shortfall(self) -> Int { @due - @received - @traveling }
 pub fn Account.source_shortfall(self) -> Int { @due - @admitted }
 
 // Ties the account's claims to the two figures that the report asks for.
-pub proof fn reasons_add_up(tally: Account) {
-  claim tally.source_shortfall() + tally.admitted == tally.due
-  claim tally.shortfall()
-    == tally.source_shortfall() + tally.filled + tally.seeped + tally.doubtful + tally.blame.total()
+pub proof fn reasons_add_up(account: Account) {
+  claim account.source_shortfall() + account.admitted == account.due
+  claim account.shortfall()
+    == account.source_shortfall()
+      + account.filled
+      + account.seeped
+      + account.doubtful
+      + account.blame.total()
 }
 
 pub spec fn Account.strayed(self) -> Int { @elsewhere.values().sum(gain => gain.total()) }

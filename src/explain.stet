@@ -7,25 +7,29 @@ import ./logbook { GateChange, Logbook, Turn }
 import ./route { Spell }
 import ./wording { Figure, indented, liters, name }
 
-pub fn text(oasis: Layout, log: Logbook, tally: Account) -> Text {
-  proved require tally.fits(oasis, log)
+pub fn text(oasis: Layout, log: Logbook, account: Account) -> Text {
+  proved require account.fits(oasis, log)
 
   rows: List<List<Text>> =
-    reasons(oasis, log, tally).map(reason => [liters(reason.liters), reason.words])
-  details = unicode.format_table(rows, [:right]) + other_gardens(oasis, tally)
-  "{summary(log, tally)}\n{indented(details)}"
+    reasons(oasis, log, account).map(reason => [liters(reason.liters), reason.words])
+  details = unicode.format_table(rows, [:right]) + other_gardens(oasis, account)
+  "{summary(log, account)}\n{indented(details)}"
 }
 
-fn summary(log: Logbook, tally: Account) -> Text {
-  spec short = tally.due - tally.received - tally.traveling
+fn summary(log: Logbook, account: Account) -> Text {
+  spec short = account.due - account.received - account.traveling
   claim result.ends_with(if short > 0 { ", {liters(short)} short" } else { ", no shortfall" })
 
-  var line = "Turn of {clock.text(tally.turn.start)}: {liters(tally.received)} arrived"
-  line += " of {liters(tally.due)} due"
-  if tally.turn.end > log.end { line += " so far" }
-  if tally.traveling > 0 { line += ", {liters(tally.traveling)} on its way" }
+  var line = "Turn of {clock.text(account.turn.start)}: {liters(account.received)} arrived"
+  line += " of {liters(account.due)} due"
+  if account.turn.end > log.end { line += " so far" }
+  if account.traveling > 0 { line += ", {liters(account.traveling)} on its way" }
   line
-    + if tally.shortfall() > 0 { ", {liters(tally.shortfall())} short" } else { ", no shortfall" }
+    + if account.shortfall() > 0 {
+      ", {liters(account.shortfall())} short"
+    } else {
+      ", no shortfall"
+    }
 }
 
 spec fn total(rows: [Figure]) -> Int { rows.sum(row => row.liters) }
@@ -35,19 +39,19 @@ spec fn put_down_to(rows: [Figure], words: Str) -> Int {
   rows.sum(row => if row.words.starts_with(words) { row.liters } else { 0 })
 }
 
-fn reasons(oasis: Layout, log: Logbook, tally: Account) -> List<Figure> {
-  proved require tally.fits(oasis, log)
-  spec short = tally.due - tally.received - tally.traveling
+fn reasons(oasis: Layout, log: Logbook, account: Account) -> List<Figure> {
+  proved require account.fits(oasis, log)
+  spec short = account.due - account.received - account.traveling
   claim total(result) == max(short, 0)
 
   // Low flow is printed against the source, and gates have only what the account charged them.
   claim if short > 0 {
-    put_down_to(result, "low flow at the source") == max(tally.due - tally.admitted, 0)
-      and put_down_to(result, "gate ") == tally.blame.total()
+    put_down_to(result, "low flow at the source") == max(account.due - account.admitted, 0)
+      and put_down_to(result, "gate ") == account.blame.total()
   }
 
-  if tally.shortfall() <= 0 { return [] }
-  largest_first(blameless_reasons(log, tally) + gate_reasons(oasis, log, tally))
+  if account.shortfall() <= 0 { return [] }
+  largest_first(blameless_reasons(log, account) + gate_reasons(oasis, log, account))
 }
 
 fn largest_first(rows: [Figure]) -> List<Figure> {
@@ -57,32 +61,33 @@ fn largest_first(rows: [Figure]) -> List<Figure> {
   rows.filter(row => row.liters != 0).sorted_by(row => -row.liters)
 }
 
-fn blameless_reasons(log: Logbook, tally: Account) -> List<Figure> {
-  require tally.turn.start >= log.start()
-  claim total(result) == tally.due - tally.admitted + tally.filled + tally.seeped + tally.doubtful
-  claim put_down_to(result, "low flow at the source") == max(tally.due - tally.admitted, 0)
+fn blameless_reasons(log: Logbook, account: Account) -> List<Figure> {
+  require account.turn.start >= log.start()
+  claim total(result)
+    == account.due - account.admitted + account.filled + account.seeped + account.doubtful
+  claim put_down_to(result, "low flow at the source") == max(account.due - account.admitted, 0)
   claim put_down_to(result, "gate ") == 0
 
   [
-    Figure { liters: tally.source_shortfall(), words: source_reason(log, tally) },
-    Figure { liters: tally.filled, words: "filling dry channels" },
-    Figure { liters: tally.seeped, words: "seepage on the way" },
+    Figure { liters: account.source_shortfall(), words: source_reason(log, account) },
+    Figure { liters: account.filled, words: "filling dry channels" },
+    Figure { liters: account.seeped, words: "seepage on the way" },
     Figure {
-      liters: tally.doubtful,
+      liters: account.doubtful,
       words: "turned aside near the log's end, but might not have arrived",
     },
   ]
 }
 
-fn gate_reasons(oasis: Layout, log: Logbook, tally: Account) -> List<Figure> {
-  proved require tally.fits(oasis, log)
-  claim total(result) == tally.blame.total()
+fn gate_reasons(oasis: Layout, log: Logbook, account: Account) -> List<Figure> {
+  proved require account.fits(oasis, log)
+  claim total(result) == account.blame.total()
   claim put_down_to(result, "low flow at the source") == 0
   claim put_down_to(result, "gate ") == total(result)
 
-  tally.blame.charges.map((spell, amount) => Figure {
+  account.blame.charges.map((spell, amount) => Figure {
     liters: amount,
-    words: gate_reason(name(oasis, spell.gate), gate_story(oasis, log, tally.turn, spell)),
+    words: gate_reason(name(oasis, spell.gate), gate_story(oasis, log, account.turn, spell)),
   })
 }
 
@@ -98,14 +103,14 @@ proof fn same_first_letter(words: Str, prefix: Str) {
   claim if prefix.size > 0 and words.starts_with(prefix) { words[0] == prefix[0] }
 }
 
-fn source_reason(log: Logbook, tally: Account) -> Text {
-  require tally.turn.start >= log.start()
-  claim result.starts_with("low flow at the source") == (tally.due >= tally.admitted)
+fn source_reason(log: Logbook, account: Account) -> Text {
+  require account.turn.start >= log.start()
+  claim result.starts_with("low flow at the source") == (account.due >= account.admitted)
   claim not result.starts_with("gate ")
 
-  if tally.source_shortfall() < 0 { return "made up by high flow at the source" }
-  lowest = log.lowest_reading(tally.turn)
-  "low flow at the source, lowest as read at {cite(tally.turn, lowest.at, lowest.line)}"
+  if account.source_shortfall() < 0 { return "made up by high flow at the source" }
+  lowest = log.lowest_reading(account.turn)
+  "low flow at the source, lowest as read at {cite(account.turn, lowest.at, lowest.line)}"
 }
 
 // Names the change that put a gate wrong, or the one that came too late to put it right.
@@ -154,11 +159,12 @@ fn cite(turn: Turn, at: Minute, line: Int) -> Text {
   "{clock.text_near(at, turn.start)} (line {line})"
 }
 
-fn other_gardens(oasis: Layout, tally: Account) -> Text {
-  proved require tally.names_others(oasis) and tally.strayed() <= tally.admitted
+fn other_gardens(oasis: Layout, account: Account) -> Text {
+  proved require account.names_others(oasis) and account.strayed() <= account.admitted
 
   // Naming a neighbor when no gate cost the garden anything would read as blame.
-  if tally.elsewhere.is_empty() or tally.blame.charges.is_empty() { return "" }
-  gardens = tally.elsewhere.map((garden, gain) => "{name(oasis, garden)} ({liters(gain.liters())})")
+  if account.elsewhere.is_empty() or account.blame.charges.is_empty() { return "" }
+  gardens =
+    account.elsewhere.map((garden, gain) => "{name(oasis, garden)} ({liters(gain.liters())})")
   "Its water also reached {gardens.join(", ")}.\n"
 }

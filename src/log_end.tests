@@ -193,8 +193,8 @@ test "a log that ends sooner never puts more on the gates" (seed: u64) {
   steady = model.random_world(seed)
   world = each(steady, steady.with_droughts(seed))
   later = harness.parse_world(world.seen_through()).outcome().accounts
-  for index, tally in harness.parse_world(world).outcome().accounts {
-    expect tally.blame.charges.values().sum() <= later[index].blame.charges.values().sum()
+  for index, account in harness.parse_world(world).outcome().accounts {
+    expect account.blame.charges.values().sum() <= later[index].blame.charges.values().sum()
   }
 }
 
@@ -204,8 +204,8 @@ test "carrying a log further never lowers what any gate is charged" (seed: u64) 
   var earlier = List<Account>()
   for end in 0..=world.end {
     later = harness.parse_world(world.cut_at(end)).outcome().accounts
-    for index, tally in earlier {
-      for spell, liters in tally.blame.charges {
+    for index, account in earlier {
+      for spell, liters in account.blame.charges {
         expect liters <= (later[index].blame.charges.get(spell) else 0)
       }
     }

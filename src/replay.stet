@@ -37,9 +37,9 @@ spec fn have_grown(before: [List<Episode>], after: [List<Episode>]) -> Bool {
   }
 }
 
-pub spec fn strays_were_received(episodes: [List<Episode>], tally: Account) -> Bool {
+pub spec fn strays_were_received(episodes: [List<Episode>], account: Account) -> Bool {
   every garden: StretchId {
-    tally.strayed_to(garden) <= watered_by(episodes, garden, tally.turn)
+    account.strayed_to(garden) <= watered_by(episodes, garden, account.turn)
   }
 }
 
@@ -62,28 +62,31 @@ pub spec fn are_possible(oasis: Layout, log: Logbook, episodes: [List<Episode>])
 
 // A turn's account is of the usual flow and the recorded flow, in the minutes of it that have
 // passed.
-pub spec fn follows_readings(oasis: Layout, log: Logbook, tally: Account, until: Int) -> Bool {
-  minutes = range_list(tally.turn.start, until)
-  tally.due == minutes.sum(minute => oasis.usual_flow.exact_liters_in(minute))
-    and tally.admitted == minutes.sum(minute => log.recorded_liters(minute))
+pub spec fn follows_readings(oasis: Layout, log: Logbook, account: Account, until: Int) -> Bool {
+  minutes = range_list(account.turn.start, until)
+  account.due == minutes.sum(minute => oasis.usual_flow.exact_liters_in(minute))
+    and account.admitted == minutes.sum(minute => log.recorded_liters(minute))
 }
 
-pub spec fn is_fair(oasis: Layout, log: Logbook, tally: Account) -> Bool {
-  every spell, _ in tally.blame.charges { route.stood_wrong(oasis, log.gates, tally.turn, spell) }
+pub spec fn is_fair(oasis: Layout, log: Logbook, account: Account) -> Bool {
+  every spell, _ in account.blame.charges {
+    route.stood_wrong(oasis, log.gates, account.turn, spell)
+  }
 }
 
 // Whether gates are charged only out of the water that was due at the garden's own gate before the
 // log's last minute, and only later water is in doubt.
-pub spec fn waits_for_water(oasis: Layout, log: Logbook, tally: Account, until: Int) -> Bool {
-  place = oasis.places.get(tally.turn.garden) else return false
-  in_time = range_list(tally.turn.start, until)
+pub spec fn waits_for_water(oasis: Layout, log: Logbook, account: Account, until: Int) -> Bool {
+  place = oasis.places.get(account.turn.garden) else return false
+  in_time = range_list(account.turn.start, until)
     .sum(minute => if minute + place.minutes_to_head < log.end {
       log.recorded_liters(minute)
     } else {
       0
     })
 
-  tally.blame.total() <= in_time - tally.received and tally.doubtful <= tally.admitted - in_time
+  account.blame.total() <= in_time - account.received
+    and account.doubtful <= account.admitted - in_time
 }
 
 pub spec fn recorded_until(log: Logbook, end: Int) -> Int {
@@ -103,13 +106,13 @@ spec fn Replay.is_at(self, oasis: Layout, log: Logbook, minute: Int) -> Bool {
 
 // Whether the layout and the log have all that the outcome refers to.
 pub spec fn Outcome.fits(self, oasis: Layout, log: Logbook) -> Bool {
-  belong_to(oasis, @episodes) and every tally in @accounts { tally.fits(oasis, log) }
+  belong_to(oasis, @episodes) and every account in @accounts { account.fits(oasis, log) }
 }
 
 // Turns don't overlap, so their totals are within what one replay could admit by that minute.
 pub spec fn can_add_up(accounts: [Account], until: Minute) -> Bool {
-  accounts.sum(tally => tally.due) <= units.most_before(until)
-    and accounts.sum(tally => tally.admitted) <= units.most_before(until)
+  accounts.sum(account => account.due) <= units.most_before(until)
+    and accounts.sum(account => account.admitted) <= units.most_before(until)
 }
 
 // Only gardens have episodes, so the report leaves none out.
@@ -138,21 +141,21 @@ pub fn run(oasis: Layout, log: Logbook) -> Outcome {
 
   // Each turn has an account, in which the source's part of a shortfall depends on no gate.
   claim result.accounts.size == log.turns.size
-  claim every index, tally in result.accounts {
-    tally.turn == log.turns[index]
-      and follows_readings(oasis, log, tally, min(tally.turn.end, log.end))
+  claim every index, account in result.accounts {
+    account.turn == log.turns[index]
+      and follows_readings(oasis, log, account, min(account.turn.end, log.end))
   }
 
   // A gate is only blamed if it stood the wrong way when the turn's water reached it.
-  claim every tally in result.accounts { is_fair(oasis, log, tally) }
+  claim every account in result.accounts { is_fair(oasis, log, account) }
 
   // No gate is charged for water that the log doesn't follow as far as the garden's own gate.
-  claim every tally in result.accounts {
-    waits_for_water(oasis, log, tally, min(tally.turn.end, log.end))
+  claim every account in result.accounts {
+    waits_for_water(oasis, log, account, min(account.turn.end, log.end))
   }
 
   // No garden is said to have got more of another's turn than its own episodes show.
-  claim every tally in result.accounts { strays_were_received(result.episodes, tally) }
+  claim every account in result.accounts { strays_were_received(result.episodes, account) }
 
   var replay = Replay {
     network: Network.new(oasis, log.full, log.start(), log.end),
@@ -164,7 +167,7 @@ pub fn run(oasis: Layout, log: Logbook) -> Outcome {
     invariant replay.is_at(oasis, log, now)
     invariant now == if index == 0 { log.start() } else { log.turns[index - 1].end }
     invariant can_add_up(accounts, now)
-    invariant every tally in accounts { strays_were_received(replay.episodes, tally) }
+    invariant every account in accounts { strays_were_received(replay.episodes, account) }
 
     replay.run_gap(oasis, log, now, turn.start)
     accounts.push(replay.run_turn(oasis, log, turn))
@@ -195,26 +198,26 @@ fn Replay.run_turn(edit self, oasis: Layout, log: Logbook, turn: Turn) -> Accoun
     <= units.most_before(turn.end) - units.most_before(turn.start)
   claim if are_possible(oasis, log, old @episodes) { are_possible(oasis, log, @episodes) }
 
-  var way = Route.new(oasis, @network, turn), tally = Account.new(turn)
+  var way = Route.new(oasis, @network, turn), account = Account.new(turn)
   for minute in turn.start..min(turn.end, log.end) {
     invariant @is_at(oasis, log, minute)
-    invariant tally.turn == turn and follows_readings(oasis, log, tally, minute)
-    invariant waits_for_water(oasis, log, tally, minute)
-    invariant tally.strayed() <= tally.admitted
-      and max(tally.due, tally.admitted)
+    invariant account.turn == turn and follows_readings(oasis, log, account, minute)
+    invariant waits_for_water(oasis, log, account, minute)
+    invariant account.strayed() <= account.admitted
+      and max(account.due, account.admitted)
         <= units.most_before(minute) - units.most_before(turn.start)
-    invariant way.is_ready(oasis, minute) and tally.names_others(oasis)
-    invariant have_grown(old @episodes, @episodes) and strays_were_received(@episodes, tally)
+    invariant way.is_ready(oasis, minute) and account.names_others(oasis)
+    invariant have_grown(old @episodes, @episodes) and strays_were_received(@episodes, account)
 
     // A gate can be charged later for a bed's deficit, so the deficits have to be fair too.
-    invariant is_fair(oasis, log, tally) and way.is_fair(oasis, log.gates) and way.turn == turn
+    invariant is_fair(oasis, log, account) and way.is_fair(oasis, log.gates) and way.turn == turn
 
     water = way.follow(oasis, log, minute)
     portions = @run_minute(oasis, log, minute, turn)
-    tally.add_minute(oasis, log, minute, water, portions)
+    account.add_minute(oasis, log, minute, water, portions)
   }
 
-  tally
+  account
 }
 
 fn Replay.run_minute(

@@ -150,29 +150,29 @@ test "gates are blamed for just what a perfect keeper would have saved" (seed: u
   ending = world.play()
   outcome = harness.parse_world(world).outcome()
   for index, slot in world.slots {
-    tally = outcome.accounts[index]
+    account = outcome.accounts[index]
     saved = world.saved(ending, slot)
-    expect tally.received == ending.received(slot.garden, slot)
-    expect tally.received + tally.traveling == saved
-    expect tally.blame.charges.values().sum() + tally.doubtful
+    expect account.received == ending.received(slot.garden, slot)
+    expect account.received + account.traveling == saved
+    expect account.blame.charges.values().sum() + account.doubtful
       == world.saved(world.play(favored: slot), slot) - saved
-    if slot.end + world.delay_to_gate(slot.garden) <= world.end { expect tally.doubtful == 0 }
+    if slot.end + world.delay_to_gate(slot.garden) <= world.end { expect account.doubtful == 0 }
 
     var missing = 0
     for at in slot.start..min(slot.end, world.end) {
       missing += model.in_minute(world.usual, at) - world.admitted(at)
     }
 
-    expect tally.source_shortfall() == missing
+    expect account.source_shortfall() == missing
   }
 }
 
 test "a blamed gate stood the wrong way while the turn's water was there" (seed: u64) {
   world = model.random_world(seed)
   parsed = harness.parse_world(world)
-  for tally in parsed.outcome().accounts {
-    turn = tally.turn
-    for spell, _ in tally.blame.charges {
+  for account in parsed.outcome().accounts {
+    turn = account.turn
+    for spell, _ in account.blame.charges {
       first = turn.start + world.delay_to_gate(spell.gate)
       minutes = List
         .filled_by(turn.end - turn.start, i => first + i)
@@ -190,10 +190,10 @@ test "a blamed gate stood the wrong way while the turn's water was there" (seed:
 test "what another garden got is traced to the gate that turned it away" (seed: u64) {
   world = model.random_world(seed)
   ending = world.play()
-  for index, tally in harness.parse_world(world).outcome().accounts {
+  for index, account in harness.parse_world(world).outcome().accounts {
     slot = world.slots[index]
     var traced = Map<(Int, route.Spell?), Int>(), expected = Map<(Int, route.Spell?), Int>()
-    for garden, gain in tally.elsewhere {
+    for garden, gain in account.elsewhere {
       if gain.late > 0 { traced[(garden, none)] = gain.late }
       for stray in gain.strays {
         traced.get_or_insert((garden, stray.detour.spell), 0) += stray.liters

@@ -15,13 +15,13 @@ pub fn text(oasis: Layout, log: Logbook, outcome: Outcome) -> Text {
   var sections: List<Text> = ["Replay of {clock.span_text(log.start(), log.end)}\n"]
   for garden, episodes in outcome.episodes {
     if not oasis.is_garden(garden) { continue }
-    accounts = outcome.accounts.filter(tally => tally.turn.garden == garden)
-    turns = accounts.map(tally => tally.turn)
+    accounts = outcome.accounts.filter(account => account.turn.garden == garden)
+    turns = accounts.map(account => account.turn)
     sections.push(
       heading(oasis, garden, episodes) + watering_table(oasis, log, garden, turns, episodes)
     )
-    for tally in accounts {
-      if tally.turn.start < log.end { sections.push(indented(explain.text(oasis, log, tally))) }
+    for account in accounts {
+      if account.turn.start < log.end { sections.push(indented(explain.text(oasis, log, account))) }
     }
   }
 

@@ -36,27 +36,31 @@ pub spec fn Settlement.fits(self, oasis: Layout) -> Bool {
 
 // A total over the garden's own turns.
 spec fn held(accounts: [Account], garden: Int, liters: fn(Account) -> Int) -> Int {
-  accounts.sum(tally => if tally.turn.garden == garden { liters(tally) } else { 0 })
+  accounts.sum(account => if account.turn.garden == garden { liters(account) } else { 0 })
 }
 
-spec fn most_owed(tally: Account) -> Int {
-  min(tally.blame.total(), max(tally.due - tally.received - tally.traveling, 0))
+spec fn most_owed(account: Account) -> Int {
+  min(account.blame.total(), max(account.due - account.received - account.traveling, 0))
 }
 
 // Whether a garden's position has the totals of its turns and gifts, and debts that they allow.
 spec fn Position.follows(self, accounts: [Account], garden: StretchId) -> Bool {
-  @due == held(accounts, garden, tally => tally.due)
-    and @arrived == held(accounts, garden, tally => tally.received)
-    and @gave == accounts.sum(tally => if tally.turn.giver == garden { tally.admitted } else { 0 })
-    and @was_given
-      == held(accounts, garden, tally => if tally.turn.giver is none { 0 } else { tally.admitted })
+  @due == held(accounts, garden, account => account.due)
+    and @arrived == held(accounts, garden, account => account.received)
+    and @gave
+      == accounts.sum(account => if account.turn.giver == garden { account.admitted } else { 0 })
+    and @was_given == held(accounts, garden, account => if account.turn.giver is none {
+      0
+    } else {
+      account.admitted
+    })
     and @taken_from <= held(accounts, garden, most_owed)
-    and @took <= accounts.sum(tally => tally.strayed_to(garden))
+    and @took <= accounts.sum(account => account.strayed_to(garden))
 }
 
 pub fn of(oasis: Layout, accounts: [Account]) -> Settlement {
   proved require replay.can_add_up(accounts, clock.latest)
-  proved require every tally in accounts { tally.fits_layout(oasis) }
+  proved require every account in accounts { account.fits_layout(oasis) }
   claim result.fits(oasis)
   claim every garden, position in result.positions { position.follows(accounts, garden) }
 
@@ -65,14 +69,14 @@ pub fn of(oasis: Layout, accounts: [Account]) -> Settlement {
   claim paybacks.settle(result.paybacks, result.positions.map(position => position.net()))
 
   var ledger = Ledger { positions: List.filled(oasis.places.size, Position {}), pairs: Map() }
-  for index, tally in accounts {
+  for index, account in accounts {
     invariant ledger.positions.size == oasis.places.size and ledger.is_within(accounts[..index])
     invariant every garden, position in ledger.positions {
       position.follows(accounts[..index], garden)
     }
 
-    ledger.add_turn(tally)
-    ledger.add_debts(tally.turn.garden, takings.owed_for(tally))
+    ledger.add_turn(account)
+    ledger.add_debts(account.turn.garden, takings.owed_for(account))
   }
 
   Ledger { positions, pairs } = take ledger
@@ -95,28 +99,28 @@ spec fn Ledger.owed(self) -> Int { @pairs.values().sum() }
 
 // Whether the totals are within those of these accounts, which shows that they can't overflow.
 spec fn Ledger.is_within(self, accounts: [Account]) -> Bool {
-  admitted = accounts.sum(tally => tally.admitted)
+  admitted = accounts.sum(account => account.admitted)
   @owed() <= admitted and every position in @positions {
-    position.due <= accounts.sum(tally => tally.due)
+    position.due <= accounts.sum(account => account.due)
       and max(position.arrived, max(position.gave, position.was_given)) <= admitted
       and max(position.taken_from, position.took) <= @owed()
   }
 }
 
-fn Ledger.add_turn(edit self, tally: Account) {
-  proved require max(tally.turn.garden, tally.turn.giver else 0) < @positions.size
+fn Ledger.add_turn(edit self, account: Account) {
+  proved require max(account.turn.garden, account.turn.giver else 0) < @positions.size
   proved require every position in @positions {
-    position.due + tally.due <= most_in_all
-      and max(position.arrived, max(position.gave, position.was_given)) + tally.admitted
+    position.due + account.due <= most_in_all
+      and max(position.arrived, max(position.gave, position.was_given)) + account.admitted
         <= most_in_all
   }
 
-  holder = tally.turn.garden
-  @positions[holder].due += tally.due
-  @positions[holder].arrived += tally.received
-  if tally.turn.giver is some(giver) {
-    @positions[giver].gave += tally.admitted
-    @positions[holder].was_given += tally.admitted
+  holder = account.turn.garden
+  @positions[holder].due += account.due
+  @positions[holder].arrived += account.received
+  if account.turn.giver is some(giver) {
+    @positions[giver].gave += account.admitted
+    @positions[holder].was_given += account.admitted
   }
 }
 

@@ -1,5 +1,5 @@
 // What other gardens owe for one turn: the water that gates cost it, as far as they received it.
-import ./account { Account, Stray }
+import ./account { Account, Stray, liters_of }
 import ./layout { StretchId }
 import ./route { Spell }
 import ./units { Liters }
@@ -19,22 +19,22 @@ spec fn part_in(rows: Rows, garden: StretchId) -> Int {
   rows.values().sum(row => part(row, garden))
 }
 
-pub fn owed_for(tally: Account) -> Takings {
-  proved require tally.strayed() <= Int.max_value()
+pub fn owed_for(account: Account) -> Takings {
+  proved require account.strayed() <= Int.max_value()
 
   // No garden owes more of a turn than it received of it.
-  claim every garden: StretchId { part(result, garden) <= tally.strayed_to(garden) }
+  claim every garden: StretchId { part(result, garden) <= account.strayed_to(garden) }
 
   // A turn is never owed more than gates cost it, or than it's short.
-  claim total(result) <= tally.blame.total()
-  claim total(result) <= max(tally.due - tally.received - tally.traveling, 0)
+  claim total(result) <= account.blame.total()
+  claim total(result) <= max(account.due - account.received - account.traveling, 0)
 
-  var rows = received_by_row(tally), totals = Takings()
-  for spell, charge in tally.blame.charges {
-    invariant total(totals) + _rest.entry_list().sum(entry => entry.value) <= tally.blame.total()
+  var rows = received_by_row(account), totals = Takings()
+  for spell, charge in account.blame.charges {
+    invariant total(totals) + _rest.entry_list().sum(entry => entry.value) <= account.blame.total()
     invariant total_in(rows) <= Int.max_value()
     invariant every garden: StretchId {
-      part(totals, garden) + part_in(rows, garden) <= tally.strayed_to(garden)
+      part(totals, garden) + part_in(rows, garden) <= account.strayed_to(garden)
     }
 
     received = rows.swap_remove(spell) else continue
@@ -42,7 +42,7 @@ pub fn owed_for(tally: Account) -> Takings {
   }
 
   // High flow can leave a turn less short than its gates' rows, or not short at all.
-  limited_to(totals, max(tally.shortfall(), 0))
+  limited_to(totals, max(account.shortfall(), 0))
 }
 
 fn add(edit totals: Takings, more: Takings) {
@@ -55,17 +55,17 @@ fn add(edit totals: Takings, more: Takings) {
   for garden, liters in more { totals.get_or_insert(garden, 0) += liters }
 }
 
-fn received_by_row(tally: Account) -> Rows {
-  proved require tally.strayed() <= Int.max_value()
-  claim total_in(result) <= tally.strayed()
-  claim every garden: StretchId { part_in(result, garden) <= tally.strayed_to(garden) }
+fn received_by_row(account: Account) -> Rows {
+  proved require account.strayed() <= Int.max_value()
+  claim total_in(result) <= account.strayed()
+  claim every garden: StretchId { part_in(result, garden) <= account.strayed_to(garden) }
 
   var rows = Rows()
-  for garden, gain in tally.elsewhere {
+  for garden, gain in account.elsewhere {
     invariant total_in(rows) + _rest.entry_list().sum(entry => entry.value.total())
-      <= tally.strayed()
+      <= account.strayed()
     invariant every id: StretchId {
-      part_in(rows, id) <= if _rest.has(id) { 0 } else { tally.strayed_to(id) }
+      part_in(rows, id) <= if _rest.has(id) { 0 } else { account.strayed_to(id) }
     }
 
     add_to_rows(edit rows, garden, gain.strays)
@@ -75,18 +75,17 @@ fn received_by_row(tally: Account) -> Rows {
 }
 
 fn add_to_rows(edit rows: Rows, garden: StretchId, strays: [Stray]) {
-  proved require total_in(rows) + account.total(strays) <= Int.max_value()
-  claim total_in(rows) == total_in(old rows) + account.total(strays)
+  proved require total_in(rows) + liters_of(strays) <= Int.max_value()
+  claim total_in(rows) == total_in(old rows) + liters_of(strays)
   claim every id: StretchId {
-    part_in(rows, id)
-      == part_in(old rows, id) + if id == garden { account.total(strays) } else { 0 }
+    part_in(rows, id) == part_in(old rows, id) + if id == garden { liters_of(strays) } else { 0 }
   }
 
   for index, stray in strays {
-    invariant total_in(rows) == total_in(old rows) + account.total(strays[..index])
+    invariant total_in(rows) == total_in(old rows) + liters_of(strays[..index])
     invariant every id: StretchId {
       part_in(rows, id)
-        == part_in(old rows, id) + if id == garden { account.total(strays[..index]) } else { 0 }
+        == part_in(old rows, id) + if id == garden { liters_of(strays[..index]) } else { 0 }
     }
 
     rows.get_or_insert(stray.detour.spell, Takings()).get_or_insert(garden, 0) += stray.liters

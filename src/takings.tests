@@ -48,8 +48,8 @@ test "shares are each rounded down, even of the largest amounts" {
 
 // By turn, and then by ditch.
 fn all_owed(world: World) -> List<List<Int>> {
-  harness.parse_world(world).outcome().accounts.map(tally => {
-    takings = owed_for(tally)
+  harness.parse_world(world).outcome().accounts.map(account => {
+    takings = owed_for(account)
     List.filled_by(world.ditches.size, id => Int(takings.get(id) else 0))
   })
 }
