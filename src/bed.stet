@@ -3,34 +3,55 @@ import ./clock { Minute }
 import ./layout { Stretch }
 import ./units { Amount, Liters, MinuteLiters }
 
-pub data Bed {
-  standing: Amount = 0,
-  drained: Liters = 0,  // all the water that has stood here and then seeped away
-  prefill: Amount = 0,  // what stood here when the log began
-  as_of: Minute,        // the first minute that isn't counted yet
-} where prefill - standing <= drained <= units.most_before(as_of) + prefill - standing
+// How a bed was when the log began.
+pub type Start =
+  | dry
+  | full(seeps_from: Minute)  // It loses nothing before this minute.
 
-// A bed that was filled before the log, and loses nothing before the minute `until`.
-pub fn Bed.full(stretch: Stretch, until: Minute) -> Bed {
-  Bed { standing: stretch.fill, prefill: stretch.fill, as_of: until }
+// A bed keeps at most one minute's water in each minute, which shows that `kept` can't overflow.
+// And if it started dry, all that stands in it is water that it kept.
+pub data Bed {
+  start: Start = :dry,
+  standing: Amount = 0,
+  kept: Liters = 0,  // all of the log's water that has gone to fill it, even if that seeped later
+  as_of: Minute,     // the first minute that isn't counted yet
+} where kept <= units.most_before(as_of) and (start != :dry or standing <= kept)
+
+pub fn Bed.full(stretch: Stretch, as_of: Minute, seeps_from: Minute) -> Bed {
+  Bed { start: :full(seeps_from), standing: stretch.fill, as_of }
 }
 
-// How much of the log's own water has gone to fill this bed.
-pub fn Bed.kept(self) -> Liters { @standing + @drained - @prefill }
+// How much of the water that it kept counts as still in the channel, and not as seepage.
+pub fn Bed.counted_standing(self) -> Liters {
+  match @start {
+    :dry => @standing
+
+    // Its fill was never admitted, and it only keeps water to replace what has seeped.
+    :full(_) => 0
+  }
+}
 
 // What became of one minute's inflow.
 pub data Passage { seeped: MinuteLiters, filled: MinuteLiters, passed: MinuteLiters }
 
+fn Bed.next_seeps_at(self) -> Minute {
+  match @start {
+    :dry => @as_of
+    :full(seeps_from) => max(@as_of, seeps_from)
+  }
+}
+
 // Whether this is a bed that the stretch could have, at or before the minute `at`.
 pub spec fn Bed.is_ready(self, stretch: Stretch, at: Int) -> Bool {
-  @as_of <= at and @standing <= stretch.fill
+  @next_seeps_at() <= at and @standing <= stretch.fill
 }
 
 // Lets time pass with no inflow.
 pub fn Bed.drain_until(edit self, stretch: Stretch, at: Minute) {
   require @as_of <= at
 
-  @drain(stretch.seep.liters_between(@as_of, at))
+  from = @next_seeps_at()
+  if from < at { @drain(stretch.seep.liters_between(from, at)) }
   @as_of = at
 }
 
@@ -38,7 +59,7 @@ pub fn Bed.carry(edit self, stretch: Stretch, at: Minute, inflow: MinuteLiters) 
   proved require @is_ready(stretch, at) and at < clock.latest
   claim @is_ready(stretch, at + 1) and @as_of == at + 1
   claim result.seeped + result.filled + result.passed == inflow
-  claim @standing + @drained == old @standing + old @drained + result.filled
+  claim @kept == old @kept + result.filled
 
   @drain_until(stretch, at)
   seepage = stretch.seep.liters_in(at)
@@ -46,12 +67,9 @@ pub fn Bed.carry(edit self, stretch: Stretch, at: Minute, inflow: MinuteLiters) 
   @drain(seepage - seeped)
   filled = min(inflow - seeped, stretch.fill - @standing)
   @as_of = at + 1
+  @kept += filled
   @standing += filled
   Passage { seeped, filled, passed: inflow - seeped - filled }
 }
 
-fn Bed.drain(edit self, seepage: Liters) {
-  liters = min(@standing, seepage)
-  @standing -= liters
-  @drained += liters
-}
+fn Bed.drain(edit self, seepage: Liters) { @standing -= min(@standing, seepage) }

@@ -52,7 +52,7 @@ pub type Network {
   claim @admitted <= units.most_before(@now)
 
 spec fn Totals.sum(self) -> Int { @delivered + @seeped + @spilled + @traveling }
-spec fn kept(beds: [Bed]) -> Int { beds.sum(each => each.kept()) }
+spec fn kept(beds: [Bed]) -> Int { beds.sum(each => each.kept) }
 
 pub spec fn liters_with(portions: [Portion], fate: Fate) -> Int {
   portions.sum(portion => if portion.fate == fate { portion.liters } else { 0 })
@@ -92,13 +92,10 @@ pub spec fn is_deliverable(oasis: Layout, portion: Portion, end: Int) -> Bool {
 }
 
 // Whether these are the layout's beds, and no water admitted from `minute` on has been through
-// them. Only one that started full can be counted past the log's end.
+// them.
 pub spec fn are_ready(oasis: Layout, beds: [Bed], minute: Int, end: Int) -> Bool {
   beds.size == oasis.places.size and every id, place in oasis.places {
-    beds[id].standing <= place.stretch.fill
-      and beds[id].as_of <= minute + place.minutes_to_head
-      and (beds[id].prefill == place.stretch.fill
-        or (beds[id].prefill == 0 and beds[id].as_of <= end))
+    beds[id].is_ready(place.stretch, minute + place.minutes_to_head) and beds[id].as_of <= end
   }
 }
 
@@ -110,19 +107,20 @@ pub fn Network.new(oasis: Layout, full: [StretchId], start: Minute, end: Minute)
   claim if start <= end { result.fits(oasis) }
   claim result.admitted == 0 and result.beds.size == oasis.places.size
   claim every id, place in oasis.places {
-    if full.any(named => oasis.leads_to(id, named)) {
-      result.beds[id].standing == place.stretch.fill
-        and result.beds[id].as_of == min(start + place.minutes_to_head, clock.latest)
-    } else {
-      result.beds[id].standing == 0
-    }
+    result.beds[id].as_of == start
+      and if full.any(named => oasis.leads_to(id, named)) {
+        result.beds[id].standing == place.stretch.fill
+          and result.beds[id].start == :full(min(start + place.minutes_to_head, clock.latest))
+      } else {
+        result.beds[id].standing == 0 and result.beds[id].start == :dry
+      }
   }
 
   starts_full = oasis.ways_to(full)
   beds = List.filled_by(oasis.places.size, id => {
     place = oasis.places[id]
     first_water = min(start + place.minutes_to_head, clock.latest)
-    if starts_full[id] { Bed.full(place.stretch, first_water) } else { Bed { as_of: start } }
+    if starts_full[id] { Bed.full(place.stretch, start, first_water) } else { Bed { as_of: start } }
   })
 
   Network { beds, now: start, end }
@@ -162,18 +160,10 @@ pub fn Network.balance(self, oasis: Layout) -> Balance {
   for id, last_seen in @beds {
     invariant standing + drained == kept(@beds[..id])
 
-    // A bed that started full only keeps water to replace what has seeped. Its first fill was never
-    // admitted, so that isn't counted, whether it still stands or has seeped away.
-    stretch = oasis.places[id].stretch
-    if last_seen.prefill == stretch.fill {
-      drained += last_seen.kept()
-      continue
-    }
-
     var current = last_seen
-    current.drain_until(stretch, @end)
-    standing += current.standing
-    drained += current.drained
+    current.drain_until(oasis.places[id].stretch, @end)
+    standing += current.counted_standing()
+    drained += current.kept - current.counted_standing()
   }
 
   Balance { admitted: @admitted, delivered, seeped: seeped + drained, spilled, standing, traveling }

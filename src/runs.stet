@@ -23,7 +23,7 @@ pub type Runs {
 
 // The part of a route that runs through one stretch, with its bed as each run has left it.
 pub type Leg { pub readonly id: StretchId, actual: Bed, clear: Bed, pub readonly deficit: Deficit }
-  claim @actual.as_of == @clear.as_of
+  claim @actual.start == @clear.start and @actual.as_of == @clear.as_of
 
   // The real bed is never the wetter one, and gates answer for just what it lacks.
   claim 0 <= @clear.standing - @actual.standing == @deficit.total()
