@@ -5,12 +5,13 @@ import ./explain
 import ./layout { Layout, StretchId }
 import ./logbook { Logbook, Turn }
 import ./network { Balance }
-import ./replay { Episode, Outcome }
+import ./replay { Outcome }
+import ./watering { Episode }
 import ./wording { Figure, indented, liters, name }
 
 pub fn text(oasis: Layout, log: Logbook, outcome: Outcome) -> Text {
   proved require outcome.fits(oasis, log)
-  proved require replay.watered(outcome.episodes) == outcome.balance.delivered
+  proved require watering.watered(outcome.episodes) == outcome.balance.delivered
 
   var sections: List<Text> = ["Replay of {clock.span_text(log.start(), log.end)}\n"]
   for garden, episodes in outcome.episodes {
