@@ -1,12 +1,16 @@
-// Runs the whole log through the channels, and records what each garden got.
+// Runs the whole log through the channels, and records what each garden got. The claims on `run`
+// are the owner's rules for a replay, and promises.stet defines their terms.
 import ./account { Account }
 import ./clock { Minute }
 import ./layout { Layout, StretchId }
 import ./logbook { Logbook, Turn }
 import ./network { Balance, Network, Portion }
+import ./promises {
+  are_possible, follows_readings, is_fair, recorded_until, strays_were_received, waits_for_water,
+}
 import ./route { Route }
 import ./units
-import ./watering { Episode, belong_to, have_grown, watered, watered_by, were_recorded }
+import ./watering { Episode, belong_to, have_grown, watered, were_recorded }
 
 pub data Outcome {
   episodes: List<List<Episode>>,  // by stretch
@@ -14,90 +18,8 @@ pub data Outcome {
   balance: Balance,
 }
 
-type Replay { network: Network, episodes: List<List<Episode>> }
-  claim watered(@episodes) == @network.totals.delivered
-
-pub spec fn strays_were_received(episodes: [List<Episode>], account: Account) -> Bool {
-  every garden: StretchId {
-    account.strayed_to(garden) <= watered_by(episodes, garden, account.turn)
-  }
-}
-
-// Whether water that reaches a garden in the minute `at` had time to travel there, since the replay
-// and its turn began, and found every gate on the way open.
-pub spec fn could_arrive(oasis: Layout, log: Logbook, garden: Int, turn: Turn?, at: Int) -> Bool {
-  place = oasis.places.get(garden) else return false
-  admitted_at = at - place.stretch.travel - place.minutes_to_head
-  if turn is some(agreed) and not (agreed.start <= admitted_at < agreed.end) { return false }
-  admitted_at >= log.start() and network.way_is_open(oasis, log.gates, admitted_at, garden)
-}
-
-pub spec fn are_possible(oasis: Layout, log: Logbook, episodes: [List<Episode>]) -> Bool {
-  every garden, its_episodes in episodes {
-    every episode in its_episodes {
-      every at in episode.start..episode.end { could_arrive(oasis, log, garden, episode.turn, at) }
-    }
-  }
-}
-
-// A turn's account is of the usual flow and the recorded flow, in the minutes of it that have
-// passed.
-pub spec fn follows_readings(oasis: Layout, log: Logbook, account: Account, until: Int) -> Bool {
-  minutes = range_list(account.turn.start, until)
-  account.due == minutes.sum(minute => oasis.usual_flow.exact_liters_in(minute))
-    and account.admitted == minutes.sum(minute => log.recorded_liters(minute))
-}
-
-pub spec fn is_fair(oasis: Layout, log: Logbook, account: Account) -> Bool {
-  every spell, _ in account.blame.charges {
-    route.stood_wrong(oasis, log.gates, account.turn, spell)
-  }
-}
-
-// Whether gates are charged only out of the water that was due at the garden's own gate before the
-// log's last minute, and only later water is in doubt.
-pub spec fn waits_for_water(oasis: Layout, log: Logbook, account: Account, until: Int) -> Bool {
-  place = oasis.places.get(account.turn.garden) else return false
-  in_time = range_list(account.turn.start, until)
-    .sum(minute => if minute + place.minutes_to_head < log.end {
-      log.recorded_liters(minute)
-    } else {
-      0
-    })
-
-  account.blame.total() <= in_time - account.received
-    and account.doubtful <= account.admitted - in_time
-}
-
-pub spec fn recorded_until(log: Logbook, end: Int) -> Int {
-  range_list(log.start(), end).sum(minute => log.recorded_liters(minute))
-}
-
-// Whether the log has been replayed up to this minute, or to its end if that comes first.
-spec fn Replay.is_at(self, oasis: Layout, log: Logbook, minute: Int) -> Bool {
-  log.fits(oasis)
-    and @network.fits(oasis)
-    and belong_to(oasis, @episodes)
-    and minute >= log.start()
-    and @network.now == min(minute, log.end)
-    and @network.end == log.end
-    and @network.admitted == recorded_until(log, @network.now)
-}
-
-// Whether the layout and the log have all that the outcome refers to.
-pub spec fn Outcome.fits(self, oasis: Layout, log: Logbook) -> Bool {
-  belong_to(oasis, @episodes) and every account in @accounts { account.fits(oasis, log) }
-}
-
-// Turns don't overlap, so their totals are within what one replay could admit by that minute.
-pub spec fn can_add_up(accounts: [Account], until: Minute) -> Bool {
-  accounts.sum(account => account.due) <= units.most_before(until)
-    and accounts.sum(account => account.admitted) <= units.most_before(until)
-}
-
 pub fn run(oasis: Layout, log: Logbook) -> Outcome {
   proved require log.fits(oasis)
-  claim result.fits(oasis, log) and can_add_up(result.accounts, clock.latest)
 
   // The water admitted is the recorded flow of every minute, counted once.
   claim result.balance.admitted == recorded_until(log, log.end)
@@ -126,6 +48,9 @@ pub fn run(oasis: Layout, log: Logbook) -> Outcome {
   // No garden is said to have got more of another's turn than its own episodes show.
   claim every account in result.accounts { strays_were_received(result.episodes, account) }
 
+  // The report and the settlement need this to show that they can't crash.
+  claim result.fits(oasis, log) and can_add_up(result.accounts, clock.latest)
+
   var replay = Replay {
     network: Network.new(oasis, log.full, log.start(), log.end),
     episodes: List.filled(oasis.places.size, List<Episode>()),
@@ -146,6 +71,9 @@ pub fn run(oasis: Layout, log: Logbook) -> Outcome {
   replay.run_gap(oasis, log, now, log.end)
   Outcome { balance: replay.network.balance(oasis), episodes: replay.episodes, accounts }
 }
+
+type Replay { network: Network, episodes: List<List<Episode>> }
+  claim watered(@episodes) == @network.totals.delivered
 
 // Admits water that's nobody's turn.
 fn Replay.run_gap(edit self, oasis: Layout, log: Logbook, start: Minute, end: Minute) {
@@ -212,4 +140,28 @@ fn Replay.run_minute(
   portions = @network.admit(oasis, log.gates, minute, log.admitted_in(minute))
   watering.record_deliveries(edit @episodes, oasis, proof_only(log), turn, portions)
   portions
+}
+
+// The rest of this file states no rule of the owner's. It only carries the proofs along.
+
+// Whether the layout and the log have all that the outcome refers to.
+pub spec fn Outcome.fits(self, oasis: Layout, log: Logbook) -> Bool {
+  belong_to(oasis, @episodes) and every account in @accounts { account.fits(oasis, log) }
+}
+
+// Turns don't overlap, so their totals are within what one replay could admit by that minute.
+pub spec fn can_add_up(accounts: [Account], until: Minute) -> Bool {
+  accounts.sum(account => account.due) <= units.most_before(until)
+    and accounts.sum(account => account.admitted) <= units.most_before(until)
+}
+
+// Whether the log has been replayed up to this minute, or to its end if that comes first.
+spec fn Replay.is_at(self, oasis: Layout, log: Logbook, minute: Int) -> Bool {
+  log.fits(oasis)
+    and @network.fits(oasis)
+    and belong_to(oasis, @episodes)
+    and minute >= log.start()
+    and @network.now == min(minute, log.end)
+    and @network.end == log.end
+    and @network.admitted == recorded_until(log, @network.now)
 }

@@ -3,7 +3,7 @@ import ./clock { Minute }
 import ./layout { Layout, StretchId }
 import ./logbook { Logbook, Turn }
 import ./network { Portion }
-import ./replay { are_possible, could_arrive }
+import ./promises { are_possible, could_arrive }
 import ./units { Liters }
 
 // An unbroken run of water into a garden, all of it admitted in one turn or all outside any.
