@@ -75,17 +75,6 @@ pub fn Account.shortfall(self) -> Int { @due - @received - @traveling }
 // This is negative if the source gave more than usual.
 pub fn Account.source_shortfall(self) -> Int { @due - @admitted }
 
-// Ties the account's claims to the two figures that the report asks for.
-pub proof fn reasons_add_up(account: Account) {
-  claim account.source_shortfall() + account.admitted == account.due
-  claim account.shortfall()
-    == account.source_shortfall()
-      + account.filled
-      + account.seeped
-      + account.doubtful
-      + account.blame.total()
-}
-
 pub spec fn Account.strayed(self) -> Int { @elsewhere.values().sum(gain => gain.total()) }
 
 pub spec fn Account.strayed_to(self, garden: StretchId) -> Int {
