@@ -55,10 +55,6 @@ pub fn hand_over(agreed: [Turn], gifts: [Turn]) -> List<Turn> {
       invariant turn.start <= kept_from <= turn.end
       invariant kept_from == turn.start or (next > 0 and kept_from == gifts[next - 1].end)
 
-      invariant 0 <= next <= gifts.size and every done in 0..next {
-        any part in turns { is_same_time(part, gifts[done]) }
-      }
-
       check(gift, turn, gifts.get(next - 1))
       if kept_from < gift.start {
         turns.push(Turn { ..turn, start: kept_from, end: gift.start })

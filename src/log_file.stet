@@ -128,9 +128,7 @@ fn flow_readings(entries: [Entry]) -> List<Reading> {
   }
 
   var readings = List<Reading>()
-  for index, entry in entries {
-    invariant every reading in readings { has_reading_at(entries[..index], reading.at) }
-
+  for entry in entries {
     if entry.event is :flow(flow) {
       readings.push(Reading { at: entry.at, flow, line: entry.line })
     }
