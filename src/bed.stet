@@ -34,23 +34,20 @@ pub fn Bed.counted_standing(self) -> Liters {
 // What became of one minute's inflow.
 pub data Passage { seeped: MinuteLiters, filled: MinuteLiters, passed: MinuteLiters }
 
-fn Bed.next_seeps_at(self) -> Minute {
-  match @start {
-    :dry => @as_of
-    :full(seeps_from) => max(@as_of, seeps_from)
-  }
-}
-
 // Whether this is a bed that the stretch could have, at or before the minute `at`.
 pub spec fn Bed.is_ready(self, stretch: Stretch, at: Int) -> Bool {
-  @next_seeps_at() <= at and @standing <= stretch.fill
+  @as_of <= at and @standing <= stretch.fill and if @start is :full(seeps_from) { seeps_from <= at }
 }
 
 // Lets time pass with no inflow.
 pub fn Bed.drain_until(edit self, stretch: Stretch, at: Minute) {
   require @as_of <= at
 
-  from = @next_seeps_at()
+  from = match @start {
+    :dry => @as_of
+    :full(seeps_from) => max(@as_of, seeps_from)
+  }
+
   if from < at { @drain(stretch.seep.liters_between(from, at)) }
   @as_of = at
 }
