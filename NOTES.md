@@ -3,7 +3,8 @@
 ## Rules that must always hold
 1. Water delivered, lost and still in the channels equals water admitted, in whole liters.
 2. No garden receives water before it could have traveled there, or through a closed gate.
-3. A shortage caused by low flow at the source is never blamed on a neighbor, and nobody pays for it.
+3. A shortage caused by low flow at the source is never blamed on a neighbor, and nobody pays for
+   it.
 4. Every liter that a turn is short is explained, and only once.
 5. A gate is only blamed if it stood the wrong way when the turn's water reached it.
 6. In a settlement, the nets add up to zero, and the paybacks bring every one to zero, in whole
@@ -19,8 +20,8 @@
 ## Other rules
 
 ### What's refused
-- An amount must come to whole liters, minutes or liters an hour, and at most 10,000,000,000 of them.
-  A width is from 1 to 1,000,000, and a layout has at most 100,000,000 stretches.
+- An amount must come to whole liters, minutes or liters an hour, and at most 10,000,000,000 of
+  them. A width is from 1 to 1,000,000, and a layout has at most 100,000,000 stretches.
 - Only one mistake is named. It's the layout's first, if the layout has any, and otherwise the first
   on this list. Of several of one kind, it's the earliest in time, unless the list says otherwise.
   1. A line that's wrong by itself, such as one that can't be read, or a turn that ends over ten
@@ -61,7 +62,8 @@
   own gate is closed.
 - Of gates that are wrong one after another, each answers for what it added to the loss, given what
   the earlier ones had done. So a gate's charge doesn't depend on what others did to later water,
-  and a gate that lets a channel dry out during a turn also answers for filling it again in that turn.
+  and a gate that lets a channel dry out during a turn also answers for filling it again in that
+  turn.
 
 ### Gifts and settling up
 - Gifts that touch stay separate turns.
