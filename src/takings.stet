@@ -55,17 +55,28 @@ fn add(edit totals: Takings, more: Takings) {
   for garden, liters in more { totals.get_or_insert(garden, 0) += liters }
 }
 
+// What other gardens received of the water that was in time, in all and by garden.
+spec fn traced(account: Account) -> Int {
+  account.elsewhere.values().sum(gain => liters_of(gain.strays))
+}
+
+spec fn traced_to(account: Account, garden: StretchId) -> Int {
+  if account.elsewhere.get(garden) is some(gain) { liters_of(gain.strays) } else { 0 }
+}
+
 fn received_by_row(account: Account) -> Rows {
   proved require account.strayed() <= Int.max_value()
-  claim total_in(result) <= account.strayed()
-  claim every garden: StretchId { part_in(result, garden) <= account.strayed_to(garden) }
+  claim total_in(result) == traced(account) <= account.strayed()
+  claim every garden: StretchId { part_in(result, garden) == traced_to(account, garden) }
 
   var rows = Rows()
   for garden, gain in account.elsewhere {
+    invariant total_in(rows) + _rest.entry_list().sum(entry => liters_of(entry.value.strays))
+      == traced(account)
     invariant total_in(rows) + _rest.entry_list().sum(entry => entry.value.total())
       <= account.strayed()
     invariant every id: StretchId {
-      part_in(rows, id) <= if _rest.has(id) { 0 } else { account.strayed_to(id) }
+      part_in(rows, id) == if _rest.has(id) { 0 } else { traced_to(account, id) }
     }
 
     add_to_rows(edit rows, garden, gain.strays)
